@@ -1,0 +1,242 @@
+// Finds the days on which each part of a network had a working route to an exchange.
+//
+// Sites and links are both just parts here, and a link is a neighbor of the sites at its ends.
+import ./days { Day, Days }
+
+// A part's position in a Layout.
+pub type Part = Size
+
+pub data Layout { neighbors: List<List<Part>>, exchanges: List<Part> }
+
+// A part that gained days, and the days that it had until then.
+pub data Gain { part: Part, before: Days }
+
+spec data Route { parts: List<Int> }
+
+// A route starts at an exchange, steps from neighbor to neighbor, and works all along on that day.
+spec fn is_route(layout: Layout, working: [Days], route: [Int], day: Int) -> Bool {
+  route.size > 0
+    and (any exchange in layout.exchanges { exchange == route[0] })
+    and (every part in route { is_on(working, part, day) })
+    and every step in 1..route.size { leads_to(layout, route[step - 1], route[step]) }
+}
+
+pub spec fn has_route(layout: Layout, working: [Days], part: Int, day: Int) -> Bool {
+  any route: Route {
+    is_route(layout, working, route.parts, day) and route.parts.last() == part
+  }
+}
+
+spec fn leads_to(layout: Layout, from: Int, to: Int) -> Bool {
+  0 <= from < layout.neighbors.size and any next in layout.neighbors[from] { next == to }
+}
+
+pub spec fn is_on(days_by_part: [Days], part: Int, day: Int) -> Bool {
+  0 <= part < days_by_part.size and days_by_part[part].has(day)
+}
+
+// Returns each part's connected days, given the days on which each part itself worked.
+pub fn connected_days(layout: Layout, working: [Days]) -> List<Days> {
+  claim result.size == working.size
+  claim every part: Int, day: Int {
+    is_on(result, part, day) == has_route(layout, working, part, day)
+  }
+
+  var connected = List.filled(working.size, Days.empty())
+  for at, exchange in layout.exchanges {
+    invariant connected.size == working.size
+    invariant every part in 0..working.size {
+      connected[part]
+        == if any done in layout.exchanges[..at] { done == part } {
+          working[part]
+        } else {
+          Days.empty()
+        }
+    }
+
+    connected[exchange] = working[exchange]
+  }
+
+  proof exchanges_have_routes(layout, working)
+  _ = spread(layout, working, edit connected, layout.exchanges)
+  proof no_route_is_missed(layout, working, connected)
+  connected
+}
+
+// Passes the days of `sources` on to everything that they lead to.
+fn spread(
+  layout: Layout,
+  working: [Days],
+  edit connected: List<Days>,
+  sources: [Part],
+) -> List<Gain> {
+  spec was_right = are_routed(layout, working, old connected) and every part: Int {
+    is_passed_on(layout, working, old connected, part) or any source in sources { source == part }
+  }
+
+  claim connected.size == old connected.size
+  claim includes(connected, old connected)
+  claim if was_right { are_routed(layout, working, connected) }
+  claim if was_right {
+    every part: Int { is_passed_on(layout, working, connected, part) }
+  }
+
+  var gains = List<Gain>(), pending = Heap<Pending>()
+  for at, part in sources {
+    invariant every source in sources[..at] { is_pending(pending.items(), source) }
+
+    pending.push(Pending { part, since: Int.min_value() }, is_earlier)
+  }
+
+  while pending.pop(is_earlier) is some(next) {
+    invariant connected.size == old connected.size and includes(connected, old connected)
+    invariant if was_right { are_routed(layout, working, connected) }
+    invariant if was_right {
+      every part: Int {
+        is_passed_on(layout, working, connected, part) or is_pending(pending.items(), part)
+      }
+    }
+
+    from = next.part
+    for at, to in layout.neighbors[from] {
+      invariant connected.size == old connected.size and includes(connected, old connected)
+      invariant if was_right { are_routed(layout, working, connected) }
+      invariant if was_right {
+        every part: Int {
+          part == from
+            or is_passed_on(layout, working, connected, part)
+            or is_pending(pending.items(), part)
+        }
+      }
+
+      invariant every done in layout.neighbors[from][..at] {
+        is_offered(working, connected, from, done)
+      }
+
+      gained = connected[from].intersection(working[to]).without(connected[to])
+      since = gained.first() else continue
+      proof route_extends(layout, working, from, to)
+      before = replace(edit connected[to], connected[to].union(gained))
+      gains.push(Gain { part: to, before })
+      pending.push(Pending { part: to, since }, is_earlier)
+    }
+  }
+
+  gains
+}
+
+// A part whose neighbors haven't been offered its new days, the first of which is `since`.
+data Pending { part: Part, since: Day }
+
+// Any order gives the same answer. Taking the earliest days first means that a mesh is crossed a
+// few times, and not again for each slightly older route that turns up.
+fn is_earlier(a: Pending, b: Pending) -> Bool { a.since < b.since }
+
+// The rest is the proof. No day is given to a part without a route, and since the search only stops
+// when every part has passed its days on, no route is missed.
+
+spec fn are_routed(layout: Layout, working: [Days], connected: [Days]) -> Bool {
+  every part: Int, day: Int {
+    if is_on(connected, part, day) { has_route(layout, working, part, day) }
+  }
+}
+
+spec fn includes(more: [Days], fewer: [Days]) -> Bool {
+  every part: Int, day: Int {
+    if is_on(fewer, part, day) { is_on(more, part, day) }
+  }
+}
+
+spec fn is_offered(working: [Days], connected: [Days], from: Int, to: Int) -> Bool {
+  every day: Int {
+    if is_on(connected, from, day) and is_on(working, to, day) { is_on(connected, to, day) }
+  }
+}
+
+spec fn is_passed_on(layout: Layout, working: [Days], connected: [Days], from: Int) -> Bool {
+  every to: Int {
+    if leads_to(layout, from, to) { is_offered(working, connected, from, to) }
+  }
+}
+
+spec fn is_pending(pending: [Pending], part: Int) -> Bool {
+  any entry in pending { entry.part == part }
+}
+
+proof fn exchanges_have_routes(layout: Layout, working: [Days]) {
+  claim every exchange in layout.exchanges {
+    every day: Int {
+      if is_on(working, exchange, day) { has_route(layout, working, exchange, day) }
+    }
+  } by {
+    if is_on(working, exchange, day) {
+      route_counts(layout, working, Route { parts: [exchange] }, exchange, day)
+    }
+  }
+}
+
+proof fn route_extends(layout: Layout, working: [Days], from: Int, to: Int) {
+  require leads_to(layout, from, to)
+  claim every day: Int {
+    if has_route(layout, working, from, day) and is_on(working, to, day) {
+      has_route(layout, working, to, day)
+    }
+  }
+
+  prove every route: Route, day: Int {
+    if is_route(layout, working, route.parts, day)
+        and route.parts.last() == from
+        and is_on(working, to, day) {
+      has_route(layout, working, to, day)
+    }
+  } by {
+    route_counts(layout, working, Route { parts: route.parts + [to] }, to, day)
+  }
+}
+
+proof fn route_counts(layout: Layout, working: [Days], route: Route, part: Int, day: Int) {
+  require is_route(layout, working, route.parts, day) and route.parts.last() == part
+  claim has_route(layout, working, part, day)
+}
+
+proof fn no_route_is_missed(layout: Layout, working: [Days], connected: [Days]) {
+  require every part: Int { is_passed_on(layout, working, connected, part) }
+  require every exchange in layout.exchanges {
+    every day: Int {
+      if is_on(working, exchange, day) { is_on(connected, exchange, day) }
+    }
+  }
+
+  claim every part: Int, day: Int {
+    if has_route(layout, working, part, day) { is_on(connected, part, day) }
+  }
+
+  prove every route: Route, day: Int {
+    if is_route(layout, working, route.parts, day) {
+      is_on(connected, route.parts[route.parts.size - 1], day)
+    }
+  } by {
+    route_is_followed(layout, working, connected, route.parts, day, route.parts.size - 1)
+  }
+}
+
+proof fn route_is_followed(
+  layout: Layout,
+  working: [Days],
+  connected: [Days],
+  route: [Int],
+  day: Int,
+  step: Int,
+) {
+  require is_route(layout, working, route, day) and 0 <= step < route.size
+  require every part: Int { is_passed_on(layout, working, connected, part) }
+  require every exchange in layout.exchanges {
+    if is_on(working, exchange, day) { is_on(connected, exchange, day) }
+  }
+
+  claim is_on(connected, route[step], day)
+
+  if step > 0 {
+    route_is_followed(layout, working, connected, route, day, step - 1)
+  }
+}
