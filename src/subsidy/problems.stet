@@ -1,0 +1,16 @@
+// The reasons why a case can't be recalculated. Each names the record to correct.
+
+pub type Problem =
+  | repeated(kind: Text, id: Text)
+  | unknown(record: Text, kind: Text, id: Text)
+  | link_to_itself(link: Text)
+
+pub Problem is Shown {
+  fn text(self) -> Text {
+    match self {
+      :repeated(kind, id) => "more than one {kind} is called {id}"
+      :unknown(record, kind, id) => "{record}: there is no {kind} called {id}"
+      :link_to_itself(link) => "link {link}: both of its ends are the same"
+    }
+  }
+}

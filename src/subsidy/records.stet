@@ -1,0 +1,28 @@
+// What the officers supply. Anything that's dated after `as_of` hasn't happened yet.
+import json { Json }
+import time { Date }
+
+pub type Id = Text where not it.is_blank(), "can't be blank"
+
+pub data Case { as_of: Date, map: NetworkMap }
+
+pub Case is Json
+
+// Exchanges, junctions, villages and links all need different ids.
+pub data NetworkMap {
+  exchanges: List<Id>,
+  junctions: List<Id> = [],
+  districts: List<District>,
+  links: List<Link>,
+}
+
+pub data District { name: Id, villages: List<Village> }
+
+// `accepted` is the day from which the village's own connection counts, if it has been accepted.
+pub data Village { id: Id, accepted: Date? = none }
+
+// A link carries traffic both ways, from the day that it's accepted.
+pub data Link { id: Id, ends: [Id; 2], accepted: Date? = none }
+
+// A misspelled field is refused, since skipping one could change what a builder owes.
+pub fn Case.from_json(source: [u8]) -> Case { json.decode_strict<Case>(source) }

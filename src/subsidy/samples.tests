@@ -1,0 +1,42 @@
+// A small case for tests to change. Everything in it is accepted on 1 January 2026.
+//
+//   X --xa-- A --ab-- B --bc-- C        A, B and C are in North.
+//   X --xd-- D --de-- E --ex-- X        D and E are in South, on a ring.
+import time { Date }
+import ./records { Case, District, Link, NetworkMap, Village }
+import ./report { Report }
+
+// Reads a day of 2026, such as "03-15".
+pub fn on(day: Str) -> Date { Date.read("2026-{day}") else panic("a test's date is valid") }
+
+pub fn link(id: Str, from: Str, to: Str, accepted: Date? = on("01-01")) -> Link {
+  Link { id, ends: [from, to], accepted }
+}
+
+fn district(name: Str, ids: [Str]) -> District {
+  District { name, villages: ids.map(id => Village { id, accepted: on("01-01") }) }
+}
+
+pub fn sample_case() -> Case {
+  map = NetworkMap {
+    exchanges: ["X"],
+    districts: [district("North", ["A", "B", "C"]), district("South", ["D", "E"])],
+    links: [
+      link("xa", "X", "A"),
+      link("ab", "A", "B"),
+      link("bc", "B", "C"),
+      link("xd", "X", "D"),
+      link("de", "D", "E"),
+      link("ex", "E", "X"),
+    ],
+  }
+
+  Case { as_of: on("12-31"), map }
+}
+
+// When a village was connected, as in "01-01..03-31 06-01..12-31".
+pub fn connected(report: Report, id: Str) -> Text {
+  village = report.villages.first_where(village => village.id == id) else panic("no such village")
+  periods = village.connected.map(period => "{period.from}..{period.through}")
+  periods.join(" ").replace("2026-", "")
+}
