@@ -3,7 +3,8 @@ import server/scenarios { CommandResult, run_command }
 
 const one_village = `{"as_of": "2026-12-31", "map": {"exchanges": ["X"],`
   + `"districts": [{"name": "North", "villages": [{"id": "A", "accepted": "2026-02-01"}]}],`
-  + `"links": [{"id": "xa", "ends": ["X", "A"], "accepted": "2026-01-01"}]}}`
+  + `"links": [{"id": "xa", "ends": ["X", "A"], "accepted": "2026-01-01"}]},`
+  + `"terms": {"repair_days": 30}, "findings": []}`
 
 fn with_tool(scene: fn()) {
   scenarios.run(main, autostart: false, files: [("case.json", one_village)], scene)
@@ -31,5 +32,18 @@ test "bad input is refused with its reason" with scenarios {
     expect misspelled.exit_code == 1 and misspelled.stderr.contains("Did you mean accepted?")
     bad_date = run_command("", input: one_village.replace("02-01", "02-30"))
     expect bad_date.exit_code == 1 and bad_date.stderr.contains("villages[0].accepted")
+  })
+}
+
+test "a finding's dates have to be in order" with scenarios {
+  with_tool(() => {
+    (dates, message) = each(
+      (`"found": "2026-03-01"`, "failed_from is after found"),
+      (`"found": "2026-06-01", "repaired": "2026-03-01"`, "failed_from is after repaired"),
+    )
+    findings =
+      `"findings": [{"id": "F", "rejects": "xa", "failed_from": "2026-03-02", ` + dates + "}]"
+    run = run_command("", input: one_village.replace(`"findings": []`, findings))
+    expect run.exit_code == 1 and run.stderr.contains(message)
   })
 }

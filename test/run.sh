@@ -18,7 +18,8 @@ expect_text() {
   grep -qF -- "$2" "$1" || { echo "expected '$2' in $1, but got: $(cat "$1")"; exit 1; }
 }
 
-echo '{"as_of": "2026-12-31", "map": {"exchanges": [], "districts": [], "links": []}}' > empty.json
+echo '{"as_of": "2026-12-31", "map": {"exchanges": [], "districts": [], "links": []},
+  "terms": {"repair_days": 0}, "findings": []}' > empty.json
 expect_exit 0 "$PROGRAM" empty.json
 expect_text out 2026-12-31
 

@@ -36,7 +36,13 @@ pub fn Network.of(map: NetworkMap, as_of: Date) -> Network {
   network
 }
 
-pub fn Network.part_called(self, id: Str) -> Part? { @parts_by_id.get(id) }
+fn Network.part_called(self, id: Str) -> Part? { @parts_by_id.get(id) }
+
+// An audit can reject a link or a village's connection.
+pub fn Network.rejectable_called(self, id: Str) -> Part? {
+  part = try @part_called(id)
+  if @kinds[part] is :link | :village(_) { part } else { none }
+}
 
 // The days from `first` through `as_of`. There are none without a first day.
 pub fn days_since(first: Date?, as_of: Date) -> Days {

@@ -4,6 +4,7 @@ pub type Problem =
   | repeated(kind: Text, id: Text)
   | unknown(record: Text, kind: Text, id: Text)
   | link_to_itself(link: Text)
+  | period_too_long(finding: Text)
 
 pub Problem is Shown {
   fn text(self) -> Text {
@@ -11,6 +12,15 @@ pub Problem is Shown {
       :repeated(kind, id) => "more than one {kind} is called {id}"
       :unknown(record, kind, id) => "{record}: there is no {kind} called {id}"
       :link_to_itself(link) => "link {link}: both of its ends are the same"
+      :period_too_long(finding) => "finding {finding}: its repair period ends after the year 9999"
     }
+  }
+}
+
+pub fn refuse_repeats(kind: Str, ids: [Str]) {
+  var seen = Set<Text>()
+  for id in ids {
+    if seen.has(id) { fail Problem.repeated(kind, id) }
+    seen.add(id)
   }
 }

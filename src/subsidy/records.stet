@@ -4,7 +4,7 @@ import time { Date }
 
 pub type Id = Text where not it.is_blank(), "can't be blank"
 
-pub data Case { as_of: Date, map: NetworkMap }
+pub data Case { as_of: Date, map: NetworkMap, terms: Terms, findings: List<Finding> }
 
 pub Case is Json
 
@@ -23,6 +23,26 @@ pub data Village { id: Id, accepted: Date? = none }
 
 // A link carries traffic both ways, from the day that it's accepted.
 pub data Link { id: Id, ends: [Id; 2], accepted: Date? = none }
+
+// A repair is in time up to `repair_days` after its finding.
+pub data Terms { repair_days: DayCount }
+
+pub type DayCount = Int where it >= 0
+
+// Without `failed_from`, the audit found that it never worked.
+pub data Finding {
+  id: Id,
+  rejects: Id,  // a link, or a village's connection
+  found: Date,
+  failed_from: Date? = none,
+  repaired: Date? = none,
+}
+  where is_in_order(failed_from, found), "failed_from is after found",
+    is_in_order(failed_from, repaired), "failed_from is after repaired"
+
+fn is_in_order(earlier: Date?, later: Date?) -> Bool {
+  not (earlier is some(first) and later is some(second) and first > second)
+}
 
 // A misspelled field is refused, since skipping one could change what a builder owes.
 pub fn Case.from_json(source: [u8]) -> Case { json.decode_strict<Case>(source) }

@@ -2,10 +2,13 @@
 import json { Json }
 import time { Date }
 import ./days { Days }
+import ./faults
 
-pub data Report { as_of: Date, villages: List<VillageResult> }
+pub data Report { as_of: Date, findings: List<FindingResult>, villages: List<VillageResult> }
 
 pub Report is Json
+
+pub data FindingResult { id: Text, rejects: Text, status: faults.Status, repair_by: Date }
 
 pub data VillageResult {
   id: Text,

@@ -3,7 +3,7 @@
 //   X --xa-- A --ab-- B --bc-- C        A, B and C are in North.
 //   X --xd-- D --de-- E --ex-- X        D and E are in South, on a ring.
 import time { Date }
-import ./records { Case, District, Link, NetworkMap, Village }
+import ./records { Case, District, Finding, Link, NetworkMap, Terms, Village }
 import ./report { Report }
 
 // Reads a day of 2026, such as "03-15".
@@ -31,7 +31,12 @@ pub fn sample_case() -> Case {
     ],
   }
 
-  Case { as_of: on("12-31"), map }
+  Case { as_of: on("12-31"), map, terms: Terms { repair_days: 30 }, findings: [] }
+}
+
+// A finding from an audit on 1 June.
+pub fn finding(rejects: Str, failed_from: Date? = none, repaired: Date? = none) -> Finding {
+  Finding { id: "F-{rejects}", rejects, found: on("06-01"), failed_from, repaired }
 }
 
 // When a village was connected, as in "01-01..03-31 06-01..12-31".

@@ -1,0 +1,95 @@
+// What audit findings mean: which days a link or a village's connection lost, and whether that
+// counts against milestones.
+import time { Date }
+import ./days { Days }
+import ./network { Network, days_since, earliest_date }
+import ./problems { Problem }
+import ./records { Finding }
+import ./routes { Part, has_route, is_on }
+
+pub table Status   | is_outstanding: Bool | delays_milestones: Bool {
+  not_found_yet    | false                | false
+  repaired_in_time | false                | false
+  repaired_late    | false                | true
+  awaiting_repair  | true                 | true  // A repair would still be in time.
+  overdue          | true                 | true
+}
+
+// `days` are those on which the part didn't work, and `repair_by` is the last day that's in time.
+pub data Fault { id: Text, part: Part, days: Days, repair_by: Date, status: Status }
+
+pub fn faults_of(
+  findings: [Finding],
+  network: Network,
+  repair_days: Int,
+  as_of: Date,
+) -> List<Fault> {
+  problems.refuse_repeats("finding", findings.map(finding => finding.id[..]))
+  findings.map(finding => fault_of(finding, network, repair_days, as_of))
+}
+
+fn fault_of(finding: Finding, network: Network, repair_days: Int, as_of: Date) -> Fault {
+  // Of the findings made so far, just those repaired within the period leave milestones alone.
+  claim if succeeds and finding.found <= as_of {
+    result.status.delays_milestones
+      != (finding.repaired is some(repaired) and repaired <= as_of and repaired <= result.repair_by)
+  }
+
+  claim if succeeds {
+    result.repair_by.day_number() == finding.found.day_number() + repair_days
+  }
+
+  part = network.rejectable_called(finding.rejects)
+    else fail Problem.unknown("finding {finding.id}", "link or village", finding.rejects)
+  repair_by = finding.found.plus_days(repair_days) else fail Problem.period_too_long(finding.id)
+  status = status_of(finding, repair_by, as_of)
+  Fault { id: finding.id, part, days: days_lost(finding, as_of), repair_by, status }
+}
+
+fn status_of(finding: Finding, repair_by: Date, as_of: Date) -> Status {
+  if finding.found > as_of { return :not_found_yet }
+  if finding.repaired is some(repaired) and repaired <= as_of {
+    return if repaired <= repair_by { :repaired_in_time } else { :repaired_late }
+  }
+
+  if as_of <= repair_by { :awaiting_repair } else { :overdue }
+}
+
+// The part works again on the day of its repair.
+fn days_lost(finding: Finding, as_of: Date) -> Days {
+  claim every day: Int {
+    result.has(day)
+      == (finding.found <= as_of
+        and (finding.failed_from else earliest_date).day_number() <= day <= as_of.day_number()
+        and not (finding.repaired is some(repaired) and repaired.day_number() <= day))
+  }
+
+  if finding.found > as_of { return Days.empty() }
+  broken = days_since(finding.failed_from else earliest_date, as_of)
+  broken.without(days_since(finding.repaired, as_of))
+}
+
+// The days on which each part was accepted, and none of these faults affected it.
+pub fn working_days(accepted: [Days], faults: [Fault]) -> List<Days> {
+  claim result.size == accepted.size
+  claim every part: Int, day: Int {
+    is_on(result, part, day) == (is_on(accepted, part, day) and not is_faulty(faults, part, day))
+  }
+
+  var working = copy accepted
+  for at, fault in faults {
+    invariant working.size == accepted.size
+    invariant every part: Int, day: Int {
+      is_on(working, part, day)
+        == (is_on(accepted, part, day) and not is_faulty(faults[..at], part, day))
+    }
+
+    working[fault.part] = working[fault.part].without(fault.days)
+  }
+
+  working
+}
+
+spec fn is_faulty(faults: [Fault], part: Int, day: Int) -> Bool {
+  any fault in faults { fault.part == part and fault.days.has(day) }
+}

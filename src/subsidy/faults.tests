@@ -1,0 +1,61 @@
+import ./audit { recalculate }
+import ./records { Case }
+import ./samples { connected, finding, on, sample_case }
+
+fn with_findings(findings: [Finding]) -> Case { Case { ..sample_case(), findings: copy findings } }
+
+test "a rejected link or connection cuts off what's beyond it until its repair" {
+  report = recalculate(with_findings([finding(each("ab", "B"), repaired: on("07-01"))]))
+  expect connected(report, "A") == "01-01..12-31"
+  expect connected(report, "B") == "07-01..12-31"
+  expect connected(report, "C") == "07-01..12-31"
+}
+
+test "a ring only fails while both of its sides are cut" {
+  report = recalculate(with_findings([
+    finding("xd", failed_from: on("03-01"), repaired: on("08-01")),
+    finding("ex", failed_from: on("05-01")),
+  ]))
+  expect connected(report, "D") == "01-01..04-30 08-01..12-31"
+  expect connected(report, "E") == "01-01..04-30 08-01..12-31"
+}
+
+test "a link with two findings needs both repaired" {
+  second = Finding { ..finding("bc", repaired: on("09-01")), id: "again" }
+  report = recalculate(with_findings([second, finding("bc", repaired: on("07-01"))]))
+  expect connected(report, "C") == "09-01..12-31"
+}
+
+fn status(repaired: Date?, as_of: Str) -> Status {
+  case = Case { ..with_findings([finding("ab", repaired: repaired)]), as_of: on(as_of) }
+  recalculate(case).findings[0].status
+}
+
+test "the 30 days from a finding on 1 June end with 1 July" {
+  expect status(on("07-01"), "12-31") == :repaired_in_time
+  expect status(on("07-02"), "12-31") == :repaired_late
+  expect status(on("05-01"), "12-31") == :repaired_in_time
+  expect status(none, "07-01") == :awaiting_repair
+  expect status(none, "07-02") == :overdue
+}
+
+test "findings and repairs after the report's date haven't happened" {
+  expect status(on("06-20"), "06-19") == :awaiting_repair
+  expect status(on("06-20"), "06-20") == :repaired_in_time
+  expect status(none, "05-31") == :not_found_yet
+
+  case = Case { ..with_findings([finding("ab")]), as_of: on("05-31") }
+  expect connected(recalculate(case), "C") == "01-01..05-31"
+}
+
+test "a finding has to name a link or a village, once" {
+  rejects = each("X", "nowhere")
+  expect recalculate(with_findings([finding(rejects)])) fails :unknown(_, "link or village", _)
+  expect recalculate(with_findings([finding("ab"), finding("ab")])) fails :repeated("finding", _)
+}
+
+test "a repair period can't run past the calendar" {
+  var case = with_findings([finding("ab")])
+  case.terms.repair_days = each(3_000_000, Int.max_value())
+  expect recalculate(case) fails :period_too_long("F-ab")
+}
