@@ -48,7 +48,25 @@ pub fn Days.is_empty(self) -> Bool { @edges.is_empty() }
 
 // The runs of consecutive days, in order.
 pub fn Days.spans(self) -> List<Span> {
-  List.filled_by(@edges.size / 2, run => Span { start: @edges[2 * run], end: @edges[2 * run + 1] })
+  claim every span in result { span.start < span.end }
+  claim every day: Int {
+    result.count(span => span.start <= day < span.end) == Int(@has(day))
+  }
+
+  var spans = List<Span>()
+  for run in 0..@edges.size / 2 {
+    invariant every span in spans { span.start < span.end }
+    invariant every day: Int {
+      spans.count(span => span.start <= day < span.end) == Int(is_inside(@edges[..2 * run], day))
+    }
+
+    spans.push(Span { start: @edges[2 * run], end: @edges[2 * run + 1] })
+    proof extend_with(@edges[..2 * run], @edges[..2 * run + 1], @edges[2 * run])
+    proof extend_with(@edges[..2 * run + 1], @edges[..2 * run + 2], @edges[2 * run + 1])
+    proof extend_with(@edges[..2 * run], @edges[..2 * run], @edges[2 * run])
+  }
+
+  spans
 }
 
 pub fn Days.count(self) -> Int { @spans().sum(span => span.end - span.start) }

@@ -1,0 +1,117 @@
+// How many of a district's villages were connected on each day.
+import ./days { Day, Days }
+import ./routes { Part, is_on }
+
+// From `day` on, the count is higher by `step`.
+data Change { day: Day, step: Int }
+
+pub type Coverage { changes: List<Change> }
+  claim every later in 0..@changes.size {
+    every earlier in 0..later { @changes[earlier].day < @changes[later].day }
+  }
+
+spec fn total_by(changes: [Change], day: Int) -> Int {
+  changes.sum(change => if change.day <= day { change.step } else { 0 })
+}
+
+pub spec fn Coverage.count_on(self, day: Int) -> Int { total_by(@changes, day) }
+
+// `connected` has the days of every part of the network, and `villages` picks the district's.
+pub fn Coverage.of(villages: [Part], connected: [Days]) -> Coverage {
+  claim every day: Int {
+    result.count_on(day) == villages.count(village => is_on(connected, village, day))
+  }
+
+  var coverage = Coverage { changes: [] }
+  for at, village in villages {
+    invariant every day: Int {
+      coverage.count_on(day) == villages[..at].count(each => is_on(connected, each, day))
+    }
+
+    coverage.add(connected[village], 1)
+  }
+
+  coverage
+}
+
+// The first day on which at least `needed` villages were connected at once.
+pub fn Coverage.first_day_with(self, needed: Int) -> Day? {
+  require needed > 0
+  claim if result is some(first) { @count_on(first) >= needed }
+  claim every day: Int {
+    if @count_on(day) >= needed { result is some(first) and first <= day }
+  }
+
+  var count = 0
+  for at, change in @changes {
+    invariant count == @changes[..at].sum(each => each.step) and count < needed
+    invariant every day: Int { total_by(@changes[..at], day) < needed }
+
+    count += change.step
+    proof all_apply(@changes[..at + 1], change.day)
+    proof later_ones_wait(@changes, at)
+    proof later_ones_wait(@changes, at + 1)
+    proof later_ones_wait(@changes[..at + 1], at)
+    if count >= needed { return change.day }
+  }
+
+  none
+}
+
+// The most villages that were connected at once, on any day up to and including `last`.
+pub fn Coverage.peak_through(self, last: Day) -> Int {
+  var count = 0, peak = 0
+  for change in @changes {
+    if change.day > last { break }
+    count += change.step
+    peak = max(peak, count)
+  }
+
+  peak
+}
+
+fn Coverage.add(edit self, days: Days, step: Int) {
+  claim every day: Int {
+    @count_on(day) == (old self).count_on(day) + if days.has(day) { step } else { 0 }
+  }
+
+  spans = days.spans()
+  for at, span in spans {
+    invariant every day: Int {
+      @count_on(day)
+        == (old self).count_on(day) + step * spans[..at].count(each => each.start <= day < each.end)
+    }
+
+    @shift_from(span.start, step)
+    @shift_from(span.end, -step)
+  }
+}
+
+fn Coverage.shift_from(edit self, first: Day, step: Int) {
+  claim every day: Int {
+    @count_on(day) == (old self).count_on(day) + if first <= day { step } else { 0 }
+  }
+
+  at = @changes.partition_point(change => change.day < first)
+  if at < @changes.size and @changes[at].day == first {
+    @changes[at].step += step
+  } else {
+    @changes.insert(at, Change { day: first, step })
+  }
+}
+
+proof fn all_apply(changes: [Change], first: Int) {
+  require every change in changes { change.day <= first }
+  claim every day: Int {
+    if first <= day { total_by(changes, day) == changes.sum(change => change.step) }
+  }
+}
+
+proof fn later_ones_wait(changes: [Change], at: Int) {
+  require 0 <= at <= changes.size
+  claim every day: Int {
+    if every change in changes[at..] { day < change.day } {
+      total_by(changes, day) == total_by(changes[..at], day)
+    }
+  }
+}

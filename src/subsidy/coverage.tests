@@ -1,0 +1,11 @@
+test "villages only count together while they're connected together" {
+  connected = [Days.between(1, 5), Days.between(5, 9), Days.between(7, 20), Days.between(0, 20)]
+  coverage = Coverage.of([0, 1, 2], connected)
+  expect coverage.first_day_with(1) == 1
+  expect coverage.first_day_with(2) == 7
+  expect coverage.first_day_with(3) is none
+  expect coverage.peak_through(0) == 0
+  expect coverage.peak_through(6) == 1
+  expect coverage.peak_through(7) == 2
+  expect coverage.peak_through(30) == 2
+}
