@@ -4,7 +4,7 @@ import server/scenarios { CommandResult, run_command }
 const one_village = `{"as_of": "2026-12-31", "map": {"exchanges": ["X"],`
   + `"districts": [{"name": "North", "villages": [{"id": "A", "accepted": "2026-02-01"}]}],`
   + `"links": [{"id": "xa", "ends": ["X", "A"], "accepted": "2026-01-01"}]},`
-  + `"terms": {"repair_days": 30}, "findings": []}`
+  + `"terms": {"repair_days": 30, "milestones": []}, "payments": {}, "findings": []}`
 
 fn with_tool(scene: fn()) {
   scenarios.run(main, autostart: false, files: [("case.json", one_village)], scene)

@@ -19,7 +19,7 @@ expect_text() {
 }
 
 echo '{"as_of": "2026-12-31", "map": {"exchanges": [], "districts": [], "links": []},
-  "terms": {"repair_days": 0}, "findings": []}' > empty.json
+  "terms": {"repair_days": 0, "milestones": []}, "payments": {}, "findings": []}' > empty.json
 expect_exit 0 "$PROGRAM" empty.json
 expect_text out 2026-12-31
 

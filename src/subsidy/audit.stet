@@ -1,29 +1,91 @@
 // The library's entry point: `recalculate` turns a Case into a Report. It uses no files or clock.
-import ./faults { faults_of, working_days }
+import ./coverage { Coverage }
+import ./days { Days }
+import ./faults { Fault, faults_of, working_days }
+import ./milestones { Milestone, milestones_of }
 import ./network { Network }
+import ./payments
 import ./records { Case }
-import ./report { FindingResult, Report, VillageResult, periods_of }
+import ./report { FindingResult, MilestoneResult, Report, Totals, VillageResult, periods_of }
 import ./routes
 
 // Fails with a Problem if the records contradict each other.
 pub fn recalculate(case: Case) -> Report uses nothing {
+  payments.validate(case.payments)
   network = Network.of(case.map, case.as_of)
   faults = faults_of(case.findings, network, case.terms.repair_days, case.as_of)
-  connected = routes.connected_days(network.layout, working_days(network.accepted, faults))
-  findings = faults.map(fault => FindingResult {
+  milestones = milestones_of(case.terms.milestones, case.payments.milestones, network, case.as_of)
+
+  // There are three histories: what the map says, what truly happened, and what counts towards
+  // milestones, in which a fault that was repaired in time never happened.
+  on_paper = connected_despite([], network)
+  actual = connected_despite(faults, network)
+  credited = connected_despite(faults.filter(fault => fault.status.delays_milestones), network)
+
+  original_coverage = coverage_by_district(network, on_paper)
+  credited_coverage = coverage_by_district(network, credited)
+  results = milestones.map(milestone => {
+    retest(milestone, original_coverage[milestone.district], credited_coverage[milestone.district])
+  })
+
+  totals = Totals {
+    paid: results.sum(each => each.paid),
+    owed: results.sum(each => each.clawback),
+    owed_without_findings: milestones.sum(milestone => {
+      milestone.clawback(milestone.outcome(original_coverage[milestone.district]))
+    }),
+  }
+
+  Report {
+    as_of: case.as_of,
+    totals,
+    milestones: results,
+    findings: faults.map(fault => finding_result(fault, network)),
+    villages: village_results(network, actual),
+    later_payments: payments.made_after(case.payments, case.as_of),
+  }
+}
+
+fn connected_despite(faults: [Fault], network: Network) -> List<Days> {
+  routes.connected_days(network.layout, working_days(network.accepted, faults))
+}
+
+fn coverage_by_district(network: Network, connected: [Days]) -> List<Coverage> {
+  network.districts.map(district => Coverage.of(district.villages, connected))
+}
+
+fn retest(milestone: Milestone, original: Coverage, credited: Coverage) -> MilestoneResult {
+  outcome = milestone.outcome(credited)
+  MilestoneResult {
+    id: milestone.terms.id,
+    district: milestone.terms.district,
+    due: milestone.terms.due,
+    villages_needed: milestone.needed,
+    connected_by_due: credited.peak_through(milestone.terms.due.day_number()),
+    originally_reached: milestone.reached(original),
+    reached: milestone.reached(credited),
+    outcome,
+    paid: milestone.paid,
+    earned: milestone.earned(outcome),
+    clawback: milestone.clawback(outcome),
+  }
+}
+
+fn finding_result(fault: Fault, network: Network) -> FindingResult {
+  FindingResult {
     id: fault.id,
     rejects: network.ids[fault.part],
     status: fault.status,
     repair_by: fault.repair_by,
-  })
+  }
+}
 
-  villages = network.districts.flat_map(district => district.villages.map(village => {
+fn village_results(network: Network, actual: [Days]) -> List<VillageResult> {
+  network.districts.flat_map(district => district.villages.map(village => {
     VillageResult {
       id: network.ids[village],
       district: district.name,
-      connected: periods_of(connected[village]),
+      connected: periods_of(actual[village]),
     }
   }))
-
-  Report { as_of: case.as_of, findings, villages }
 }

@@ -38,6 +38,8 @@ pub fn Network.of(map: NetworkMap, as_of: Date) -> Network {
 
 fn Network.part_called(self, id: Str) -> Part? { @parts_by_id.get(id) }
 
+pub fn Network.district_called(self, name: Str) -> Size? { @districts_by_name.get(name) }
+
 // An audit can reject a link or a village's connection.
 pub fn Network.rejectable_called(self, id: Str) -> Part? {
   part = try @part_called(id)

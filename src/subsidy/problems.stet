@@ -5,6 +5,8 @@ pub type Problem =
   | unknown(record: Text, kind: Text, id: Text)
   | link_to_itself(link: Text)
   | period_too_long(finding: Text)
+  | too_few_villages(milestone: Text, village_count: Int)
+  | total_too_large(payment: Text)
 
 pub Problem is Shown {
   fn text(self) -> Text {
@@ -13,6 +15,8 @@ pub Problem is Shown {
       :unknown(record, kind, id) => "{record}: there is no {kind} called {id}"
       :link_to_itself(link) => "link {link}: both of its ends are the same"
       :period_too_long(finding) => "finding {finding}: its repair period ends after the year 9999"
+      :too_few_villages(milestone, village_count) => "milestone {milestone}: its district has only {village_count.with_noun("village", "villages")}"
+      :total_too_large(payment) => "payment {payment}: the total paid is too large to add up"
     }
   }
 }

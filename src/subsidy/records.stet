@@ -1,10 +1,17 @@
 // What the officers supply. Anything that's dated after `as_of` hasn't happened yet.
 import json { Json }
 import time { Date }
+import ./money { Amount }
 
 pub type Id = Text where not it.is_blank(), "can't be blank"
 
-pub data Case { as_of: Date, map: NetworkMap, terms: Terms, findings: List<Finding> }
+pub data Case {
+  as_of: Date,
+  map: NetworkMap,
+  terms: Terms,
+  payments: Payments,
+  findings: List<Finding>,
+}
 
 pub Case is Json
 
@@ -25,9 +32,27 @@ pub data Village { id: Id, accepted: Date? = none }
 pub data Link { id: Id, ends: [Id; 2], accepted: Date? = none }
 
 // A repair is in time up to `repair_days` after its finding.
-pub data Terms { repair_days: DayCount }
+pub data Terms { repair_days: DayCount, milestones: List<MilestoneTerms> }
 
 pub type DayCount = Int where it >= 0
+
+// Meeting the target by `due` earns `amount`, and meeting it after that earns `late_amount`.
+pub data MilestoneTerms {
+  id: Id,
+  district: Id,
+  target: Target,
+  due: Date,
+  amount: Amount,
+  late_amount: Amount = 0,
+} where late_amount <= amount, "late_amount is more than amount"
+
+// How many of the district's villages have to be connected at once.
+pub type Target = villages(VillageCount) | percent(Percent)
+pub type VillageCount = Int where it >= 1
+pub type Percent = Decimal(2) where 0 < it <= 100
+
+pub data Payments { milestones: List<MilestonePayment> = [] }
+pub data MilestonePayment { id: Id, milestone: Id, paid_on: Date, amount: Amount }
 
 // Without `failed_from`, the audit found that it never worked.
 pub data Finding {

@@ -3,10 +3,39 @@ import json { Json }
 import time { Date }
 import ./days { Days }
 import ./faults
+import ./milestones { Outcome }
+import ./money { Rupees }
 
-pub data Report { as_of: Date, findings: List<FindingResult>, villages: List<VillageResult> }
+pub data Report {
+  as_of: Date,
+  totals: Totals,
+  milestones: List<MilestoneResult>,
+  findings: List<FindingResult>,
+  villages: List<VillageResult>,
+  later_payments: List<Text>,  // left out, since they were made after `as_of`
+}
 
 pub Report is Json
+
+pub data Totals {
+  paid: Rupees,
+  owed: Rupees,
+  owed_without_findings: Rupees,  // the part of `owed` that the map itself doesn't support
+}
+
+pub data MilestoneResult {
+  id: Text,
+  district: Text,
+  due: Date,
+  villages_needed: Int,
+  connected_by_due: Int,      // the most that counted at once
+  originally_reached: Date?,  // by the map alone
+  reached: Date?,
+  outcome: Outcome,
+  paid: Rupees,
+  earned: Rupees,
+  clawback: Rupees,
+}
 
 pub data FindingResult { id: Text, rejects: Text, status: faults.Status, repair_by: Date }
 

@@ -2,8 +2,14 @@
 //
 //   X --xa-- A --ab-- B --bc-- C        A, B and C are in North.
 //   X --xd-- D --de-- E --ex-- X        D and E are in South, on a ring.
+//
+// Each district was paid 1,000 for connecting all of its villages by 31 March. Late, that
+// earns 600.
 import time { Date }
-import ./records { Case, District, Finding, Link, NetworkMap, Terms, Village }
+import ./records {
+  Case, District, Finding, Link, MilestonePayment, MilestoneTerms, NetworkMap, Payments, Target,
+  Terms, Village,
+}
 import ./report { Report }
 
 // Reads a day of 2026, such as "03-15".
@@ -15,6 +21,17 @@ pub fn link(id: Str, from: Str, to: Str, accepted: Date? = on("01-01")) -> Link 
 
 fn district(name: Str, ids: [Str]) -> District {
   District { name, villages: ids.map(id => Village { id, accepted: on("01-01") }) }
+}
+
+fn milestone(id: Str, district_name: Str, target: Target) -> MilestoneTerms {
+  MilestoneTerms {
+    id,
+    district: district_name,
+    target,
+    due: on("03-31"),
+    amount: 1000,
+    late_amount: 600,
+  }
 }
 
 pub fn sample_case() -> Case {
@@ -31,7 +48,19 @@ pub fn sample_case() -> Case {
     ],
   }
 
-  Case { as_of: on("12-31"), map, terms: Terms { repair_days: 30 }, findings: [] }
+  terms = Terms {
+    repair_days: 30,
+    milestones: [
+      milestone("north", "North", :villages(3)),
+      milestone("south", "South", :percent(100)),
+    ],
+  }
+
+  paid = terms.milestones.map(each => {
+    MilestonePayment { id: "P-{each.id}", milestone: each.id, paid_on: on("04-15"), amount: 1000 }
+  })
+
+  Case { as_of: on("12-31"), map, terms, payments: Payments { milestones: paid }, findings: [] }
 }
 
 // A finding from an audit on 1 June.
