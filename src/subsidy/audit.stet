@@ -1,13 +1,18 @@
 // The library's entry point: `recalculate` turns a Case into a Report. It uses no files or clock.
+import time { Date }
 import ./coverage { Coverage }
 import ./days { Days }
 import ./faults { Fault, faults_of, working_days }
 import ./milestones { Milestone, milestones_of }
+import ./money { Rupees }
 import ./network { Network }
 import ./payments
 import ./records { Case }
-import ./report { FindingResult, MilestoneResult, Report, Totals, VillageResult, periods_of }
+import ./report {
+  FindingResult, MilestoneResult, Report, Totals, UpkeepResult, VillageResult, periods_of,
+}
 import ./routes
+import ./upkeep { Upkeep, loss_on, upkeep_of }
 
 // Fails with a Problem if the records contradict each other.
 pub fn recalculate(case: Case) -> Report uses nothing {
@@ -15,6 +20,7 @@ pub fn recalculate(case: Case) -> Report uses nothing {
   network = Network.of(case.map, case.as_of)
   faults = faults_of(case.findings, network, case.terms.repair_days, case.as_of)
   milestones = milestones_of(case.terms.milestones, case.payments.milestones, network, case.as_of)
+  upkeep = upkeep_of(case.payments.upkeep, network, case.as_of)
 
   // There are three histories: what the map says, what truly happened, and what counts towards
   // milestones, in which a fault that was repaired in time never happened.
@@ -28,18 +34,23 @@ pub fn recalculate(case: Case) -> Report uses nothing {
     retest(milestone, original_coverage[milestone.district], credited_coverage[milestone.district])
   })
 
+  losses = upkeep_losses(upkeep, actual, case.as_of)
+  milestone_clawback = results.sum(each => each.clawback)
+  upkeep_lost = losses.sum(each => each.lost)
   totals = Totals {
-    paid: results.sum(each => each.paid),
-    owed: results.sum(each => each.clawback),
-    owed_without_findings: milestones.sum(milestone => {
-      milestone.clawback(milestone.outcome(original_coverage[milestone.district]))
-    }),
+    paid: results.sum(each => each.paid) + upkeep.sum(each => each.payment.amount),
+    milestone_clawback,
+    upkeep_lost,
+    owed: milestone_clawback + upkeep_lost,
+    owed_without_findings: total_clawback(milestones, original_coverage)
+      + upkeep_losses(upkeep, on_paper, case.as_of).sum(each => each.lost),
   }
 
   Report {
     as_of: case.as_of,
     totals,
     milestones: results,
+    upkeep: losses,
     findings: faults.map(fault => finding_result(fault, network)),
     villages: village_results(network, actual),
     later_payments: payments.made_after(case.payments, case.as_of),
@@ -69,6 +80,24 @@ fn retest(milestone: Milestone, original: Coverage, credited: Coverage) -> Miles
     earned: milestone.earned(outcome),
     clawback: milestone.clawback(outcome),
   }
+}
+
+fn total_clawback(milestones: [Milestone], by_district: [Coverage]) -> Rupees {
+  milestones.sum(each => each.clawback(each.outcome(by_district[each.district])))
+}
+
+fn upkeep_losses(upkeep: [Upkeep], connected: [Days], as_of: Date) -> List<UpkeepResult> {
+  upkeep.filter_map(each => {
+    loss = loss_on(each.payment, connected[each.village], as_of)
+    if loss.days == 0 { return none }
+    UpkeepResult {
+      payment: each.payment.id,
+      village: each.payment.village,
+      paid: each.payment.amount,
+      days_lost: loss.days,
+      lost: loss.amount,
+    }
+  })
 }
 
 fn finding_result(fault: Fault, network: Network) -> FindingResult {

@@ -69,7 +69,22 @@ pub fn Days.spans(self) -> List<Span> {
   spans
 }
 
-pub fn Days.count(self) -> Int { @spans().sum(span => span.end - span.start) }
+// How many of the days from `start` up to but not including `end` aren't in the set.
+pub fn Days.count_missing(self, start: Day, end: Day) -> Int {
+  claim result == range_list(start, end).count(day => not @has(day))
+
+  spans = @spans()
+  var missing = max(end - start, 0)
+  for at, span in spans {
+    invariant missing == range_list(start, end)
+      .sum(day => 1 - spans[..at].count(each => each.start <= day < each.end))
+
+    missing -= max(min(span.end, end) - max(span.start, start), 0)
+    proof overlap_is_counted(span, start, end)
+  }
+
+  missing
+}
 
 pub fn Days.union(self, other: Days) -> Days {
   claim every day: Int { result.has(day) == (@has(day) or other.has(day)) }
@@ -156,4 +171,9 @@ proof fn extend_with(before: [Int], after: [Int], edge: Int) {
   claim every day: Int {
     is_inside(after, day) == if day < edge { is_inside(before, day) } else { after.size % 2 == 1 }
   }
+}
+
+proof fn overlap_is_counted(span: Span, start: Int, end: Int) {
+  claim range_list(start, end).sum(day => Int(span.start <= day < span.end))
+    == max(min(span.end, end) - max(span.start, start), 0)
 }

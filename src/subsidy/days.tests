@@ -22,7 +22,8 @@ fn expect_days(days: Days, should_have: fn(Int) -> Bool) {
   }
 
   expect actual == expected
-  expect days.count() == expected.size
+  expect days.count_missing(-2, 10) == 12 - expected.size
+  expect days.count_missing(2, 5) == 3 - expected.count(day => 2 <= day < 5)
   expect days.first() == expected.first()
   expect days.is_empty() == expected.is_empty()
 }

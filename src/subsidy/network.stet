@@ -40,6 +40,11 @@ fn Network.part_called(self, id: Str) -> Part? { @parts_by_id.get(id) }
 
 pub fn Network.district_called(self, name: Str) -> Size? { @districts_by_name.get(name) }
 
+pub fn Network.village_called(self, id: Str) -> Part? {
+  part = try @part_called(id)
+  if @kinds[part] is :village(_) { part } else { none }
+}
+
 // An audit can reject a link or a village's connection.
 pub fn Network.rejectable_called(self, id: Str) -> Part? {
   part = try @part_called(id)

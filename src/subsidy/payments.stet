@@ -1,20 +1,28 @@
-// Decides which payments a recalculation covers.
+// Checks that apply to milestone and upkeep payments alike.
 import time { Date }
 import ./money { Rupees }
 import ./problems { Problem, refuse_repeats }
 import ./records { Payments }
 
+data Entry { id: Str, paid_on: Date, amount: Rupees }
+
+fn entries_of(payments: Payments) -> List<Entry> {
+  payments.milestones.map(each => Entry { id: each.id, paid_on: each.paid_on, amount: each.amount })
+    + payments.upkeep.map(each => Entry { id: each.id, paid_on: each.paid_on, amount: each.amount })
+}
+
 // A payment that was entered twice would be clawed back twice, so ids can't repeat. Every sum in a
 // report is part of the total that's checked here, so none of them can overflow.
 pub fn validate(payments: Payments) {
-  refuse_repeats("payment", payments.milestones.map(payment => payment.id[..]))
+  entries = entries_of(payments)
+  refuse_repeats("payment", entries.map(entry => entry.id))
   var total = Rupees(0)
-  for payment in payments.milestones {
-    total = total.checked_add(payment.amount) else fail Problem.total_too_large(payment.id)
+  for entry in entries {
+    total = total.checked_add(entry.amount) else fail Problem.total_too_large(entry.id)
   }
 }
 
 // The ids of the payments that a report on `as_of` leaves out.
 pub fn made_after(payments: Payments, as_of: Date) -> List<Text> {
-  payments.milestones.filter(payment => payment.paid_on > as_of).map(payment => payment.id)
+  entries_of(payments).filter(entry => entry.paid_on > as_of).map(entry => copy entry.id)
 }

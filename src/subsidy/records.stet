@@ -51,8 +51,18 @@ pub type Target = villages(VillageCount) | percent(Percent)
 pub type VillageCount = Int where it >= 1
 pub type Percent = Decimal(2) where 0 < it <= 100
 
-pub data Payments { milestones: List<MilestonePayment> = [] }
+pub data Payments { milestones: List<MilestonePayment> = [], upkeep: List<UpkeepPayment> = [] }
 pub data MilestonePayment { id: Id, milestone: Id, paid_on: Date, amount: Amount }
+
+// Pays for keeping one village connected on each day of a period.
+pub data UpkeepPayment {
+  id: Id,
+  village: Id,
+  paid_on: Date,
+  from: Date,
+  through: Date,
+  amount: Amount,
+} where from <= through, "from is after through"
 
 // Without `failed_from`, the audit found that it never worked.
 pub data Finding {

@@ -10,6 +10,7 @@ pub data Report {
   as_of: Date,
   totals: Totals,
   milestones: List<MilestoneResult>,
+  upkeep: List<UpkeepResult>,  // just the payments with a day that was lost
   findings: List<FindingResult>,
   villages: List<VillageResult>,
   later_payments: List<Text>,  // left out, since they were made after `as_of`
@@ -19,7 +20,9 @@ pub Report is Json
 
 pub data Totals {
   paid: Rupees,
-  owed: Rupees,
+  milestone_clawback: Rupees,
+  upkeep_lost: Rupees,
+  owed: Rupees,                   // the sum of those two
   owed_without_findings: Rupees,  // the part of `owed` that the map itself doesn't support
 }
 
@@ -36,6 +39,8 @@ pub data MilestoneResult {
   earned: Rupees,
   clawback: Rupees,
 }
+
+pub data UpkeepResult { payment: Text, village: Text, paid: Rupees, days_lost: Int, lost: Rupees }
 
 pub data FindingResult { id: Text, rejects: Text, status: faults.Status, repair_by: Date }
 

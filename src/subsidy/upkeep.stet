@@ -1,0 +1,44 @@
+// Upkeep is earned a day at a time, and only while the village truly has a route.
+import time { Date }
+import ./days { Days }
+import ./money { Amount, Rupees }
+import ./network { Network }
+import ./problems { Problem }
+import ./records { UpkeepPayment }
+import ./routes { Part }
+
+// A payment that has been made, and the village that it was for.
+pub data Upkeep { payment: UpkeepPayment, village: Part }
+
+pub data Loss { days: Int, amount: Rupees }
+
+pub fn upkeep_of(payments: [UpkeepPayment], network: Network, as_of: Date) -> List<Upkeep> {
+  var made = List<Upkeep>()
+  for payment in payments {
+    village = network.village_called(payment.village)
+      else fail Problem.unknown("payment {payment.id}", "village", payment.village)
+    if payment.paid_on <= as_of { made.push(Upkeep { payment, village }) }
+  }
+
+  made
+}
+
+// Days that were paid for in advance aren't judged until they've come. The loss is rounded down to
+// the paisa, in the builder's favor.
+pub fn loss_on(payment: UpkeepPayment, connected: Days, as_of: Date) -> Loss {
+  spec first = payment.from.day_number()
+  spec last = payment.through.day_number()
+  spec judged = range_list(first, min(last, as_of.day_number()) + 1)
+
+  claim result.days == judged.count(day => not connected.has(day))
+  claim result.amount.units == payment.amount.units * result.days / (last - first + 1)
+  claim 0 <= result.amount <= payment.amount
+  claim if every day in judged { connected.has(day) } { result.amount == 0 }
+
+  start: Int = payment.from.day_number()
+  end: Int = payment.through.day_number() + 1
+  days = connected.count_missing(start, min(end, as_of.day_number() + 1))
+  amount = Rupees(payment.amount).mul_div(days, end - start, :down)
+    else panic("a share of an amount is no more than the amount")
+  Loss { days, amount }
+}
