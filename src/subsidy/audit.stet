@@ -2,16 +2,17 @@
 import time { Date }
 import ./coverage { Coverage }
 import ./days { Days }
-import ./faults { Fault, faults_of, working_days }
+import ./faults { Fault, faults_of }
 import ./milestones { Milestone, milestones_of }
 import ./money { Rupees }
 import ./network { Network }
 import ./payments
 import ./records { Case }
+import ./repairs
 import ./report {
   FindingResult, MilestoneResult, Report, Totals, UpkeepResult, VillageResult, periods_of,
 }
-import ./routes
+import ./timeline { Timeline }
 import ./upkeep { Upkeep, loss_on, upkeep_of }
 
 // Fails with a Problem if the records contradict each other.
@@ -22,19 +23,17 @@ pub fn recalculate(case: Case) -> Report uses nothing {
   milestones = milestones_of(case.terms.milestones, case.payments.milestones, network, case.as_of)
   upkeep = upkeep_of(case.payments.upkeep, network, case.as_of)
 
-  // There are three histories: what the map says, what truly happened, and what counts towards
-  // milestones, in which a fault that was repaired in time never happened.
-  on_paper = connected_despite([], network)
-  actual = connected_despite(faults, network)
-  credited = connected_despite(faults.filter(fault => fault.status.delays_milestones), network)
+  // What the map says, what truly happened, and what counts towards milestones, in which a fault
+  // that was repaired in time never happened.
+  on_paper = Timeline.of(network, [])
+  actual = Timeline.of(network, faults)
+  credited = Timeline.of(network, faults.filter(fault => fault.status.delays_milestones))
 
-  original_coverage = coverage_by_district(network, on_paper)
-  credited_coverage = coverage_by_district(network, credited)
-  results = milestones.map(milestone => {
-    retest(milestone, original_coverage[milestone.district], credited_coverage[milestone.district])
-  })
-
-  losses = upkeep_losses(upkeep, actual, case.as_of)
+  results = milestones.map(
+    each => retest(each, on_paper.coverage[each.district], credited.coverage[each.district])
+  )
+  quotes = repairs.quote(network, faults, milestones, credited, case.as_of)
+  losses = upkeep_losses(upkeep, actual.connected, case.as_of)
   milestone_clawback = results.sum(each => each.clawback)
   upkeep_lost = losses.sum(each => each.lost)
   totals = Totals {
@@ -42,8 +41,9 @@ pub fn recalculate(case: Case) -> Report uses nothing {
     milestone_clawback,
     upkeep_lost,
     owed: milestone_clawback + upkeep_lost,
-    owed_without_findings: total_clawback(milestones, original_coverage)
-      + upkeep_losses(upkeep, on_paper, case.as_of).sum(each => each.lost),
+    owed_without_findings: total_clawback(milestones, on_paper.coverage)
+      + upkeep_losses(upkeep, on_paper.connected, case.as_of).sum(each => each.lost),
+    restorable: quotes.all_together,
   }
 
   Report {
@@ -51,18 +51,11 @@ pub fn recalculate(case: Case) -> Report uses nothing {
     totals,
     milestones: results,
     upkeep: losses,
+    repairs: quotes.repairs,
     findings: faults.map(fault => finding_result(fault, network)),
-    villages: village_results(network, actual),
+    villages: village_results(network, actual.connected),
     later_payments: payments.made_after(case.payments, case.as_of),
   }
-}
-
-fn connected_despite(faults: [Fault], network: Network) -> List<Days> {
-  routes.connected_days(network.layout, working_days(network.accepted, faults))
-}
-
-fn coverage_by_district(network: Network, connected: [Days]) -> List<Coverage> {
-  network.districts.map(district => Coverage.of(district.villages, connected))
 }
 
 fn retest(milestone: Milestone, original: Coverage, credited: Coverage) -> MilestoneResult {

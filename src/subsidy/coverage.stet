@@ -70,7 +70,8 @@ pub fn Coverage.peak_through(self, last: Day) -> Int {
   peak
 }
 
-fn Coverage.add(edit self, days: Days, step: Int) {
+// Counts one more village on these days, or with a step of -1, one fewer.
+pub fn Coverage.add(edit self, days: Days, step: Int) {
   claim every day: Int {
     @count_on(day) == (old self).count_on(day) + if days.has(day) { step } else { 0 }
   }

@@ -69,6 +69,17 @@ fn days_lost(finding: Finding, as_of: Date) -> Days {
   broken.without(days_since(finding.repaired, as_of))
 }
 
+// What this fault would be if it were repaired on the report's date, unless it has been already.
+pub fn Fault.repaired_today(self, as_of: Date) -> Fault {
+  status: Status = match @status {
+    :awaiting_repair => :repaired_in_time
+    :overdue => :repaired_late
+    :not_found_yet | :repaired_in_time | :repaired_late => return self
+  }
+
+  Fault { ..self, status, days: @days.without(days_since(as_of, as_of)) }
+}
+
 // The days on which each part was accepted, and none of these faults affected it.
 pub fn working_days(accepted: [Days], faults: [Fault]) -> List<Days> {
   claim result.size == accepted.size

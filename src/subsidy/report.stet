@@ -11,6 +11,7 @@ pub data Report {
   totals: Totals,
   milestones: List<MilestoneResult>,
   upkeep: List<UpkeepResult>,  // just the payments with a day that was lost
+  repairs: List<RepairResult>,
   findings: List<FindingResult>,
   villages: List<VillageResult>,
   later_payments: List<Text>,  // left out, since they were made after `as_of`
@@ -24,6 +25,7 @@ pub data Totals {
   upkeep_lost: Rupees,
   owed: Rupees,                   // the sum of those two
   owed_without_findings: Rupees,  // the part of `owed` that the map itself doesn't support
+  restorable: Rupees,             // by making every outstanding repair on `as_of`
 }
 
 pub data MilestoneResult {
@@ -41,6 +43,16 @@ pub data MilestoneResult {
 }
 
 pub data UpkeepResult { payment: Text, village: Text, paid: Rupees, days_lost: Int, lost: Rupees }
+
+// What an outstanding repair would restore if it were made on `as_of`. Repairs can depend on each
+// other, or restore the same money, so these amounts don't add up to `Totals.restorable`.
+pub data RepairResult {
+  repair: Text,  // the link or village
+  findings: List<Text>,
+  repair_by: Date,           // the earliest of those findings' deadlines
+  restores_alone: Rupees,    // with no other repair
+  restores_if_last: Rupees,  // on top of all the other repairs
+}
 
 pub data FindingResult { id: Text, rejects: Text, status: faults.Status, repair_by: Date }
 

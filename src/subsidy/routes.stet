@@ -8,8 +8,8 @@ pub type Part = Size
 
 pub data Layout { neighbors: List<List<Part>>, exchanges: List<Part> }
 
-// A part that gained days, and the days that it had until then.
-pub data Gain { part: Part, before: Days }
+// Days on which a part has become connected.
+pub data Gain { part: Part, days: Days }
 
 spec data Route { parts: List<Int> }
 
@@ -61,6 +61,23 @@ pub fn connected_days(layout: Layout, working: [Days]) -> List<Days> {
   _ = spread(layout, working, edit connected, layout.exchanges)
   proof no_route_is_missed(layout, working, connected)
   connected
+}
+
+// Brings `connected` up to date after a link or a village has been given more working days.
+pub fn reconnect(
+  layout: Layout,
+  working: [Days],
+  edit connected: List<Days>,
+  part: Part,
+) -> List<Gain> {
+  var offered = Days.empty()
+  for neighbor in layout.neighbors[part] { offered = offered.union(connected[neighbor]) }
+  gained = offered.intersection(working[part]).without(connected[part])
+  if gained.is_empty() { return [] }
+  connected[part] = connected[part].union(gained)
+  var gains = spread(layout, working, edit connected, [part])
+  gains.push(Gain { part, days: gained })
+  gains
 }
 
 // Passes the days of `sources` on to everything that they lead to.
@@ -116,8 +133,8 @@ fn spread(
       gained = connected[from].intersection(working[to]).without(connected[to])
       since = gained.first() else continue
       proof route_extends(layout, working, from, to)
-      before = replace(edit connected[to], connected[to].union(gained))
-      gains.push(Gain { part: to, before })
+      connected[to] = connected[to].union(gained)
+      gains.push(Gain { part: to, days: gained })
       pending.push(Pending { part: to, since }, is_earlier)
     }
   }
