@@ -12,7 +12,9 @@ import ./repairs
 import ./report {
   FindingResult, MilestoneResult, Report, Totals, UpkeepResult, VillageResult, periods_of,
 }
+import ./routes { Part }
 import ./timeline { Timeline }
+import ./tracing { trace_faults }
 import ./upkeep { Upkeep, loss_on, upkeep_of }
 
 // Fails with a Problem if the records contradict each other.
@@ -46,14 +48,19 @@ pub fn recalculate(case: Case) -> Report uses nothing {
     restorable: quotes.all_together,
   }
 
+  cut_off = List.filled_by(
+    network.ids.size,
+    part => on_paper.connected[part].without(actual.connected[part]),
+  )
+  traced = trace_faults(network, faults, cut_off)
   Report {
     as_of: case.as_of,
     totals,
     milestones: results,
     upkeep: losses,
     repairs: quotes.repairs,
-    findings: faults.map(fault => finding_result(fault, network)),
-    villages: village_results(network, actual.connected),
+    findings: List.filled_by(faults.size, at => finding_result(network, faults[at], traced[at])),
+    villages: village_results(network, actual.connected, cut_off),
     later_payments: payments.made_after(case.payments, case.as_of),
   }
 }
@@ -93,21 +100,23 @@ fn upkeep_losses(upkeep: [Upkeep], connected: [Days], as_of: Date) -> List<Upkee
   })
 }
 
-fn finding_result(fault: Fault, network: Network) -> FindingResult {
+fn finding_result(network: Network, fault: Fault, cut_off: [Part]) -> FindingResult {
   FindingResult {
     id: fault.id,
     rejects: network.ids[fault.part],
     status: fault.status,
     repair_by: fault.repair_by,
+    cut_off: cut_off.map(village => network.ids[village]),
   }
 }
 
-fn village_results(network: Network, actual: [Days]) -> List<VillageResult> {
+fn village_results(network: Network, connected: [Days], cut_off: [Days]) -> List<VillageResult> {
   network.districts.flat_map(district => district.villages.map(village => {
     VillageResult {
       id: network.ids[village],
       district: district.name,
-      connected: periods_of(actual[village]),
+      connected: periods_of(connected[village]),
+      cut_off: periods_of(cut_off[village]),
     }
   }))
 }

@@ -54,12 +54,19 @@ pub data RepairResult {
   restores_if_last: Rupees,  // on top of all the other repairs
 }
 
-pub data FindingResult { id: Text, rejects: Text, status: faults.Status, repair_by: Date }
+pub data FindingResult {
+  id: Text,
+  rejects: Text,
+  status: faults.Status,
+  repair_by: Date,
+  cut_off: List<Text>,  // the villages downstream that lost their route while it lasted
+}
 
 pub data VillageResult {
   id: Text,
   district: Text,
   connected: List<Period>,  // when it truly had a working route
+  cut_off: List<Period>,    // when it only had one on paper
 }
 
 // Both days are included.

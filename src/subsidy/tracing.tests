@@ -1,0 +1,43 @@
+import ./audit { recalculate }
+import ./records { Case, Finding }
+import ./report { Period }
+import ./samples { finding, link, on, sample_case }
+
+fn traced(findings: [Finding], case: Case = sample_case()) -> List<Text> {
+  recalculate(Case { ..case, findings: copy findings }).findings.map(each => each.cut_off.join(""))
+}
+
+test "a fault is traced downstream, and not up to another fault's villages" {
+  expect traced([finding("xa"), finding("bc")]) == ["ABC", "C"]
+  expect traced([finding("B"), finding("xa")]) == ["BC", "ABC"]
+}
+
+test "a fault isn't blamed for a neighboring branch" {
+  var case = sample_case()
+  case.map.links[2] = link("ac", "A", "C")
+  expect traced([finding("xa"), finding("ab")], case) == ["ABC", "B"]
+}
+
+test "a ring's villages are traced to the cuts on both sides" {
+  expect traced([finding("xd")]) == [""]
+  expect traced([finding("xd"), finding("de")]) == ["D", "D"]
+  expect traced([finding("xd"), finding("ex")]) == ["DE", "DE"]
+}
+
+test "cuts at different times don't combine" {
+  expect traced([finding("xd", repaired: on("03-01")), finding("ex", failed_from: on("03-01"))])
+    == ["", ""]
+}
+
+test "a link that was never accepted is no route, and cuts nothing off" {
+  var case = sample_case()
+  case.map.links.push(link("cx", "C", "X", accepted: none))
+  expect traced([finding("xa"), finding("bc"), finding("cx")], case) == ["ABC", "C", ""]
+}
+
+test "a village's lost days start when it was connected on paper" {
+  var case = Case { ..sample_case(), findings: [finding("xa", repaired: on("07-01"))] }
+  case.map.links[2].accepted = on("02-01")
+  expect recalculate(case).villages[2].cut_off
+    == [Period { from: on("02-01"), through: on("06-30") }]
+}
