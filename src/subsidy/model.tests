@@ -1,0 +1,117 @@
+// A slow model of the rules, which searches the map afresh for each day. It calls none of the
+// library's logic. Its calendar starts on 1 January 2026, and its amounts are in paise.
+import time { Date }
+import ./records { Case, Finding, Id, MilestoneTerms, UpkeepPayment }
+
+pub type View = on_paper | actual | for_milestones
+
+fn has_happened(date: Date?, by: Date) -> Bool { date is some(day) and day <= by }
+
+pub fn calendar(case: Case) -> List<Date> {
+  Date { year: 2026, month: 1, day: 1 }.through(case.as_of)
+}
+
+pub fn is_outstanding(case: Case, finding: Finding) -> Bool {
+  finding.found <= case.as_of and not has_happened(finding.repaired, case.as_of)
+}
+
+pub fn is_broken(case: Case, finding: Finding, day: Date) -> Bool {
+  finding.found <= case.as_of
+    and (finding.failed_from is none or has_happened(finding.failed_from, day))
+    and not has_happened(finding.repaired, day)
+}
+
+fn is_excused(case: Case, finding: Finding, view: View) -> Bool {
+  match view {
+    :on_paper => true
+    :actual => false
+    :for_milestones => finding.repaired is some(repaired)
+      and repaired <= case.as_of
+      and time.days_between(finding.found, repaired) <= case.terms.repair_days
+  }
+}
+
+fn works(case: Case, id: Str, accepted: Date?, day: Date, view: View) -> Bool {
+  has_happened(accepted, day) and not case.findings.any(finding => {
+    finding.rejects == id and is_broken(case, finding, day) and not is_excused(case, finding, view)
+  })
+}
+
+pub fn connected_on(case: Case, day: Date, view: View) -> Set<Id> {
+  var usable = Set.of(case.map.junctions), connected = Set.of(case.map.exchanges)
+  for district in case.map.districts {
+    for village in district.villages {
+      if works(case, village.id, village.accepted, day, view) { usable.add(village.id) }
+    }
+  }
+
+  links = case.map.links.filter(link => works(case, link.id, link.accepted, day, view))
+  loop {
+    size_before = connected.size
+    for link in links {
+      for side in 0..2 {
+        far_end = link.ends[1 - side]
+        if connected.has(link.ends[side]) and usable.has(far_end) { connected.add(far_end) }
+      }
+    }
+
+    if connected.size == size_before { return connected }
+  }
+}
+
+// The sites that were connected on each day.
+pub type History = List<(Date, Set<Id>)>
+
+pub fn history(case: Case, view: View) -> History {
+  calendar(case).map(day => (day, connected_on(case, day, view)))
+}
+
+pub data Retest { reached: Date?, connected_by_due: Int, clawback: Int }
+
+pub fn retest(case: Case, terms: MilestoneTerms, days: History) -> Retest {
+  district = case.map.districts.first_where(each => each.name == terms.district)
+    else panic("no such district")
+  var reached: Date? = none, connected_by_due = 0
+  for (day, sites) in days {
+    count = district.villages.count(village => sites.has(village.id))
+    is_met = match terms.target {
+      :villages(needed) => count >= needed
+      :percent(percent) => count * 10_000 >= percent.units * district.villages.size
+    }
+
+    if is_met and reached is none { reached = day }
+    if day <= terms.due and count > connected_by_due { connected_by_due = count }
+  }
+
+  paid = case.payments.milestones
+    .filter(payment => payment.milestone == terms.id and payment.paid_on <= case.as_of)
+    .sum(payment => Int(payment.amount.units))
+  earned = match reached {
+    none => 0
+    some(day) => if day <= terms.due { terms.amount.units } else { terms.late_amount.units }
+  }
+
+  Retest { reached, connected_by_due, clawback: if paid > earned { paid - earned } else { 0 } }
+}
+
+pub fn milestone_clawback(case: Case, view: View) -> Int {
+  days = history(case, view)
+  case.terms.milestones.sum(terms => retest(case, terms, days).clawback)
+}
+
+pub fn upkeep_lost(case: Case, payment: UpkeepPayment, days: History) -> Int {
+  if payment.paid_on > case.as_of { return 0 }
+  period = payment.from.through(payment.through)
+  dark_days = days.count(((day, sites)) => period.has(day) and not sites.has(payment.village))
+  payment.amount.units * dark_days / period.size
+}
+
+// The case, with today's date entered as the repair of each outstanding finding on these parts.
+pub fn after_repairs(case: Case, parts: [Text]) -> Case {
+  findings = case.findings.map(finding => {
+    is_repaired = parts.has(finding.rejects) and is_outstanding(case, finding)
+    Finding { ..finding, repaired: if is_repaired { case.as_of } else { finding.repaired } }
+  })
+
+  Case { ..case, findings }
+}
