@@ -6,11 +6,13 @@ import system
 import time { Date }
 import ./subsidy/audit
 import ./subsidy/records { Case }
+import ./summary { summary_of }
 
 // Recalculates broadband subsidies after an audit. Reads a case in JSON from FILE, or else from
 // standard input.
 data Options {
   file: cli.File?,
+  json: Bool,    // print the whole report, as JSON
   as_of: Date?,  // use this date in place of the case's as_of
 }
 
@@ -40,7 +42,7 @@ fn main() -> u8 {
   }
 
   report = audit.recalculate(case) catch problem { return complain(invalid_case, problem.text()) }
-  output = json.pretty(json.encode(report)) + "\n"
+  output = if options.json { json.pretty(json.encode(report)) + "\n" } else { summary_of(report) }
   io.with_stdout(add => add(output)) catch e {
     return complain(lost_output, "the output is incomplete: {e}")
   }

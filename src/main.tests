@@ -1,10 +1,13 @@
 // These tests run the real main on a simulated machine.
-import server/scenarios { CommandResult, run_command }
+import server/scenarios { CommandResult, run_command, write_file }
 
 const one_village = `{"as_of": "2026-12-31", "map": {"exchanges": ["X"],`
   + `"districts": [{"name": "North", "villages": [{"id": "A", "accepted": "2026-02-01"}]}],`
   + `"links": [{"id": "xa", "ends": ["X", "A"], "accepted": "2026-01-01"}]},`
   + `"terms": {"repair_days": 30, "milestones": []}, "payments": {}, "findings": []}`
+
+const demo_case: [u8] = embed "../demo/case.json"
+const demo_summary: [u8] = embed "../demo/summary.txt"
 
 fn with_tool(scene: fn()) {
   scenarios.run(main, autostart: false, files: [("case.json", one_village)], scene)
@@ -16,9 +19,9 @@ fn refusal(message: Str) -> CommandResult {
 
 test "a case is read from a file or from standard input" with scenarios {
   with_tool(() => {
-    expect run_command("case.json").stdout.contains(`"from": "2026-02-01"`)
+    expect run_command("case.json --json").stdout.contains(`"from": "2026-02-01"`)
     expect run_command("", input: one_village) == run_command("case.json")
-    expect run_command("case.json --as-of 2026-01-31").stdout.contains(`"connected": []`)
+    expect run_command("case.json --json --as-of 2026-01-31").stdout.contains(`"connected": []`)
   })
 }
 
@@ -46,4 +49,45 @@ test "a finding's dates have to be in order" with scenarios {
     run = run_command("", input: one_village.replace(`"findings": []`, findings))
     expect run.exit_code == 1 and run.stderr.contains(message)
   })
+}
+
+test "the demo prints its summary" with scenarios {
+  with_tool(() => {
+    write_file("demo.json", demo_case)
+    expect run_command("demo.json") == CommandResult { stdout: demo_summary.utf8_lossy() }
+  })
+}
+
+test "amounts and targets that can't be right are refused" with scenarios {
+  with_tool(() => {
+    (good, bad, message) = each(
+      ("9100", "-9100", "upkeep[0].amount"),
+      ("9100", "9100.005", "upkeep[0].amount"),
+      ("900000}", "1200001}", "late_amount is more than amount"),
+      (`"percent": 50`, `"percent": 100.01`, "milestones[0].target"),
+      (`"villages": 3`, `"villages": 0`, "milestones[2].target"),
+      (`"repair_days": 60`, `"repair_days": -1`, "terms.repair_days"),
+      ("2026-06-30", "2026-03-31", "from is after through"),
+    )
+    run = run_command("", input: demo_case.utf8_lossy().replace(good, bad))
+    expect run.exit_code == 1 and run.stdout == "" and run.stderr.contains(message)
+  })
+}
+
+// A new digit usually leaves the case valid, so the damage reaches past the JSON reader.
+test "a damaged case is reported on or refused, and never panics" (
+  position: u16,
+  new_byte: u8?,
+  is_digit: Bool,
+) {
+  var input = copy demo_case
+  at = Int(position) % input.size
+  if new_byte is some(byte) {
+    input[at] = if is_digit { '0' + byte % 10 } else { byte }
+  } else {
+    input.truncate(at)
+  }
+
+  report = audit.recalculate(Case.from_json(input)) catch _ { return }
+  expect summary_of(report).starts_with("As of")
 }

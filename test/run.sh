@@ -18,6 +18,10 @@ expect_text() {
   grep -qF -- "$2" "$1" || { echo "expected '$2' in $1, but got: $(cat "$1")"; exit 1; }
 }
 
+demo=$(dirname "$0")/../demo
+expect_exit 0 "$PROGRAM" "$demo/case.json"
+diff "$demo/summary.txt" out
+
 echo '{"as_of": "2026-12-31", "map": {"exchanges": [], "districts": [], "links": []},
   "terms": {"repair_days": 0, "milestones": []}, "payments": {}, "findings": []}' > empty.json
 expect_exit 0 "$PROGRAM" empty.json
