@@ -1,0 +1,117 @@
+#!/usr/bin/env python3
+"""Runs the built program on large maps of several shapes, and checks their totals.
+
+The first argument is the number of villages. India has about 640,000.
+"""
+import datetime
+import json
+import os
+import random
+import subprocess
+import sys
+import time
+
+VILLAGES = int(sys.argv[1]) if len(sys.argv) > 1 else 40_000
+DISTRICT_SIZE = 800
+DAYS = [str(datetime.date(2023, 1, 1) + datetime.timedelta(n)) for n in range(1461)]
+AMOUNT, UPKEEP = 1_000_000, 900
+
+
+def rings(village):
+    """Rings of ten villages, each of which starts and ends at an exchange."""
+    exchange = f"X{village // 100}"
+    return [f"V{village - 1}" if village % 10 else exchange] + [exchange] * (village % 10 == 9)
+
+
+def chain(village):
+    return [f"V{village - 1}" if village else "X0"]
+
+
+def star(_village):
+    return ["X0"]
+
+
+def mesh(village):
+    """One grid, 200 villages wide, with a single exchange at its corner."""
+    left = [f"V{village - 1}"] if village % 200 else []
+    above = [f"V{village - 200}"] if village >= 200 else []
+    return left + above or ["X0"]
+
+
+def make_case(shape, finding_count):
+    rng = random.Random(1)
+    links = [
+        {"id": f"L{village}-{n}", "ends": [end, f"V{village}"], "accepted": rng.choice(DAYS[:900])}
+        for village in range(VILLAGES)
+        for n, end in enumerate(shape(village))
+    ]
+    districts = [
+        {"name": f"D{first}", "villages": [
+            {"id": f"V{village}", "accepted": rng.choice(DAYS[:900])}
+            for village in range(first, min(first + DISTRICT_SIZE, VILLAGES))
+        ]}
+        for first in range(0, VILLAGES, DISTRICT_SIZE)
+    ]
+    milestones = [
+        {"id": f"{district['name']}-{percent}", "district": district["name"],
+         "target": {"percent": percent}, "due": DAYS[1000], "amount": AMOUNT}
+        for district in districts
+        for percent in (50, 95, 100)
+    ]
+    payments = {
+        "milestones": [
+            {"id": f"P{terms['id']}", "milestone": terms["id"], "paid_on": DAYS[1010], "amount": AMOUNT}
+            for terms in milestones
+        ],
+        "upkeep": [
+            {"id": f"U{village}", "village": f"V{village}", "paid_on": DAYS[1400],
+             "from": DAYS[1000], "through": DAYS[1364], "amount": UPKEEP}
+            for village in range(VILLAGES)
+        ],
+    }
+
+    # Half never worked, and await repair. The rest are outages that were repaired in time.
+    findings = [
+        {"id": f"F{n}", "rejects": link["id"], "found": DAYS[1420]}
+        for n, link in enumerate(rng.sample(links, finding_count))
+    ]
+    for finding in findings[::2]:
+        start = rng.randrange(1300)
+        finding.update(failed_from=DAYS[start], repaired=DAYS[start + rng.randrange(100)])
+
+    exchanges = [f"X{n}" for n in range(VILLAGES // 100 + 1)]
+    return {
+        "as_of": DAYS[-1],
+        "map": {"exchanges": exchanges, "districts": districts, "links": links},
+        "terms": {"repair_days": 60, "milestones": milestones},
+        "payments": payments,
+        "findings": findings,
+    }
+
+
+def check(shape, finding_count):
+    case = make_case(shape, finding_count)
+    source = json.dumps(case).encode()
+    started = time.monotonic()
+    run = subprocess.run(
+        [os.environ["PROGRAM"], "--json"], input=source, stdout=subprocess.PIPE, check=True, timeout=300
+    )
+    print(f"{shape.__name__}, {finding_count} findings: {time.monotonic() - started:.1f} s", flush=True)
+
+    report = json.loads(run.stdout)
+    totals = report["totals"]
+    assert len(report["villages"]) == VILLAGES
+    assert len(report["repairs"]) == finding_count // 2
+    assert totals["paid"] == AMOUNT * len(case["terms"]["milestones"]) + UPKEEP * VILLAGES
+    assert totals["owed_without_findings"] == 0
+    assert totals["owed"] <= totals["paid"]
+    assert totals["restorable"] == totals["milestone_clawback"]  # Every repair would be in time.
+    if shape is star:
+        assert totals["upkeep_lost"] >= UPKEEP * (finding_count // 2)
+        assert all(len(finding["cut_off"]) <= 1 for finding in report["findings"])
+
+
+check(rings, VILLAGES // 10)
+check(star, VILLAGES // 10)
+check(mesh, VILLAGES // 100)
+check(chain, 20)  # Each of these findings lists most of the map's villages.
