@@ -19,6 +19,8 @@ import ./upkeep { Upkeep, loss_on, upkeep_of }
 
 // Fails with a Problem if the records contradict each other.
 pub fn recalculate(case: Case) -> Report uses nothing {
+  claim if succeeds { 0 <= result.totals.owed <= result.totals.paid }
+
   payments.validate(case.payments)
   network = Network.of(case.map, case.as_of)
   faults = faults_of(case.findings, network, case.terms.repair_days, case.as_of)
@@ -66,6 +68,8 @@ pub fn recalculate(case: Case) -> Report uses nothing {
 }
 
 fn retest(milestone: Milestone, original: Coverage, credited: Coverage) -> MilestoneResult {
+  claim 0 <= result.clawback <= result.paid
+
   outcome = milestone.outcome(credited)
   MilestoneResult {
     id: milestone.terms.id,
@@ -87,6 +91,8 @@ fn total_clawback(milestones: [Milestone], by_district: [Coverage]) -> Rupees {
 }
 
 fn upkeep_losses(upkeep: [Upkeep], connected: [Days], as_of: Date) -> List<UpkeepResult> {
+  claim 0 <= result.sum(each => each.lost) <= upkeep.sum(each => each.payment.amount)
+
   upkeep.filter_map(each => {
     loss = loss_on(each.payment, connected[each.village], as_of)
     if loss.days == 0 { return none }

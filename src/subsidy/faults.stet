@@ -101,6 +101,6 @@ pub fn working_days(accepted: [Days], faults: [Fault]) -> List<Days> {
   working
 }
 
-spec fn is_faulty(faults: [Fault], part: Int, day: Int) -> Bool {
+pub spec fn is_faulty(faults: [Fault], part: Int, day: Int) -> Bool {
   any fault in faults { fault.part == part and fault.days.has(day) }
 }
