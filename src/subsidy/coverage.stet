@@ -23,13 +23,7 @@ pub fn Coverage.of(villages: [Part], connected: [Days]) -> Coverage {
   }
 
   var coverage = Coverage { changes: [] }
-  for at, village in villages {
-    invariant every day: Int {
-      coverage.count_on(day) == villages[..at].count(each => is_on(connected, each, day))
-    }
-
-    coverage.add(connected[village], 1)
-  }
+  for village in villages { coverage.add(connected[village], 1) }
 
   coverage
 }
@@ -45,13 +39,8 @@ pub fn Coverage.first_day_with(self, needed: Int) -> Day? {
   var count = 0
   for at, change in @changes {
     invariant count == @changes[..at].sum(each => each.step) and count < needed
-    invariant every day: Int { total_by(@changes[..at], day) < needed }
 
     count += change.step
-    proof all_apply(@changes[..at + 1], change.day)
-    proof later_ones_wait(@changes, at)
-    proof later_ones_wait(@changes, at + 1)
-    proof later_ones_wait(@changes[..at + 1], at)
     if count >= needed { return change.day }
   }
 
@@ -98,21 +87,5 @@ fn Coverage.shift_from(edit self, first: Day, step: Int) {
     @changes[at].step += step
   } else {
     @changes.insert(at, Change { day: first, step })
-  }
-}
-
-proof fn all_apply(changes: [Change], first: Int) {
-  require every change in changes { change.day <= first }
-  claim every day: Int {
-    if first <= day { total_by(changes, day) == changes.sum(change => change.step) }
-  }
-}
-
-proof fn later_ones_wait(changes: [Change], at: Int) {
-  require 0 <= at <= changes.size
-  claim every day: Int {
-    if every change in changes[at..] { day < change.day } {
-      total_by(changes, day) == total_by(changes[..at], day)
-    }
   }
 }

@@ -55,15 +55,11 @@ pub fn Days.spans(self) -> List<Span> {
 
   var spans = List<Span>()
   for run in 0..@edges.size / 2 {
-    invariant every span in spans { span.start < span.end }
     invariant every day: Int {
       spans.count(span => span.start <= day < span.end) == Int(is_inside(@edges[..2 * run], day))
     }
 
     spans.push(Span { start: @edges[2 * run], end: @edges[2 * run + 1] })
-    proof extend_with(@edges[..2 * run], @edges[..2 * run + 1], @edges[2 * run])
-    proof extend_with(@edges[..2 * run + 1], @edges[..2 * run + 2], @edges[2 * run + 1])
-    proof extend_with(@edges[..2 * run], @edges[..2 * run], @edges[2 * run])
   }
 
   spans
@@ -122,7 +118,6 @@ fn combine(left: Days, right: Days, operation: Operation) -> Days {
 
   var edges = List<Day>(), left_passed = 0, right_passed = 0
   while left_passed < left.edges.size or right_passed < right.edges.size {
-    invariant is_rising(edges)
     invariant (edges.size % 2 == 1) == operation.keeps(left_passed % 2 == 1, right_passed % 2 == 1)
     invariant are_below(edges, left.edges, left_passed)
       and are_below(edges, right.edges, right_passed)

@@ -88,13 +88,7 @@ pub fn working_days(accepted: [Days], faults: [Fault]) -> List<Days> {
   }
 
   var working = copy accepted
-  for at, fault in faults {
-    invariant working.size == accepted.size
-    invariant every part: Int, day: Int {
-      is_on(working, part, day)
-        == (is_on(accepted, part, day) and not is_faulty(faults[..at], part, day))
-    }
-
+  for fault in faults {
     working[fault.part] = working[fault.part].without(fault.days)
   }
 

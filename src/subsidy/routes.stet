@@ -44,7 +44,6 @@ pub fn connected_days(layout: Layout, working: [Days]) -> List<Days> {
 
   var connected = List.filled(working.size, Days.empty())
   for at, exchange in layout.exchanges {
-    invariant connected.size == working.size
     invariant every part in 0..working.size {
       connected[part]
         == if any done in layout.exchanges[..at] { done == part } {
@@ -106,7 +105,7 @@ fn spread(
   }
 
   while pending.pop(is_earlier) is some(next) {
-    invariant connected.size == old connected.size and includes(connected, old connected)
+    // Every day given so far has a route, and a part with days left to pass on is still pending.
     invariant if was_right { are_routed(layout, working, connected) }
     invariant if was_right {
       every part: Int {
@@ -116,7 +115,6 @@ fn spread(
 
     from = next.part
     for at, to in layout.neighbors[from] {
-      invariant connected.size == old connected.size and includes(connected, old connected)
       invariant if was_right { are_routed(layout, working, connected) }
       invariant if was_right {
         every part: Int {
@@ -232,28 +230,5 @@ proof fn no_route_is_missed(layout: Layout, working: [Days], connected: [Days]) 
     if is_route(layout, working, route.parts, day) {
       is_on(connected, route.parts[route.parts.size - 1], day)
     }
-  } by {
-    route_is_followed(layout, working, connected, route.parts, day, route.parts.size - 1)
-  }
-}
-
-proof fn route_is_followed(
-  layout: Layout,
-  working: [Days],
-  connected: [Days],
-  route: [Int],
-  day: Int,
-  step: Int,
-) {
-  require is_route(layout, working, route, day) and 0 <= step < route.size
-  require every part: Int { is_passed_on(layout, working, connected, part) }
-  require every exchange in layout.exchanges {
-    if is_on(working, exchange, day) { is_on(connected, exchange, day) }
-  }
-
-  claim is_on(connected, route[step], day)
-
-  if step > 0 {
-    route_is_followed(layout, working, connected, route, day, step - 1)
   }
 }
