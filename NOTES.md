@@ -27,3 +27,25 @@ Each has been decided for now, and each changes how much a builder owes.
    connected, on the same day, by the due date. One who did that loses none of it.
 5. Upkeep is lost only for the days when the village had no route.
 6. A repair restores what the report said it would, and never makes a builder owe more.
+
+## Other rules
+- A link or a village counts from the day that it's accepted, and works again on the day of its
+  repair. One with no acceptance date never counts.
+- A percentage is of all the district's villages on the map, accepted or not, and is rounded up.
+- A village counts for its own district, whichever districts its route crosses.
+- A milestone that was paid but isn't reached is clawed back in full, even before its due date.
+- A milestone that was underpaid isn't set against what's owed on others.
+- Each finding has its own repair period, so a second finding on a link doesn't extend the first's.
+  One outstanding repair covers all of that link's or village's open findings.
+- A repair that was made before the audit found the fault is in time.
+- Upkeep is spread evenly over its period, and days after `as_of` aren't lost yet. Two payments for
+  the same village and days are each judged alone.
+- A repair's amounts cover milestones only.
+- A finding lists a village if the rejected part is on one of the village's routes, on the map as
+  accepted by `as_of`, and both were in the same cut-off stretch on a day of the fault. So a village
+  can be listed under several findings.
+- A case is refused whole for an unknown field or id, a repeated id, a link from a site to itself, a
+  finding on an exchange or a junction, a failure dated after its finding or its repair, a target
+  above the district's number of villages, a negative amount, a `late_amount` above its `amount`, or
+  a period that ends before it starts.
+- Ids are compared exactly. Sites and links share one set of ids, and so do both kinds of payment.
