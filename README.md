@@ -61,8 +61,8 @@ These hold for every calculation that finishes.
 
 - The route search gives a village exactly the days on which some route from an exchange was
   accepted and free of the faults that it's given.
-- A fault covers exactly the days from its failure up to its repair. It's marked as counting against
-  milestones unless it was repaired within the allowed period.
+- Once it's found, a fault covers exactly the days from its failure up to its repair. It's marked as
+  counting against milestones unless it was repaired within the allowed period.
 - A target is met on the first day when enough of the district's villages were connected at once,
   and it's on time only if that's by the due date.
 - On each milestone, the builder keeps what was paid or what was earned, whichever is less. Better

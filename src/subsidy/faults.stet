@@ -39,6 +39,15 @@ fn fault_of(finding: Finding, network: Network, repair_days: Int, as_of: Date) -
     result.repair_by.day_number() == finding.found.day_number() + repair_days
   }
 
+  claim if succeeds {
+    every day: Int {
+      result.days.has(day)
+        == (finding.found <= as_of
+          and (finding.failed_from else earliest_date).day_number() <= day <= as_of.day_number()
+          and not (finding.repaired is some(repaired) and repaired.day_number() <= day))
+    }
+  }
+
   part = network.rejectable_called(finding.rejects)
     else fail Problem.unknown("finding {finding.id}", "link or village", finding.rejects)
   repair_by = finding.found.plus_days(repair_days) else fail Problem.period_too_long(finding.id)
@@ -57,13 +66,6 @@ fn status_of(finding: Finding, repair_by: Date, as_of: Date) -> Status {
 
 // The part works again on the day of its repair.
 fn days_lost(finding: Finding, as_of: Date) -> Days {
-  claim every day: Int {
-    result.has(day)
-      == (finding.found <= as_of
-        and (finding.failed_from else earliest_date).day_number() <= day <= as_of.day_number()
-        and not (finding.repaired is some(repaired) and repaired.day_number() <= day))
-  }
-
   if finding.found > as_of { return Days.empty() }
   broken = days_since(finding.failed_from else earliest_date, as_of)
   broken.without(days_since(finding.repaired, as_of))

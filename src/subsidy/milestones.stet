@@ -76,7 +76,8 @@ pub fn Milestone.earned(self, outcome: Outcome) -> Amount {
 // This depends on the outcome alone, and not on how many faults led to it.
 pub fn Milestone.clawback(self, outcome: Outcome) -> Amount {
   claim result <= @paid
-  claim @paid - result == min(@paid, @earned(outcome))
+  claim if outcome is :on_time { @paid - result == min(@paid, @terms.amount) }
+  claim if outcome is :late { @paid - result == min(@paid, @terms.late_amount) }
   claim if outcome is :on_time and @paid <= @terms.amount { result == 0 }
   claim if outcome is not :on_time { @paid - result <= @terms.late_amount }
   claim if outcome is :not_reached { result == @paid }
