@@ -48,6 +48,24 @@ test "connections, milestones and upkeep match the model" (seed: u32) {
       + case.payments.upkeep.sum(payment => model.upkeep_lost(case, payment, on_paper))
 }
 
+test "a finding's deadline and status match the model" (seed: u32) {
+  case = random_case(seed)
+  report = recalculate(case)
+  expect report.findings.size == case.findings.size
+  for at, finding in case.findings {
+    (found, period) = (report.findings[at], model.repair_period(case, finding))
+    expect found.id == finding.id and found.rejects == finding.rejects
+    expect found.repair_by == period.last()
+    expect found.status.is_outstanding == model.is_outstanding(case, finding)
+    expect (found.status is :not_found_yet) == (case.as_of < finding.found)
+    if found.status.is_outstanding {
+      expect (found.status is :awaiting_repair) == period.has(case.as_of)
+    } else if finding.found <= case.as_of and finding.repaired is some(repaired) {
+      expect (found.status is :repaired_in_time) == period.any(day => repaired <= day)
+    }
+  }
+}
+
 fn owed_after(case: Case, parts: [Text]) -> Int {
   model.milestone_clawback(model.after_repairs(case, parts), :for_milestones)
 }
@@ -82,7 +100,7 @@ test "nobody owes more than they were paid, even if every fault is reported twic
 
 test "when every repair is in time, every milestone keeps its original date" (seed: u32) {
   var case = random_case(seed)
-  case.terms.repair_days = 31
+  case.terms.repair_days = 366
   case = model.after_repairs(case, case.findings.map(finding => copy finding.rejects))
   expect recalculate(case).milestones.all(each => each.reached == each.originally_reached)
 }
@@ -121,4 +139,17 @@ test "the random cases reach the situations that matter" {
   expect repairs.count(each => each.restores_alone > each.restores_if_last) >= 2
   expect milestones.count(each => each.outcome is :late and each.clawback > 0) >= 20
   expect reports.count(report => report.villages.any(each => each.connected.size > 1)) >= 10
+}
+
+test "the random repair and upkeep periods cross months, years and leap days" {
+  cases = List.filled_by(200, seed => random_case(u32(seed)))
+  repair_periods =
+    cases.flat_map(case => case.findings.map(each => model.repair_period(case, each)))
+  upkeep_periods =
+    cases.flat_map(case => case.payments.upkeep.map(each => each.from.through(each.through)))
+  (month, day) = each((5, 1), (1, 1), (2, 29))
+  for periods in [repair_periods, upkeep_periods] {
+    expect periods.count(days => days[1..].any(date => (date.month, date.day) == (month, day)))
+      >= 10
+  }
 }

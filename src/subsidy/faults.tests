@@ -1,6 +1,6 @@
 import ./audit { recalculate }
 import ./records { Case }
-import ./samples { connected, finding, on, sample_case }
+import ./samples { connected, date, finding, on, sample_case }
 
 fn with_findings(findings: [Finding]) -> Case { Case { ..sample_case(), findings: copy findings } }
 
@@ -58,4 +58,21 @@ test "a repair period can't run past the calendar" {
   var case = with_findings([finding("ab")])
   case.terms.repair_days = each(3_000_000, Int.max_value())
   expect recalculate(case) fails :period_too_long("F-ab")
+}
+
+test "a repair period counts a leap day, and runs over the end of a year" {
+  (found, last_day) = each(
+    ("2028-02-10", "2028-03-11"),
+    ("2027-02-10", "2027-03-12"),
+    ("2100-02-10", "2100-03-12"),
+    ("2026-12-15", "2027-01-14"),
+  )
+  deadline = date(last_day)
+  var case = with_findings([Finding { ..finding("ab"), found: date(found), repaired: deadline }])
+  case.as_of = date("2101-01-01")
+  expect recalculate(case).findings[0].repair_by == deadline
+  expect recalculate(case).milestones[0].reached == on("01-01")
+
+  case.findings[0].repaired = deadline.plus_days(1)
+  expect recalculate(case).milestones[0].reached == deadline.plus_days(1)
 }

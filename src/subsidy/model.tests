@@ -1,5 +1,5 @@
 // A slow model of the rules, which searches the map afresh for each day. It calls none of the
-// library's logic. Its calendar starts on 1 January 2026, and its amounts are in paise.
+// library's logic. Its amounts are in paise.
 import time { Date }
 import ./records { Case, Finding, Id, MilestoneTerms, UpkeepPayment }
 
@@ -7,8 +7,24 @@ pub type View = on_paper | actual | for_milestones
 
 fn has_happened(date: Date?, by: Date) -> Bool { date is some(day) and day <= by }
 
+// Before these days, no link carried anything and no upkeep was due.
 pub fn calendar(case: Case) -> List<Date> {
-  Date { year: 2026, month: 1, day: 1 }.through(case.as_of)
+  starts =
+    case.map.links.filter_map(link => link.accepted) + case.payments.upkeep.map(each => each.from)
+  (starts.min() else case.as_of).through(case.as_of)
+}
+
+// The day of the finding, and the days that are allowed after it.
+pub fn repair_period(case: Case, finding: Finding) -> List<Date> {
+  var period: List<Date> = [finding.found]
+  for at in 0..case.terms.repair_days { period.push(day_after(period[at])) }
+  period
+}
+
+fn day_after(date: Date) -> Date {
+  Date.of(date.year, date.month, date.day + 1)
+    else Date.of(date.year, date.month + 1, 1)
+    else Date { year: date.year + 1, month: 1, day: 1 }
 }
 
 pub fn is_outstanding(case: Case, finding: Finding) -> Bool {

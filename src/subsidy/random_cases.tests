@@ -1,4 +1,4 @@
-// Small, busy cases: a few sites with rings and parallel links, and dates within three weeks.
+// Small, busy cases: a few sites with rings and parallel links, and 25 dates to choose from.
 import random { Rng }
 import time { Date }
 import ./money { Rupees }
@@ -7,15 +7,33 @@ import ./records {
   Percent, Target, Terms, UpkeepPayment, Village,
 }
 
-// A day of January 2026.
-fn day_between(edit rng: Rng, first: Int, last: Int) -> Date {
-  Date.of(2026, 1, first + rng.below(last - first + 1)) else panic("it's within January")
+// A case's dates are numbered from 1 to 25. The first is `start`, and they're `stride` days apart.
+data Calendar { start: Date, stride: Int }
+
+// Most calendars cross one of these: the ends of short and long months, of a year, and of February
+// with and without a leap day, and the day from which days are numbered.
+const turning_points: List<Text> = [
+  "2026-02-01", "2026-05-01", "2026-03-01", "2027-01-01", "2028-03-01", "2029-01-01", "2000-03-01",
+  "2100-03-01", "1970-01-01",
+]
+
+fn random_calendar(edit rng: Rng) -> Calendar {
+  stride = if rng.below(10) == 0 { 17 } else { 1 }
+  turning_point = Date.read(turning_points[rng.below(turning_points.size)]) else panic("it's valid")
+  start = turning_point.plus_days(-stride * rng.below(26)) else panic("it's far from the year 0")
+  Calendar { start, stride }
 }
 
-fn acceptance(edit rng: Rng) -> Date? {
+fn Calendar.date(self, number: Int) -> Date {
+  @start.plus_days((number - 1) * @stride) else panic("it's far from the year 9999")
+}
+
+fn between(edit rng: Rng, first: Int, last: Int) -> Int { first + rng.below(last - first + 1) }
+
+fn acceptance(edit rng: Rng, calendar: Calendar) -> Date? {
   if rng.below(20) == 0 { return none }
   last = if rng.below(8) == 0 { 20 } else { 5 }
-  day_between(edit rng, 1, last)
+  calendar.date(between(edit rng, 1, last))
 }
 
 fn pick(edit rng: Rng, ids: [Id]) -> Id { ids[rng.below(ids.size)] }
@@ -24,14 +42,14 @@ fn village_ids(districts: [District]) -> List<Id> {
   districts.flat_map(district => district.villages.map(village => village.id))
 }
 
-fn random_map(edit rng: Rng) -> NetworkMap {
+fn random_map(edit rng: Rng, calendar: Calendar) -> NetworkMap {
   exchanges: List<Id> = List.filled_by(1 + rng.below(2), n => "X{n}")
   junctions: List<Id> = List.filled_by(rng.below(3), n => "J{n}")
   districts = List.filled_by(1 + rng.below(3), d => District {
     name: "D{d}",
     villages: List.filled_by(1 + rng.below(4), n => Village {
       id: "V{d}{n}",
-      accepted: acceptance(edit rng),
+      accepted: acceptance(edit rng, calendar),
     }),
   })
 
@@ -42,53 +60,64 @@ fn random_map(edit rng: Rng) -> NetworkMap {
     link_count = if rng.below(3) == 0 { 2 } else { 1 }
     for _ in 0..link_count {
       ends: [Id; 2] = [sites[at], pick(edit rng, sites[..at])]
-      links.push(Link { id: "L{links.size}", ends, accepted: acceptance(edit rng) })
+      links.push(Link { id: "L{links.size}", ends, accepted: acceptance(edit rng, calendar) })
     }
   }
 
   NetworkMap { exchanges, junctions, districts, links }
 }
 
-fn random_milestone(edit rng: Rng, id: Str, district: District) -> MilestoneTerms {
+fn random_milestone(
+  edit rng: Rng,
+  calendar: Calendar,
+  id: Str,
+  district: District,
+) -> MilestoneTerms {
   target: Target = if rng.below(2) == 0 {
     :villages(1 + rng.below(district.villages.size))
   } else {
     :percent(Percent(25) * (1 + rng.below(4)))
   }
 
-  due = day_between(edit rng, 3, 20)
+  due = calendar.date(between(edit rng, 3, 20))
   late_amount = Rupees.units(rng.below(3) * 35_001)
   MilestoneTerms { id, district: district.name, target, due, amount: 1000, late_amount }
 }
 
-fn random_finding(edit rng: Rng, id: Str, rejects: Str) -> Finding {
-  found = day_between(edit rng, 6, 18)
-  failed_from: Date? = if rng.below(2) == 0 { none } else { day_between(edit rng, 1, found.day) }
-  repaired: Date? = if rng.below(2) == 0 {
-    none
-  } else {
-    day_between(edit rng, failed_from?.day else 1, 21)
+fn random_finding(edit rng: Rng, calendar: Calendar, id: Str, rejects: Str) -> Finding {
+  found = between(edit rng, 6, 18)
+  failed_from: Int? = if rng.below(2) == 0 { none } else { between(edit rng, 1, found) }
+  repaired: Int? = if rng.below(2) == 0 { none } else { between(edit rng, failed_from else 1, 21) }
+  Finding {
+    id,
+    rejects,
+    found: calendar.date(found),
+    failed_from: failed_from.map(number => calendar.date(number)),
+    repaired: repaired.map(number => calendar.date(number)),
   }
-
-  Finding { id, rejects, found, failed_from, repaired }
 }
 
-fn random_payments(edit rng: Rng, milestones: [MilestoneTerms], villages: [Id]) -> Payments {
+fn random_payments(
+  edit rng: Rng,
+  calendar: Calendar,
+  milestones: [MilestoneTerms],
+  villages: [Id],
+) -> Payments {
   installments = List.filled_by(milestones.size * 2, n => MilestonePayment {
     id: "P{n}",
     milestone: milestones[n / 2].id,
-    paid_on: day_between(edit rng, 1, 16),
+    paid_on: calendar.date(between(edit rng, 1, 16)),
     amount: Rupees(300 + 100 * rng.below(4)),
   })
 
   upkeep = List.filled_by(rng.below(6), n => {
-    from = day_between(edit rng, 1, 20)
+    from = between(edit rng, 1, 20)
     UpkeepPayment {
       id: "U{n}",
       village: pick(edit rng, villages),
-      paid_on: day_between(edit rng, 1, 16),
-      from,
-      through: day_between(edit rng, from.day, 25),
+      paid_on: calendar.date(between(edit rng, 1, 16)),
+      from: calendar.date(from),
+      through: calendar.date(between(edit rng, from, 25)),
       amount: Rupees.units(rng.below(10_000)),
     }
   })
@@ -98,23 +127,24 @@ fn random_payments(edit rng: Rng, milestones: [MilestoneTerms], villages: [Id]) 
 
 pub fn random_case(seed: u32) -> Case {
   var rng = random.new(seed)
-  map = random_map(edit rng)
+  calendar = random_calendar(edit rng)
+  map = random_map(edit rng, calendar)
   villages = village_ids(map.districts)
   rejectable = villages + map.links.map(link => link.id)
   milestones = List.filled_by(
     map.districts.size * 2,
-    n => random_milestone(edit rng, "M{n}", map.districts[n / 2]),
+    n => random_milestone(edit rng, calendar, "M{n}", map.districts[n / 2]),
   )
   findings = List.filled_by(rng.below(10), n => {
     rejects = pick(edit rng, rejectable)
-    random_finding(edit rng, "F{n}", rejects)
+    random_finding(edit rng, calendar, "F{n}", rejects)
   })
 
   Case {
-    as_of: day_between(edit rng, 12, 20),
+    as_of: calendar.date(between(edit rng, 12, 20)),
     map,
-    terms: Terms { repair_days: rng.below(8), milestones },
-    payments: random_payments(edit rng, milestones, villages),
+    terms: Terms { repair_days: rng.below(8 * calendar.stride), milestones },
+    payments: random_payments(edit rng, calendar, milestones, villages),
     findings,
   }
 }

@@ -12,8 +12,10 @@ import ./records {
 }
 import ./report { Report }
 
+pub fn date(text: Str) -> Date { Date.read(text) else panic("a test's date is valid") }
+
 // Reads a day of 2026, such as "03-15".
-pub fn on(day: Str) -> Date { Date.read("2026-{day}") else panic("a test's date is valid") }
+pub fn on(day: Str) -> Date { date("2026-{day}") }
 
 pub fn link(id: Str, from: Str, to: Str, accepted: Date? = on("01-01")) -> Link {
   Link { id, ends: [from, to], accepted }

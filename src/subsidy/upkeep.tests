@@ -1,6 +1,6 @@
 import ./audit { recalculate }
 import ./records { Case, Finding }
-import ./samples { finding, on, sample_case }
+import ./samples { date, finding, on, sample_case }
 
 fn for_june(amount: Amount) -> UpkeepPayment {
   UpkeepPayment {
@@ -44,6 +44,19 @@ test "a loss is rounded down, however large the payment is" {
   expect recalculate(case_with(for_june(100), findings)).upkeep[0].lost == 66.66
   large = recalculate(case_with(for_june(90_000_000_000_000_000), findings))
   expect large.upkeep[0].lost == 60_000_000_000_000_000
+}
+
+test "a financial year with a leap day has 366 shares" {
+  year = UpkeepPayment { ..for_june(366), from: date("2027-04-01"), through: date("2028-03-31") }
+  outage = Finding {
+    ..finding("C"),
+    found: date("2028-03-01"),
+    failed_from: date("2027-12-31"),
+    repaired: date("2028-03-02"),
+  }
+
+  report = recalculate(Case { ..case_with(year, [outage]), as_of: date("2028-04-01") })
+  expect report.upkeep[0].days_lost == 1 + 31 + 29 + 1 and report.upkeep[0].lost == 62
 }
 
 test "days that haven't come yet aren't lost" {
