@@ -131,3 +131,61 @@ pub fn after_repairs(case: Case, parts: [Text]) -> Case {
 
   Case { ..case, findings }
 }
+
+// The sites that were connected on a day, and the working links that they lead to.
+fn parts_connected_on(case: Case, day: Date, view: View) -> Set<Id> {
+  sites = connected_on(case, day, view)
+  links = case.map.links.filter(link => {
+    works(case, link.id, link.accepted, day, view) and link.ends.any(end => sites.has(end))
+  })
+
+  sites.union(Set.of(links.map(link => link.id)))
+}
+
+// The sites and links that can be reached from `starts` without leaving `allowed`.
+fn reachable(case: Case, starts: [Id], allowed: Set<Id>) -> Set<Id> {
+  var reached = Set.of(starts.filter(id => allowed.has(id)))
+  loop {
+    size_before = reached.size
+    for link in case.map.links {
+      for end in link.ends {
+        if reached.has(end) and allowed.has(link.id) { reached.add(link.id) }
+        if reached.has(link.id) and allowed.has(end) { reached.add(end) }
+      }
+    }
+
+    if reached.size == size_before { return reached }
+  }
+}
+
+// The other sites and links that all of a part's routes pass, on the map as accepted by `as_of`.
+fn upstream_of(case: Case, part: Id) -> Set<Id> {
+  on_paper = parts_connected_on(case, case.as_of, :on_paper)
+  on_paper.filter(other => {
+    the_rest = on_paper.difference(Set.of([other]))
+    other != part and not reachable(case, case.map.exchanges, the_rest).has(part)
+  })
+}
+
+// The villages that each finding lists.
+pub fn traced_villages(case: Case) -> List<List<Text>> {
+  cut_off_by_day = calendar(case).map(day => {
+    (
+      day,
+      parts_connected_on(case, day, :on_paper).difference(parts_connected_on(case, day, :actual)),
+    )
+  })
+
+  villages = case.map.districts.flat_map(district => district.villages)
+  case.findings.map(finding => {
+    upstream = upstream_of(case, finding.rejects)
+    var listed = Set<Id>()
+    for (day, cut_off) in cut_off_by_day {
+      if is_broken(case, finding, day) {
+        listed.add_all(reachable(case, [finding.rejects], cut_off.difference(upstream)))
+      }
+    }
+
+    villages.filter(village => listed.has(village.id)).map(village => Text(village.id))
+  })
+}

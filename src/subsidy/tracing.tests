@@ -1,4 +1,6 @@
 import ./audit { recalculate }
+import ./model
+import ./random_cases { random_case }
 import ./records { Case, Finding }
 import ./report { Period }
 import ./samples { finding, link, on, sample_case }
@@ -40,4 +42,30 @@ test "a village's lost days start when it was connected on paper" {
   case.map.links[2].accepted = on("02-01")
   expect recalculate(case).villages[2].cut_off
     == [Period { from: on("02-01"), through: on("06-30") }]
+}
+
+test "a link that's accepted after the repair doesn't put a neighboring branch downstream" {
+  var case = Case { ..sample_case(), as_of: on("06-30") }
+  case.map.links += [link("ac", "A", "C")]
+  case.map.links[2].accepted = on("05-01")
+  findings = [finding("xa", repaired: on("03-01")), finding("ab", repaired: on("03-01"))]
+  expect traced(findings, case) == ["ABC", "B"]
+
+  case.map.links[2].accepted = on("02-28")
+  expect traced(findings, case) == ["ABC", "BC"]
+}
+
+test "once a ring is closed, none of it is upstream, even for an earlier fault" {
+  var case = Case { ..sample_case(), as_of: on("06-30") }
+  case.map.links.push(link("cx", "C", "X", accepted: on("07-01")))
+  findings = [finding("xa", repaired: on("03-01")), finding("bc", repaired: on("03-01"))]
+  expect traced(findings, case) == ["ABC", "C"]
+
+  case.as_of = on("07-01")
+  expect traced(findings, case) == ["ABC", "ABC"]
+}
+
+test "each finding lists the villages that the model does" (seed: u32) {
+  case = random_case(seed)
+  expect recalculate(case).findings.map(each => each.cut_off) == model.traced_villages(case)
 }
