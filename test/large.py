@@ -1,8 +1,9 @@
 #!/usr/bin/env python3
-"""Runs the built program on large maps of several shapes, and checks their totals.
+"""Runs the built program on large maps of several shapes, and checks their totals and repairs.
 
 The first argument is the number of villages. India has about 640,000.
 """
+import collections
 import datetime
 import json
 import os
@@ -89,6 +90,56 @@ def make_case(shape, finding_count):
     }
 
 
+def clawback_model(case):
+    """Returns a function from the links that are still broken to the milestone clawback.
+
+    Everything is accepted before the due date, and a fault that counts never worked, so a milestone
+    is met just if enough villages have a route around those links.
+    """
+    links_at = collections.defaultdict(list)
+    for link in case["map"]["links"]:
+        first, second = link["ends"]
+        links_at[first].append((link["id"], second))
+        links_at[second].append((link["id"], first))
+    villages = {
+        district["name"]: {village["id"] for village in district["villages"]}
+        for district in case["map"]["districts"]
+    }
+
+    def clawback(broken):
+        connected = set(case["map"]["exchanges"])
+        pending = list(connected)
+        while pending:
+            for link, site in links_at[pending.pop()]:
+                if site not in connected and link not in broken:
+                    connected.add(site)
+                    pending.append(site)
+        percent = {name: 100 * len(ids & connected) // len(ids) for name, ids in villages.items()}
+        return AMOUNT * sum(
+            percent[terms["district"]] < terms["target"]["percent"] for terms in case["terms"]["milestones"]
+        )
+
+    return clawback
+
+
+def check_repairs(case, report):
+    """Checks the first, middle and last repairs of each pair of amounts that the report gives."""
+    clawback = clawback_model(case)
+    broken = {finding["rejects"] for finding in case["findings"] if "repaired" not in finding}
+    owed_now = clawback(broken)
+    assert report["totals"]["milestone_clawback"] == owed_now
+    assert {repair["repair"] for repair in report["repairs"]} == broken
+
+    by_amounts = collections.defaultdict(list)
+    for repair in report["repairs"]:
+        by_amounts[repair["restores_alone"], repair["restores_if_last"]].append(repair["repair"])
+    for (alone, if_last), links in by_amounts.items():
+        for link in {links[0], links[len(links) // 2], links[-1]}:
+            assert alone == owed_now - clawback(broken - {link}), link
+            assert if_last == clawback({link}), link
+    return set(by_amounts)
+
+
 def check(shape, finding_count):
     case = make_case(shape, finding_count)
     source = json.dumps(case).encode()
@@ -109,9 +160,14 @@ def check(shape, finding_count):
     if shape is star:
         assert totals["upkeep_lost"] >= UPKEEP * (finding_count // 2)
         assert all(len(finding["cut_off"]) <= 1 for finding in report["findings"])
+    return check_repairs(case, report)
 
 
-check(rings, VILLAGES // 10)
-check(star, VILLAGES // 10)
-check(mesh, VILLAGES // 100)
-check(chain, 20)  # Each of these findings lists most of the map's villages.
+amounts = check(rings, VILLAGES // 10)
+amounts |= check(star, VILLAGES // 10)
+amounts |= check(mesh, VILLAGES // 100)
+amounts |= check(chain, 20)  # Each of these findings lists most of the map's villages.
+
+# The checked repairs include ones that stand in for each other, and ones that need each other.
+assert any(alone > if_last for alone, if_last in amounts)
+assert any(alone < if_last for alone, if_last in amounts)
