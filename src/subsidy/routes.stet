@@ -11,10 +11,10 @@ pub data Layout { neighbors: List<List<Part>>, exchanges: List<Part> }
 // Days on which a part has become connected.
 pub data Gain { part: Part, days: Days }
 
-spec data Route { parts: List<Int> }
+pub spec data Route { parts: List<Int> }
 
 // A route starts at an exchange, steps from neighbor to neighbor, and works all along on that day.
-spec fn is_route(layout: Layout, working: [Days], route: [Int], day: Int) -> Bool {
+pub spec fn is_route(layout: Layout, working: [Days], route: [Int], day: Int) -> Bool {
   route.size > 0
     and (any exchange in layout.exchanges { exchange == route[0] })
     and (every part in route { is_on(working, part, day) })
@@ -27,7 +27,7 @@ pub spec fn has_route(layout: Layout, working: [Days], part: Int, day: Int) -> B
   }
 }
 
-spec fn leads_to(layout: Layout, from: Int, to: Int) -> Bool {
+pub spec fn leads_to(layout: Layout, from: Int, to: Int) -> Bool {
   0 <= from < layout.neighbors.size and any next in layout.neighbors[from] { next == to }
 }
 
@@ -209,7 +209,7 @@ proof fn route_extends(layout: Layout, working: [Days], from: Int, to: Int) {
   }
 }
 
-proof fn route_counts(layout: Layout, working: [Days], route: Route, part: Int, day: Int) {
+pub proof fn route_counts(layout: Layout, working: [Days], route: Route, part: Int, day: Int) {
   require is_route(layout, working, route.parts, day) and route.parts.last() == part
   claim has_route(layout, working, part, day)
 }
