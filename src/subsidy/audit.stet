@@ -2,36 +2,39 @@
 import time { Date }
 import ./coverage { Coverage }
 import ./days { Days }
-import ./faults { Fault, faults_of }
+import ./faults { Fault, are_faults_of, faults_of }
 import ./milestones { Milestone, milestones_of }
 import ./money { Rupees }
 import ./network { Network }
 import ./payments
+import ./promises
 import ./records { Case }
 import ./repairs
 import ./report {
   FindingResult, MilestoneResult, Report, Totals, UpkeepResult, VillageResult, periods_of,
 }
-import ./routes { Part }
-import ./timeline { Timeline }
+import ./routes { Part, is_on }
+import ./rules
+import ./timeline { Timelines }
 import ./tracing { trace_faults }
 import ./upkeep { Upkeep, loss_on, upkeep_of }
 
 // Fails with a Problem if the records contradict each other.
 pub fn recalculate(case: Case) -> Report uses nothing {
   claim if succeeds { 0 <= result.totals.owed <= result.totals.paid }
+  claim if succeeds {
+    promises.are_villages_right(result.villages, case.map.districts, case)
+  }
+
+  claim if succeeds { promises.are_findings_right(result.findings, case) }
 
   payments.validate(case.payments)
   network = Network.of(case.map, case.as_of)
-  faults = faults_of(case.findings, network, case.terms.repair_days, case.as_of)
+  faults = faults_of(case, network)
   milestones = milestones_of(case.terms.milestones, case.payments.milestones, network, case.as_of)
   upkeep = upkeep_of(case.payments.upkeep, network, case.as_of)
 
-  // What the map says, what truly happened, and what counts towards milestones, in which a fault
-  // that was repaired in time never happened.
-  on_paper = Timeline.of(network, [])
-  actual = Timeline.of(network, faults)
-  credited = Timeline.of(network, faults.filter(fault => fault.status.delays_milestones))
+  Timelines { on_paper, actual, credited } = Timelines.of(network, faults, proof_only(case))
 
   results = milestones.map(
     each => retest(each, on_paper.coverage[each.district], credited.coverage[each.district])
@@ -50,19 +53,15 @@ pub fn recalculate(case: Case) -> Report uses nothing {
     restorable: quotes.all_together,
   }
 
-  cut_off = List.filled_by(
-    network.ids.size,
-    part => on_paper.connected[part].without(actual.connected[part]),
-  )
-  traced = trace_faults(network, faults, cut_off)
+  cut_off = cut_off_days(on_paper.connected, actual.connected)
   Report {
     as_of: case.as_of,
     totals,
     milestones: results,
     upkeep: losses,
     repairs: quotes.repairs,
-    findings: List.filled_by(faults.size, at => finding_result(network, faults[at], traced[at])),
-    villages: village_results(network, actual.connected, cut_off),
+    findings: finding_results(network, faults, cut_off, proof_only(case)),
+    villages: village_results(network, actual.connected, cut_off, proof_only(case)),
     later_payments: payments.made_after(case.payments, case.as_of),
   }
 }
@@ -106,23 +105,61 @@ fn upkeep_losses(upkeep: [Upkeep], connected: [Days], as_of: Date) -> List<Upkee
   })
 }
 
-fn finding_result(network: Network, fault: Fault, cut_off: [Part]) -> FindingResult {
-  FindingResult {
-    id: fault.id,
-    rejects: network.ids[fault.part],
-    status: fault.status,
-    repair_by: fault.repair_by,
-    cut_off: cut_off.map(village => network.ids[village]),
+fn cut_off_days(on_paper: [Days], actual: [Days]) -> List<Days> {
+  claim every part: Int, day: Int {
+    is_on(result, part, day) == (is_on(on_paper, part, day) and not is_on(actual, part, day))
   }
+
+  List.filled_by(on_paper.size, part => on_paper[part].without(actual[part]))
 }
 
-fn village_results(network: Network, connected: [Days], cut_off: [Days]) -> List<VillageResult> {
-  network.districts.flat_map(district => district.villages.map(village => {
-    VillageResult {
+fn finding_results(
+  network: Network,
+  faults: [Fault],
+  cut_off: [Days],
+  case: ProofOnly<Case>,
+) -> List<FindingResult> {
+  proved require are_faults_of(faults, case, network)
+  claim promises.are_findings_right(result, case)
+
+  traced = trace_faults(network, faults, cut_off)
+  List.filled_by(faults.size, at => FindingResult {
+    id: faults[at].id,
+    rejects: network.ids[faults[at].part],
+    status: faults[at].status,
+    repair_by: faults[at].repair_by,
+    cut_off: traced[at].map(village => network.ids[village]),
+  })
+}
+
+fn village_results(
+  network: Network,
+  connected: [Days],
+  cut_off: [Days],
+  case: ProofOnly<Case>,
+) -> List<VillageResult> {
+  proved require network.has_districts(case.map.districts)
+  proved require every id: Text, day: Int {
+    is_on(connected, network.number_of(id), day) == rules.is_connected(case, :actual, id, day)
+      and is_on(cut_off, network.number_of(id), day) == rules.is_cut_off(case, id, day)
+  }
+
+  claim promises.are_villages_right(result, case.map.districts, case)
+
+  var results = List<VillageResult>()
+  for at, district in network.districts {
+    invariant promises.are_villages_right(results, case.map.districts[..at], case)
+
+    listed = district.villages.map(village => VillageResult {
       id: network.ids[village],
       district: district.name,
       connected: periods_of(connected[village]),
       cut_off: periods_of(cut_off[village]),
-    }
-  }))
+    })
+
+    prove promises.is_district_right(listed, case.map.districts[at], case)
+    results.append(listed)
+  }
+
+  results
 }

@@ -4,8 +4,9 @@ import time { Date }
 import ./days { Days }
 import ./network { Network, days_since, earliest_date }
 import ./problems { Problem }
-import ./records { Finding }
-import ./routes { Part, has_route, is_on }
+import ./records { Case, Finding }
+import ./routes { Part, is_on }
+import ./rules
 
 pub table Status   | is_outstanding: Bool | delays_milestones: Bool {
   not_found_yet    | false                | false
@@ -18,17 +19,36 @@ pub table Status   | is_outstanding: Bool | delays_milestones: Bool {
 // `days` are those on which the part didn't work, and `repair_by` is the last day that's in time.
 pub data Fault { id: Text, part: Part, days: Days, repair_by: Date, status: Status }
 
-pub fn faults_of(
-  findings: [Finding],
-  network: Network,
-  repair_days: Int,
-  as_of: Date,
-) -> List<Fault> {
-  problems.refuse_repeats("finding", findings.map(finding => finding.id[..]))
-  findings.map(finding => fault_of(finding, network, repair_days, as_of))
+pub fn faults_of(case: Case, network: Network) -> List<Fault> {
+  claim if succeeds { are_faults_of(result, case, network) }
+
+  problems.refuse_repeats("finding", case.findings.map(finding => finding.id[..]))
+  case.findings.map(finding => fault_of(finding, case, network))
 }
 
-fn fault_of(finding: Finding, network: Network, repair_days: Int, as_of: Date) -> Fault {
+pub spec fn are_faults_of(faults: [Fault], case: Case, network: Network) -> Bool {
+  faults.size == case.findings.size
+    and every at, finding in case.findings { faults[at].is_of(finding, case, network) }
+}
+
+pub spec fn Fault.is_of(self, finding: Finding, case: Case, network: Network) -> Bool {
+  @id == finding.id
+    and @part == network.number_of(finding.rejects)
+    and @part < network.kinds.size
+    and network.kinds[@part] is :link | :village(_)
+    and @repair_by.day_number() == rules.deadline(case, finding)
+    and @status == rules.status(case, finding)
+    and every day: Int {
+      @days.has(day)
+        == (rules.is_broken(case, finding, day) and rules.is_in_calendar(case.as_of, day))
+    }
+}
+
+fn fault_of(finding: Finding, case: Case, network: Network) -> Fault {
+  spec as_of = case.as_of
+
+  claim if succeeds { result.is_of(finding, case, network) }
+
   // Of the findings made so far, just those repaired within the period leave milestones alone.
   claim if succeeds and finding.found <= as_of {
     result.status.delays_milestones
@@ -36,7 +56,7 @@ fn fault_of(finding: Finding, network: Network, repair_days: Int, as_of: Date) -
   }
 
   claim if succeeds {
-    result.repair_by.day_number() == finding.found.day_number() + repair_days
+    result.repair_by.day_number() == finding.found.day_number() + case.terms.repair_days
   }
 
   claim if succeeds {
@@ -50,9 +70,10 @@ fn fault_of(finding: Finding, network: Network, repair_days: Int, as_of: Date) -
 
   part = network.rejectable_called(finding.rejects)
     else fail Problem.unknown("finding {finding.id}", "link or village", finding.rejects)
-  repair_by = finding.found.plus_days(repair_days) else fail Problem.period_too_long(finding.id)
-  status = status_of(finding, repair_by, as_of)
-  Fault { id: finding.id, part, days: days_lost(finding, as_of), repair_by, status }
+  repair_by =
+    finding.found.plus_days(case.terms.repair_days) else fail Problem.period_too_long(finding.id)
+  status = status_of(finding, repair_by, case.as_of)
+  Fault { id: finding.id, part, days: days_lost(finding, case.as_of), repair_by, status }
 }
 
 fn status_of(finding: Finding, repair_by: Date, as_of: Date) -> Status {
@@ -80,6 +101,28 @@ pub fn Fault.repaired_today(self, as_of: Date) -> Fault {
   }
 
   Fault { ..self, status, days: @days.without(days_since(as_of, as_of)) }
+}
+
+// For milestones, a fault that was repaired in time never happened.
+pub fn against_milestones(faults: [Fault]) -> List<Fault> {
+  claim every part: Int, day: Int {
+    is_faulty(result, part, day) == any fault in faults {
+      fault.status.delays_milestones and fault.part == part and fault.days.has(day)
+    }
+  }
+
+  faults.filter(fault => fault.status.delays_milestones)
+}
+
+// Whether these faults take away just the days that the findings do in this view.
+pub spec fn are_seen_in(faults: [Fault], view: rules.View, case: Case, network: Network) -> Bool {
+  every id: Text, day: Int {
+    if rules.is_in_calendar(case.as_of, day) {
+      is_faulty(faults, network.number_of(id), day) == any finding in case.findings {
+        finding.rejects == id and rules.disables(case, view, finding, day)
+      }
+    }
+  }
 }
 
 // The days on which each part was accepted, and none of these faults affected it.

@@ -2,7 +2,7 @@
 // made on the report's date. Upkeep for days that are already lost can't be restored.
 import time { Date }
 import ./days { Days }
-import ./faults { Fault, working_days }
+import ./faults { Fault, against_milestones, working_days }
 import ./milestones { Milestone }
 import ./money { Rupees }
 import ./network { Network }
@@ -47,8 +47,7 @@ fn outstanding_repairs(network: Network, faults: [Fault], as_of: Date) -> List<R
     if fault.status.is_outstanding { by_part.get_or_insert(fault.part, []).push(fault) }
   }
 
-  remaining =
-    faults.map(fault => fault.repaired_today(as_of)).filter(fault => fault.status.delays_milestones)
+  remaining = against_milestones(faults.map(fault => fault.repaired_today(as_of)))
   working = working_days(network.accepted, remaining)
   by_part.map((part, its_faults) => Repair { part, faults: its_faults, working: working[part] })
 }

@@ -5,6 +5,7 @@ import ./days { Days }
 import ./faults
 import ./milestones { Outcome }
 import ./money { Rupees }
+import ./promises { covers }
 
 pub data Report {
   as_of: Date,
@@ -73,6 +74,8 @@ pub data VillageResult {
 pub data Period { from: Date, through: Date }
 
 pub fn periods_of(days: Days) -> List<Period> {
+  claim every day: Int { covers(result, day) == days.has(day) }
+
   days.spans().map(span => {
     Period { from: Date.from_day_number(span.start), through: Date.from_day_number(span.end - 1) }
   })

@@ -2,17 +2,20 @@
 // `recalculate` say that its report follows them. They never run, and they call none of the
 // library's logic, so that one slip can't change both. Days are numbered from 1 January 1970.
 import time { Date }
-import ./records { Link, NetworkMap }
+import ./faults { Status }
+import ./records { Case, Finding, Link, NetworkMap }
 
 // Whether a day is from `first` through the report's date. None is without a first day.
 pub spec fn is_since(first: Date?, as_of: Date, day: Int) -> Bool {
   first is some(date) and date.day_number() <= day <= as_of.day_number()
 }
 
-// Exchanges and junctions need no acceptance. The calendar starts with the year 0.
+// From 1 January of the year 0 through the report's date.
+pub spec fn is_in_calendar(as_of: Date, day: Int) -> Bool { -719_528 <= day <= as_of.day_number() }
+
+// Exchanges and junctions need no acceptance.
 pub spec fn is_accepted(map: NetworkMap, as_of: Date, id: Str, day: Int) -> Bool {
-  ((is_listed(map.exchanges, id) or is_listed(map.junctions, id))
-      and -719_528 <= day <= as_of.day_number())
+  ((is_listed(map.exchanges, id) or is_listed(map.junctions, id)) and is_in_calendar(as_of, day))
     or (any district in map.districts { has_accepted_village(district.villages, as_of, id, day) })
     or any link in map.links { link.id == id and is_since(link.accepted, as_of, day) }
 }
@@ -38,4 +41,77 @@ pub spec fn joins(link: Link, from: Str, to: Str) -> Bool {
 
 pub spec fn are_joined(links: [Link], from: Str, to: Str) -> Bool {
   any link in links { joins(link, from, to) }
+}
+
+// Which findings count: none, all, or those that weren't repaired in time.
+pub spec type View = on_paper | actual | for_milestones
+
+// The last day on which a repair is in time.
+pub spec fn deadline(case: Case, finding: Finding) -> Int {
+  finding.found.day_number() + case.terms.repair_days
+}
+
+pub spec fn is_found(case: Case, finding: Finding) -> Bool {
+  finding.found.day_number() <= case.as_of.day_number()
+}
+
+pub spec fn is_repaired_by(finding: Finding, day: Int) -> Bool {
+  finding.repaired is some(repaired) and repaired.day_number() <= day
+}
+
+pub spec fn is_repaired_in_time(case: Case, finding: Finding) -> Bool {
+  is_repaired_by(finding, min(deadline(case, finding), case.as_of.day_number()))
+}
+
+pub spec fn is_outstanding(case: Case, finding: Finding) -> Bool {
+  is_found(case, finding) and not is_repaired_by(finding, case.as_of.day_number())
+}
+
+pub spec fn status(case: Case, finding: Finding) -> Status {
+  if not is_found(case, finding) { return :not_found_yet }
+  if is_repaired_in_time(case, finding) { return :repaired_in_time }
+  if not is_outstanding(case, finding) { return :repaired_late }
+  if case.as_of.day_number() <= deadline(case, finding) { :awaiting_repair } else { :overdue }
+}
+
+pub spec fn is_broken(case: Case, finding: Finding, day: Int) -> Bool {
+  is_found(case, finding)
+    and not (finding.failed_from is some(failed) and day < failed.day_number())
+    and not is_repaired_by(finding, day)
+}
+
+pub spec fn disables(case: Case, view: View, finding: Finding, day: Int) -> Bool {
+  match view {
+    :on_paper => false
+    :actual => is_broken(case, finding, day)
+    :for_milestones => is_broken(case, finding, day) and not is_repaired_in_time(case, finding)
+  }
+}
+
+pub spec fn works(case: Case, view: View, id: Str, day: Int) -> Bool {
+  is_accepted(case.map, case.as_of, id, day) and not any finding in case.findings {
+    finding.rejects == id and disables(case, view, finding, day)
+  }
+}
+
+// The ids of some sites and links.
+pub spec data Trail { ids: List<Text> }
+
+// A route starts at an exchange, goes from site to link to site, and works all along on that day.
+pub spec fn is_working_route(case: Case, view: View, ids: [Text], day: Int) -> Bool {
+  ids.size > 0
+    and is_listed(case.map.exchanges, ids[0])
+    and (every id in ids { works(case, view, id, day) })
+    and every step in 1..ids.size { are_joined(case.map.links, ids[step - 1], ids[step]) }
+}
+
+pub spec fn is_connected(case: Case, view: View, id: Str, day: Int) -> Bool {
+  opaque
+  any trail: Trail {
+    is_working_route(case, view, trail.ids, day) and trail.ids[trail.ids.size - 1] == id
+  }
+}
+
+pub spec fn is_cut_off(case: Case, id: Str, day: Int) -> Bool {
+  is_connected(case, :on_paper, id, day) and not is_connected(case, :actual, id, day)
 }
