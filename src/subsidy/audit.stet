@@ -3,7 +3,7 @@ import time { Date }
 import ./coverage { Coverage }
 import ./days { Days }
 import ./faults { Fault, are_faults_of, faults_of }
-import ./milestones { Milestone, milestones_of }
+import ./milestones { Milestone, are_milestones_of, milestones_of, targets_agree, total_owed_with }
 import ./money { Rupees }
 import ./network { Network }
 import ./payments
@@ -15,7 +15,7 @@ import ./report {
 }
 import ./routes { Part, is_on }
 import ./rules
-import ./timeline { Timelines }
+import ./timeline { Timelines, count_as_in }
 import ./tracing { trace_faults }
 import ./upkeep { Upkeep, loss_on, upkeep_of }
 
@@ -27,18 +27,20 @@ pub fn recalculate(case: Case) -> Report uses nothing {
   }
 
   claim if succeeds { promises.are_findings_right(result.findings, case) }
+  claim if succeeds { promises.are_milestones_right(result.milestones, case) }
+  claim if succeeds {
+    result.totals.milestone_clawback.units == rules.total_clawback(case, :for_milestones)
+  }
 
   payments.validate(case.payments)
   network = Network.of(case.map, case.as_of)
   faults = faults_of(case, network)
-  milestones = milestones_of(case.terms.milestones, case.payments.milestones, network, case.as_of)
+  milestones = milestones_of(case, network)
   upkeep = upkeep_of(case.payments.upkeep, network, case.as_of)
 
   Timelines { on_paper, actual, credited } = Timelines.of(network, faults, proof_only(case))
 
-  results = milestones.map(
-    each => retest(each, on_paper.coverage[each.district], credited.coverage[each.district])
-  )
+  results = milestone_results(milestones, on_paper.coverage, credited.coverage, proof_only(case))
   quotes = repairs.quote(network, faults, milestones, credited, case.as_of)
   losses = upkeep_losses(upkeep, actual.connected, case.as_of)
   milestone_clawback = results.sum(each => each.clawback)
@@ -66,18 +68,48 @@ pub fn recalculate(case: Case) -> Report uses nothing {
   }
 }
 
-fn retest(milestone: Milestone, original: Coverage, credited: Coverage) -> MilestoneResult {
+fn milestone_results(
+  milestones: [Milestone],
+  on_paper: [Coverage],
+  credited: [Coverage],
+  case: ProofOnly<Case>,
+) -> List<MilestoneResult> {
+  proved require are_milestones_of(milestones, case)
+  proved require count_as_in(on_paper, :on_paper, case)
+    and count_as_in(credited, :for_milestones, case)
+  claim promises.are_milestones_right(result, case)
+  claim result.sum(each => each.clawback.units) == rules.total_clawback(case, :for_milestones)
+  claim every each in result { 0 <= each.clawback <= each.paid }
+
+  milestones.map(each => retest(each, on_paper, credited, case))
+}
+
+fn retest(
+  milestone: Milestone,
+  on_paper: [Coverage],
+  credited: [Coverage],
+  case: ProofOnly<Case>,
+) -> MilestoneResult {
+  proved require milestone.is_of(milestone.terms, case)
+  proved require milestone.paid.units
+    == rules.paid_for(case.payments.milestones, case.as_of, milestone.terms.id)
+  proved require count_as_in(on_paper, :on_paper, case)
+    and count_as_in(credited, :for_milestones, case)
+  claim promises.is_milestone_right(result, milestone.terms, case)
   claim 0 <= result.clawback <= result.paid
 
-  outcome = milestone.outcome(credited)
+  proof targets_agree(milestone, on_paper, :on_paper, case)
+  proof targets_agree(milestone, credited, :for_milestones, case)
+  coverage = credited[milestone.district]
+  outcome = milestone.outcome(coverage)
   MilestoneResult {
     id: milestone.terms.id,
     district: milestone.terms.district,
     due: milestone.terms.due,
     villages_needed: milestone.needed,
-    connected_by_due: credited.peak_through(milestone.terms.due.day_number()),
-    originally_reached: milestone.reached(original),
-    reached: milestone.reached(credited),
+    connected_by_due: coverage.peak_through(milestone.terms.due.day_number()),
+    originally_reached: milestone.reached(on_paper[milestone.district]),
+    reached: milestone.reached(coverage),
     outcome,
     paid: milestone.paid,
     earned: milestone.earned(outcome),
@@ -86,7 +118,9 @@ fn retest(milestone: Milestone, original: Coverage, credited: Coverage) -> Miles
 }
 
 fn total_clawback(milestones: [Milestone], by_district: [Coverage]) -> Rupees {
-  milestones.sum(each => each.clawback(each.outcome(by_district[each.district])))
+  claim result.units == total_owed_with(milestones, by_district)
+
+  milestones.sum(each => each.clawback_with(by_district[each.district]))
 }
 
 fn upkeep_losses(upkeep: [Upkeep], connected: [Days], as_of: Date) -> List<UpkeepResult> {

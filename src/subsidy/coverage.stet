@@ -49,10 +49,20 @@ pub fn Coverage.first_day_with(self, needed: Int) -> Day? {
 
 // The most villages that were connected at once, on any day up to and including `last`.
 pub fn Coverage.peak_through(self, last: Day) -> Int {
+  claim result == 0 or any day: Int { day <= last and @count_on(day) == result }
+  claim every day: Int {
+    if day <= last { @count_on(day) <= result }
+  }
+
   var count = 0, peak = 0
-  for change in @changes {
+  for at, change in @changes {
+    invariant count == @changes[..at].sum(each => each.step) and count <= peak
+    invariant peak == 0 or any day: Int { day <= last and @count_on(day) == peak }
+    invariant every day: Int { total_by(@changes[..at], day) <= peak }
+
     if change.day > last { break }
     count += change.step
+    prove @count_on(change.day) == count
     peak = max(peak, count)
   }
 

@@ -4,33 +4,70 @@ import ./coverage { Coverage }
 import ./money { Amount }
 import ./network { Network }
 import ./problems { Problem, refuse_repeats }
-import ./records { MilestonePayment, MilestoneTerms, Percent, VillageCount }
+import ./records { Case, MilestoneTerms, Percent, VillageCount }
+import ./rules { View }
+import ./timeline { count_as_in }
 
 // `paid` is the total of its payments, and `needed` is its target as a number of villages.
 pub data Milestone { terms: MilestoneTerms, district: Size, needed: VillageCount, paid: Amount = 0 }
 
 pub type Outcome = on_time | late | not_reached
 
-pub fn milestones_of(
-  all_terms: [MilestoneTerms],
-  payments: [MilestonePayment],
-  network: Network,
-  as_of: Date,
-) -> List<Milestone> {
-  refuse_repeats("milestone", all_terms.map(terms => terms.id[..]))
+pub fn milestones_of(case: Case, network: Network) -> List<Milestone> {
+  proved require network.has_districts(case.map.districts)
+  claim if succeeds { are_milestones_of(result, case) }
+
+  refuse_repeats("milestone", case.terms.milestones.map(terms => terms.id[..]))
   var by_id = Map<Text, Milestone>()
-  for terms in all_terms { by_id[terms.id] = milestone_of(terms, network) }
-  for payment in payments {
+  for at, terms in case.terms.milestones {
+    invariant by_id.size == at and every n, done in case.terms.milestones[..at] {
+      by_id.entry_list()[n].key == done.id
+        and by_id.entry_list()[n].value.is_of(done, case)
+        and by_id.entry_list()[n].value.paid == 0
+    }
+
+    by_id[terms.id] = milestone_of(terms, network, proof_only(case))
+  }
+
+  for at, payment in case.payments.milestones {
+    invariant by_id.size == case.terms.milestones.size and every n, terms in case.terms.milestones {
+      by_id.entry_list()[n].key == terms.id
+        and by_id.entry_list()[n].value.is_of(terms, case)
+        and by_id.entry_list()[n].value.paid.units
+          == rules.paid_for(case.payments.milestones[..at], case.as_of, terms.id)
+    }
+
     edit milestone = by_id.get(payment.milestone)
       else fail Problem.unknown("payment {payment.id}", "milestone", payment.milestone)
-    if payment.paid_on <= as_of { milestone.paid += payment.amount }
+    if payment.paid_on <= case.as_of { milestone.paid += payment.amount }
   }
 
   by_id.values()
 }
 
+pub spec fn are_milestones_of(milestones: [Milestone], case: Case) -> Bool {
+  milestones.size == case.terms.milestones.size and every at, terms in case.terms.milestones {
+    milestones[at].is_of(terms, case)
+      and milestones[at].paid.units
+        == rules.paid_for(case.payments.milestones, case.as_of, terms.id)
+  }
+}
+
+pub spec fn Milestone.is_of(self, terms: MilestoneTerms, case: Case) -> Bool {
+  @terms == terms
+    and @district < case.map.districts.size
+    and (every at, district in case.map.districts {
+      (district.name == terms.district) == (at == @district)
+    })
+    and rules.is_enough(@needed, terms.target, case.map.districts[@district])
+    and not rules.is_enough(@needed - 1, terms.target, case.map.districts[@district])
+}
+
 // A target that no network could meet is a mistake in the records, and not the builder's failure.
-fn milestone_of(terms: MilestoneTerms, network: Network) -> Milestone {
+fn milestone_of(terms: MilestoneTerms, network: Network, case: ProofOnly<Case>) -> Milestone {
+  proved require network.has_districts(case.map.districts)
+  claim if succeeds { result.is_of(terms, case) and result.paid == 0 }
+
   district = network.district_called(terms.district)
     else fail Problem.unknown("milestone {terms.id}", "district", terms.district)
   village_count = network.districts[district].villages.size
@@ -51,6 +88,11 @@ fn share_of(village_count: Size, percent: Percent) -> Int {
 }
 
 pub fn Milestone.reached(self, coverage: Coverage) -> Date? {
+  claim if result is some(first) { coverage.count_on(first.day_number()) >= @needed }
+  claim every day: Int {
+    if coverage.count_on(day) >= @needed { result is some(first) and first.day_number() <= day }
+  }
+
   coverage.first_day_with(@needed).map(day => Date.from_day_number(day))
 }
 
@@ -90,4 +132,56 @@ pub proof fn coverage_never_costs(milestone: Milestone, before: Coverage, after:
   require every day: Int { before.count_on(day) <= after.count_on(day) }
   claim milestone.clawback(milestone.outcome(after))
     <= milestone.clawback(milestone.outcome(before))
+}
+
+// What's owed on a milestone whose district has this coverage.
+pub fn Milestone.clawback_with(self, coverage: Coverage) -> Amount {
+  claim result.units == @owed_with(coverage)
+
+  @clawback(@outcome(coverage))
+}
+
+pub spec fn Milestone.owed_with(self, coverage: Coverage) -> Int {
+  opaque
+  if any day: Int {
+    day <= @terms.due.day_number() and coverage.count_on(day) >= @needed
+  } {
+    max(@paid.units - @terms.amount.units, 0)
+  } else if any day: Int { coverage.count_on(day) >= @needed } {
+    max(@paid.units - @terms.late_amount.units, 0)
+  } else {
+    @paid.units
+  }
+}
+
+pub spec fn total_owed_with(milestones: [Milestone], by_district: [Coverage]) -> Int {
+  milestones.sum(each => if by_district.get(each.district) is some(coverage) {
+    each.owed_with(coverage)
+  } else {
+    0
+  })
+}
+
+pub proof fn targets_agree(milestone: Milestone, coverage: [Coverage], view: View, case: Case) {
+  require milestone.is_of(milestone.terms, case) and count_as_in(coverage, view, case)
+  claim every day: Int {
+    (coverage[milestone.district].count_on(day) >= milestone.needed)
+      == rules.is_met(case, view, milestone.terms, day)
+  }
+}
+
+pub proof fn clawbacks_agree(
+  milestones: [Milestone],
+  coverage: [Coverage],
+  view: View,
+  case: Case,
+) {
+  require are_milestones_of(milestones, case) and count_as_in(coverage, view, case)
+  claim total_owed_with(milestones, coverage) == rules.total_clawback(case, view)
+
+  prove every at, each in milestones {
+    each.owed_with(coverage[each.district]) == rules.clawback(case, view, case.terms.milestones[at])
+  } by {
+    targets_agree(each, coverage, view, case)
+  }
 }

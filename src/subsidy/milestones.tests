@@ -1,5 +1,5 @@
 import ./audit { recalculate }
-import ./records { Case, Finding }
+import ./records { Case, Finding, MilestonePayment }
 import ./report { MilestoneResult }
 import ./samples { finding, on, sample_case }
 

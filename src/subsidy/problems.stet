@@ -22,8 +22,16 @@ pub Problem is Shown {
 }
 
 pub fn refuse_repeats(kind: Str, ids: [Str]) {
+  claim succeeds == every later in 0..ids.size {
+    every earlier in 0..later { ids[earlier] != ids[later] }
+  }
+
   var seen = Set<Text>()
-  for id in ids {
+  for at, id in ids {
+    invariant every each in seen {
+      any earlier in 0..at { ids[earlier] == each }
+    }
+
     if seen.has(id) { fail Problem.repeated(kind, id) }
     seen.add(id)
   }

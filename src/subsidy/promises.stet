@@ -1,8 +1,9 @@
 // What each part of a report has to say about a case, by the rules in rules.stet. `recalculate`
 // claims all of these.
-import ./records { Case, District }
-import ./report { FindingResult, Period, VillageResult }
-import ./rules { is_connected, is_cut_off }
+import time { Date }
+import ./records { Case, District, MilestoneTerms }
+import ./report { FindingResult, MilestoneResult, Period, VillageResult }
+import ./rules { View, connected_count, is_connected, is_cut_off, is_enough, is_met }
 
 pub spec fn covers(periods: [Period], day: Int) -> Bool {
   any period in periods {
@@ -45,4 +46,55 @@ pub spec fn are_findings_right(results: [FindingResult], case: Case) -> Bool {
       and results[at].status == rules.status(case, finding)
       and results[at].repair_by.day_number() == rules.deadline(case, finding)
   }
+}
+
+pub spec fn are_milestones_right(results: [MilestoneResult], case: Case) -> Bool {
+  results.size == case.terms.milestones.size
+    and every at, terms in case.terms.milestones { is_milestone_right(results[at], terms, case) }
+}
+
+pub spec fn is_milestone_right(
+  milestone: MilestoneResult,
+  terms: MilestoneTerms,
+  case: Case,
+) -> Bool {
+  milestone.id == terms.id
+    and milestone.district == terms.district
+    and milestone.due == terms.due
+    and is_first_met(milestone.originally_reached, case, :on_paper, terms)
+    and is_first_met(milestone.reached, case, :for_milestones, terms)
+    and milestone.outcome == rules.outcome(case, :for_milestones, terms)
+    and milestone.paid.units == rules.paid_for(case.payments.milestones, case.as_of, terms.id)
+    and milestone.earned.units == rules.earned(case, :for_milestones, terms)
+    and milestone.clawback.units == rules.clawback(case, :for_milestones, terms)
+    and any district in case.map.districts {
+      district.name == terms.district and are_counts_right(milestone, terms, district, case)
+    }
+}
+
+// Whether this is the first day on which the target was met, or none if it never was.
+pub spec fn is_first_met(reached: Date?, case: Case, view: View, terms: MilestoneTerms) -> Bool {
+  (if reached is some(first) { is_met(case, view, terms, first.day_number()) }) and every day: Int {
+    if is_met(case, view, terms, day) { reached is some(first) and first.day_number() <= day }
+  }
+}
+
+// The fewest villages that meet the target, and the most that counted at once by the due date.
+pub spec fn are_counts_right(
+  milestone: MilestoneResult,
+  terms: MilestoneTerms,
+  district: District,
+  case: Case,
+) -> Bool {
+  is_enough(milestone.villages_needed, terms.target, district)
+    and not is_enough(milestone.villages_needed - 1, terms.target, district)
+    and (milestone.connected_by_due == 0 or any day: Int {
+      day <= terms.due.day_number()
+        and connected_count(case, :for_milestones, district, day) == milestone.connected_by_due
+    })
+    and every day: Int {
+      if day <= terms.due.day_number() {
+        connected_count(case, :for_milestones, district, day) <= milestone.connected_by_due
+      }
+    }
 }

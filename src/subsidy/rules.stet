@@ -1,9 +1,11 @@
 // The rules of SPEC.md and NOTES.md, in terms of the officers' own records. The claims on
 // `recalculate` say that its report follows them. They never run, and they call none of the
-// library's logic, so that one slip can't change both. Days are numbered from 1 January 1970.
+// library's logic, so that one slip can't change both. Days are numbered from 1 January 1970, and
+// amounts are in paise.
 import time { Date }
 import ./faults { Status }
-import ./records { Case, Finding, Link, NetworkMap }
+import ./milestones { Outcome }
+import ./records { Case, District, Finding, Link, MilestoneTerms, NetworkMap, Target }
 
 // Whether a day is from `first` through the report's date. None is without a first day.
 pub spec fn is_since(first: Date?, as_of: Date, day: Int) -> Bool {
@@ -114,4 +116,57 @@ pub spec fn is_connected(case: Case, view: View, id: Str, day: Int) -> Bool {
 
 pub spec fn is_cut_off(case: Case, id: Str, day: Int) -> Bool {
   is_connected(case, :on_paper, id, day) and not is_connected(case, :actual, id, day)
+}
+
+pub spec fn connected_count(case: Case, view: View, district: District, day: Int) -> Int {
+  district.villages.count(village => is_connected(case, view, village.id, day))
+}
+
+// A percentage's units are hundredths of a percent.
+pub spec fn is_enough(count: Int, target: Target, district: District) -> Bool {
+  match target {
+    :villages(needed) => count >= needed
+    :percent(percent) => count * 10_000 >= district.villages.size * percent.units
+  }
+}
+
+pub spec fn is_met(case: Case, view: View, terms: MilestoneTerms, day: Int) -> Bool {
+  any district in case.map.districts {
+    district.name == terms.district
+      and is_enough(connected_count(case, view, district, day), terms.target, district)
+  }
+}
+
+pub spec fn outcome(case: Case, view: View, terms: MilestoneTerms) -> Outcome {
+  if any day: Int {
+    day <= terms.due.day_number() and is_met(case, view, terms, day)
+  } {
+    return :on_time
+  }
+
+  if any day: Int { is_met(case, view, terms, day) } { :late } else { :not_reached }
+}
+
+pub spec fn earned(case: Case, view: View, terms: MilestoneTerms) -> Int {
+  match outcome(case, view, terms) {
+    :on_time => terms.amount.units
+    :late => terms.late_amount.units
+    :not_reached => 0
+  }
+}
+
+pub spec fn paid_for(payments: [records.MilestonePayment], as_of: Date, milestone: Str) -> Int {
+  payments.sum(payment => if payment.milestone == milestone and payment.paid_on <= as_of {
+    payment.amount.units
+  } else {
+    0
+  })
+}
+
+pub spec fn clawback(case: Case, view: View, terms: MilestoneTerms) -> Int {
+  max(paid_for(case.payments.milestones, case.as_of, terms.id) - earned(case, view, terms), 0)
+}
+
+pub spec fn total_clawback(case: Case, view: View) -> Int {
+  case.terms.milestones.sum(terms => clawback(case, view, terms))
 }

@@ -67,12 +67,41 @@ fn Timeline.in_view(
 
   timeline = Timeline.of(network, faults)
   proof routes_agree(case, view, network, timeline.working)
+  proof counts_agree(case, view, network, timeline.connected, timeline.coverage)
   timeline
 }
 
 pub spec fn Timeline.shows(self, view: View, case: Case, network: Network) -> Bool {
-  work_as_in(@working, view, case, network) and every id: Text, day: Int {
-    is_on(@connected, network.number_of(id), day) == is_connected(case, view, id, day)
+  work_as_in(@working, view, case, network)
+    and are_connected_as_in(@connected, view, case, network)
+    and count_as_in(@coverage, view, case)
+}
+
+pub spec fn are_connected_as_in(
+  connected: [Days],
+  view: View,
+  case: Case,
+  network: Network,
+) -> Bool {
+  every id: Text, day: Int {
+    is_on(connected, network.number_of(id), day) == is_connected(case, view, id, day)
+  }
+}
+
+pub spec fn count_as_in(coverage: [Coverage], view: View, case: Case) -> Bool {
+  coverage.size == case.map.districts.size and every at, district in case.map.districts {
+    every day: Int {
+      coverage[at].count_on(day) == rules.connected_count(case, view, district, day)
+    }
+  }
+}
+
+pub spec fn are_counts_of(coverage: [Coverage], network: Network, connected: [Days]) -> Bool {
+  coverage.size == network.districts.size and every at, district in network.districts {
+    every day: Int {
+      coverage[at].count_on(day)
+        == district.villages.count(village => is_on(connected, village, day))
+    }
   }
 }
 
@@ -147,4 +176,16 @@ proof fn trail_is_in_network(
 
   route = Route { parts: trail.ids.map(each => network.number_of(each)) }
   route_counts(network.layout, working, route, network.number_of(id), day)
+}
+
+pub proof fn counts_agree(
+  case: Case,
+  view: View,
+  network: Network,
+  connected: [Days],
+  coverage: [Coverage],
+) {
+  require network.has_districts(case.map.districts) and are_counts_of(coverage, network, connected)
+  require are_connected_as_in(connected, view, case, network)
+  claim count_as_in(coverage, view, case)
 }
