@@ -3,7 +3,9 @@ import time { Date }
 import ./coverage { Coverage }
 import ./days { Days }
 import ./faults { Fault, are_faults_of, faults_of }
-import ./milestones { Milestone, are_milestones_of, milestones_of, targets_agree, total_owed_with }
+import ./milestones {
+  Milestone, are_milestones_of, clawbacks_agree, milestones_of, targets_agree, total_owed_with,
+}
 import ./money { Rupees }
 import ./network { Network }
 import ./payments
@@ -14,10 +16,10 @@ import ./report {
   FindingResult, MilestoneResult, Report, Totals, UpkeepResult, VillageResult, periods_of,
 }
 import ./routes { Part, is_on }
-import ./rules
-import ./timeline { Timelines, count_as_in }
+import ./rules { View }
+import ./timeline { Timelines, are_connected_as_in, count_as_in }
 import ./tracing { trace_faults }
-import ./upkeep { Upkeep, loss_on, upkeep_of }
+import ./upkeep { Upkeep, is_upkeep_of, loss_on, upkeep_of }
 
 // Fails with a Problem if the records contradict each other.
 pub fn recalculate(case: Case) -> Report uses nothing {
@@ -29,7 +31,13 @@ pub fn recalculate(case: Case) -> Report uses nothing {
   claim if succeeds { promises.are_findings_right(result.findings, case) }
   claim if succeeds { promises.are_milestones_right(result.milestones, case) }
   claim if succeeds {
-    result.totals.milestone_clawback.units == rules.total_clawback(case, :for_milestones)
+    promises.is_upkeep_right(result.upkeep, case.payments.upkeep, :actual, case)
+  }
+
+  claim if succeeds { promises.are_totals_right(result.totals, case) }
+  claim if succeeds {
+    promises.are_later_payments_right(result.later_payments, case.payments, case.as_of)
+      and result.as_of == case.as_of
   }
 
   payments.validate(case.payments)
@@ -42,16 +50,18 @@ pub fn recalculate(case: Case) -> Report uses nothing {
 
   results = milestone_results(milestones, on_paper.coverage, credited.coverage, proof_only(case))
   quotes = repairs.quote(network, faults, milestones, credited, case.as_of)
-  losses = upkeep_losses(upkeep, actual.connected, case.as_of)
+  losses = upkeep_losses(upkeep, actual.connected, case, proof_only(network), proof_only(:actual))
   milestone_clawback = results.sum(each => each.clawback)
   upkeep_lost = losses.sum(each => each.lost)
+  proof clawbacks_agree(milestones, on_paper.coverage, :on_paper, case)
   totals = Totals {
     paid: results.sum(each => each.paid) + upkeep.sum(each => each.payment.amount),
     milestone_clawback,
     upkeep_lost,
     owed: milestone_clawback + upkeep_lost,
     owed_without_findings: total_clawback(milestones, on_paper.coverage)
-      + upkeep_losses(upkeep, on_paper.connected, case.as_of).sum(each => each.lost),
+      + upkeep_losses(upkeep, on_paper.connected, case, proof_only(network), proof_only(:on_paper))
+        .sum(each => each.lost),
     restorable: quotes.all_together,
   }
 
@@ -79,6 +89,7 @@ fn milestone_results(
     and count_as_in(credited, :for_milestones, case)
   claim promises.are_milestones_right(result, case)
   claim result.sum(each => each.clawback.units) == rules.total_clawback(case, :for_milestones)
+  claim result.sum(each => each.paid.units) == milestones.sum(each => each.paid.units)
   claim every each in result { 0 <= each.clawback <= each.paid }
 
   milestones.map(each => retest(each, on_paper, credited, case))
@@ -123,20 +134,51 @@ fn total_clawback(milestones: [Milestone], by_district: [Coverage]) -> Rupees {
   milestones.sum(each => each.clawback_with(by_district[each.district]))
 }
 
-fn upkeep_losses(upkeep: [Upkeep], connected: [Days], as_of: Date) -> List<UpkeepResult> {
+fn upkeep_losses(
+  upkeep: [Upkeep],
+  connected: [Days],
+  case: Case,
+  network: ProofOnly<Network>,
+  view: ProofOnly<View>,
+) -> List<UpkeepResult> {
+  proved require is_upkeep_of(upkeep, case.payments.upkeep, network, case.as_of)
+  proved require are_connected_as_in(connected, view, case, network)
   claim 0 <= result.sum(each => each.lost) <= upkeep.sum(each => each.payment.amount)
+  claim promises.is_upkeep_right(result, case.payments.upkeep, view, case)
+  claim result.sum(each => each.lost.units) == rules.total_upkeep_lost(case, view)
 
-  upkeep.filter_map(each => {
-    loss = loss_on(each.payment, connected[each.village], as_of)
-    if loss.days == 0 { return none }
-    UpkeepResult {
+  spec made = upkeep.map(each => each.payment)
+  var results = List<UpkeepResult>()
+  for at, each in upkeep {
+    invariant 0 <= results.sum(done => done.lost) <= upkeep[..at].sum(done => done.payment.amount)
+    invariant promises.is_upkeep_right(results, made[..at], view, case)
+    invariant results.sum(done => done.lost.units)
+      == made[..at].sum(done => rules.upkeep_lost(case, view, done))
+
+    loss = loss_on(each.payment, connected[each.village], case.as_of)
+    prove made[at] == each.payment and each.payment.paid_on <= case.as_of
+    prove loss.days == rules.days_lost(case, view, each.payment)
+    prove loss.amount.units == rules.upkeep_lost(case, view, each.payment)
+    if loss.days == 0 { continue }
+    results.push(UpkeepResult {
       payment: each.payment.id,
       village: each.payment.village,
       paid: each.payment.amount,
       days_lost: loss.days,
       lost: loss.amount,
-    }
-  })
+    })
+  }
+
+  proof later_payments_lose_nothing(case.payments.upkeep, view, case)
+  results
+}
+
+proof fn later_payments_lose_nothing(payments: [records.UpkeepPayment], view: View, case: Case) {
+  spec made = payments.filter(payment => payment.paid_on <= case.as_of)
+  claim made.filter(each => rules.days_lost(case, view, each) > 0)
+    == payments.filter(each => rules.days_lost(case, view, each) > 0)
+  claim made.sum(each => rules.upkeep_lost(case, view, each))
+    == payments.sum(each => rules.upkeep_lost(case, view, each))
 }
 
 fn cut_off_days(on_paper: [Days], actual: [Days]) -> List<Days> {

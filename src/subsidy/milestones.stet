@@ -16,6 +16,10 @@ pub type Outcome = on_time | late | not_reached
 pub fn milestones_of(case: Case, network: Network) -> List<Milestone> {
   proved require network.has_districts(case.map.districts)
   claim if succeeds { are_milestones_of(result, case) }
+  claim if succeeds {
+    result.sum(each => each.paid.units)
+      == rules.paid_for_milestones(case.payments.milestones, case.as_of)
+  }
 
   refuse_repeats("milestone", case.terms.milestones.map(terms => terms.id[..]))
   var by_id = Map<Text, Milestone>()
@@ -30,6 +34,9 @@ pub fn milestones_of(case: Case, network: Network) -> List<Milestone> {
   }
 
   for at, payment in case.payments.milestones {
+    invariant by_id.values().sum(each => each.paid.units)
+      == rules.paid_for_milestones(case.payments.milestones[..at], case.as_of)
+
     invariant by_id.size == case.terms.milestones.size and every n, terms in case.terms.milestones {
       by_id.entry_list()[n].key == terms.id
         and by_id.entry_list()[n].value.is_of(terms, case)

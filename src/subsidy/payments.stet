@@ -2,13 +2,14 @@
 import time { Date }
 import ./money { Rupees }
 import ./problems { Problem, refuse_repeats }
+import ./promises
 import ./records { Payments }
 
-data Entry { id: Str, paid_on: Date, amount: Rupees }
+data Entry { id: Str, amount: Rupees }
 
 fn entries_of(payments: Payments) -> List<Entry> {
-  payments.milestones.map(each => Entry { id: each.id, paid_on: each.paid_on, amount: each.amount })
-    + payments.upkeep.map(each => Entry { id: each.id, paid_on: each.paid_on, amount: each.amount })
+  payments.milestones.map(each => Entry { id: each.id, amount: each.amount })
+    + payments.upkeep.map(each => Entry { id: each.id, amount: each.amount })
 }
 
 // A payment that was entered twice would be clawed back twice, so ids can't repeat. Every sum in a
@@ -24,5 +25,8 @@ pub fn validate(payments: Payments) {
 
 // The ids of the payments that a report on `as_of` leaves out.
 pub fn made_after(payments: Payments, as_of: Date) -> List<Text> {
-  entries_of(payments).filter(entry => entry.paid_on > as_of).map(entry => copy entry.id)
+  claim promises.are_later_payments_right(result, payments, as_of)
+
+  payments.milestones.filter(each => each.paid_on > as_of).map(each => Text(each.id))
+    + payments.upkeep.filter(each => each.paid_on > as_of).map(each => Text(each.id))
 }

@@ -1,8 +1,8 @@
 // What each part of a report has to say about a case, by the rules in rules.stet. `recalculate`
 // claims all of these.
 import time { Date }
-import ./records { Case, District, MilestoneTerms }
-import ./report { FindingResult, MilestoneResult, Period, VillageResult }
+import ./records { Case, District, MilestoneTerms, UpkeepPayment }
+import ./report { FindingResult, MilestoneResult, Period, Totals, UpkeepResult, VillageResult }
 import ./rules { View, connected_count, is_connected, is_cut_off, is_enough, is_met }
 
 pub spec fn covers(periods: [Period], day: Int) -> Bool {
@@ -97,4 +97,46 @@ pub spec fn are_counts_right(
         connected_count(case, :for_milestones, district, day) <= milestone.connected_by_due
       }
     }
+}
+
+// Just the payments that lost a day are listed, in order.
+pub spec fn is_upkeep_right(
+  results: [UpkeepResult],
+  payments: [UpkeepPayment],
+  view: View,
+  case: Case,
+) -> Bool {
+  with_losses = payments.filter(payment => rules.days_lost(case, view, payment) > 0)
+  results.size == with_losses.size
+    and every at, payment in with_losses { is_loss_right(results[at], payment, view, case) }
+}
+
+pub spec fn is_loss_right(
+  loss: UpkeepResult,
+  payment: UpkeepPayment,
+  view: View,
+  case: Case,
+) -> Bool {
+  loss.payment == payment.id
+    and loss.village == payment.village
+    and loss.paid == payment.amount
+    and loss.days_lost == rules.days_lost(case, view, payment)
+    and loss.lost.units == rules.upkeep_lost(case, view, payment)
+}
+
+pub spec fn are_totals_right(totals: Totals, case: Case) -> Bool {
+  totals.paid.units
+      == rules.paid_for_milestones(case.payments.milestones, case.as_of)
+        + rules.paid_for_upkeep(case.payments.upkeep, case.as_of)
+    and totals.milestone_clawback.units == rules.total_clawback(case, :for_milestones)
+    and totals.upkeep_lost.units == rules.total_upkeep_lost(case, :actual)
+    and totals.owed.units == totals.milestone_clawback.units + totals.upkeep_lost.units
+    and totals.owed_without_findings.units
+      == rules.total_clawback(case, :on_paper) + rules.total_upkeep_lost(case, :on_paper)
+}
+
+pub spec fn are_later_payments_right(ids: [Text], payments: records.Payments, as_of: Date) -> Bool {
+  ids
+    == payments.milestones.filter(each => each.paid_on > as_of).map(each => each.id)
+      + payments.upkeep.filter(each => each.paid_on > as_of).map(each => each.id)
 }

@@ -5,7 +5,9 @@
 import time { Date }
 import ./faults { Status }
 import ./milestones { Outcome }
-import ./records { Case, District, Finding, Link, MilestoneTerms, NetworkMap, Target }
+import ./records {
+  Case, District, Finding, Link, MilestoneTerms, NetworkMap, Target, UpkeepPayment,
+}
 
 // Whether a day is from `first` through the report's date. None is without a first day.
 pub spec fn is_since(first: Date?, as_of: Date, day: Int) -> Bool {
@@ -169,4 +171,30 @@ pub spec fn clawback(case: Case, view: View, terms: MilestoneTerms) -> Int {
 
 pub spec fn total_clawback(case: Case, view: View) -> Int {
   case.terms.milestones.sum(terms => clawback(case, view, terms))
+}
+
+// The days of its period, so far, on which the village had no route. A later payment has none.
+pub spec fn days_lost(case: Case, view: View, payment: UpkeepPayment) -> Int {
+  if payment.paid_on > case.as_of { return 0 }
+  range_list(
+    payment.from.day_number(),
+    min(payment.through.day_number(), case.as_of.day_number()) + 1,
+  ).count(day => not is_connected(case, view, payment.village, day))
+}
+
+pub spec fn upkeep_lost(case: Case, view: View, payment: UpkeepPayment) -> Int {
+  payment.amount.units * days_lost(case, view, payment)
+    / (payment.through.day_number() - payment.from.day_number() + 1)
+}
+
+pub spec fn total_upkeep_lost(case: Case, view: View) -> Int {
+  case.payments.upkeep.sum(payment => upkeep_lost(case, view, payment))
+}
+
+pub spec fn paid_for_milestones(payments: [records.MilestonePayment], as_of: Date) -> Int {
+  payments.sum(each => if each.paid_on <= as_of { each.amount.units } else { 0 })
+}
+
+pub spec fn paid_for_upkeep(payments: [UpkeepPayment], as_of: Date) -> Int {
+  payments.sum(each => if each.paid_on <= as_of { each.amount.units } else { 0 })
 }

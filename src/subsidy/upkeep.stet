@@ -4,8 +4,9 @@ import ./days { Days }
 import ./money { Amount, Rupees }
 import ./network { Network }
 import ./problems { Problem }
-import ./records { UpkeepPayment }
+import ./records { Case, UpkeepPayment }
 import ./routes { Part }
+import ./rules
 
 // A payment that has been made, and the village that it was for.
 pub data Upkeep { payment: UpkeepPayment, village: Part }
@@ -13,14 +14,33 @@ pub data Upkeep { payment: UpkeepPayment, village: Part }
 pub data Loss { days: Int, amount: Rupees }
 
 pub fn upkeep_of(payments: [UpkeepPayment], network: Network, as_of: Date) -> List<Upkeep> {
+  claim if succeeds { is_upkeep_of(result, payments, network, as_of) }
+  claim if succeeds {
+    result.sum(each => each.payment.amount.units) == rules.paid_for_upkeep(payments, as_of)
+  }
+
   var made = List<Upkeep>()
-  for payment in payments {
+  for at, payment in payments {
+    invariant is_upkeep_of(made, payments[..at], network, as_of)
+    invariant made.sum(each => each.payment.amount.units)
+      == rules.paid_for_upkeep(payments[..at], as_of)
+
     village = network.village_called(payment.village)
       else fail Problem.unknown("payment {payment.id}", "village", payment.village)
     if payment.paid_on <= as_of { made.push(Upkeep { payment, village }) }
   }
 
   made
+}
+
+pub spec fn is_upkeep_of(
+  upkeep: [Upkeep],
+  payments: [UpkeepPayment],
+  network: Network,
+  as_of: Date,
+) -> Bool {
+  upkeep.map(each => each.payment) == payments.filter(payment => payment.paid_on <= as_of)
+    and every each in upkeep { each.village == network.number_of(each.payment.village) }
 }
 
 // Days that were paid for in advance aren't judged until they've come. The loss is rounded down to
