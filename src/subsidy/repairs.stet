@@ -3,6 +3,7 @@
 import time { Date }
 import ./days { Days }
 import ./faults { Fault, against_milestones, working_days }
+import ./ledger { Ledger }
 import ./milestones { Milestone }
 import ./money { Rupees }
 import ./network { Network }
@@ -53,45 +54,18 @@ fn outstanding_repairs(network: Network, faults: [Fault], as_of: Date) -> List<R
 }
 
 // A timeline on which repairs are made and taken back. Each touches just the parts that it
-// reconnects, and only their districts are retested.
-type Trial {
-  network: read Network,
-  milestones_by_district: List<List<Milestone>>,
-  timeline: Timeline,
-  owed_by_district: List<Rupees>,
-  total_owed: Rupees = 0,
-  stale_districts: List<Size>,
-  is_stale: List<Bool>,
-}
+// reconnects.
+type Trial { network: read Network, working: List<Days>, connected: List<Days>, ledger: Ledger }
 
 // What it takes to undo a repair.
 data Undo { part: Part, working: Days, gains: List<Gain> }
 
 fn Trial.new(network: Network, milestones: [Milestone], take timeline: Timeline) -> Trial {
-  district_count = network.districts.size
-  var milestones_by_district = List.filled(district_count, List<Milestone>())
-  for milestone in milestones { milestones_by_district[milestone.district].push(milestone) }
-  Trial {
-    network,
-    milestones_by_district,
-    timeline,
-    owed_by_district: List.filled(district_count, Rupees(0)),
-    stale_districts: List.filled_by(district_count, district => district),
-    is_stale: List.filled(district_count, true),
-  }
+  Timeline { working, connected, coverage } = take timeline
+  Trial { network, working, connected, ledger: Ledger.new(milestones, coverage) }
 }
 
-fn Trial.owed(edit self) -> Rupees {
-  while @stale_districts.pop() is some(district) {
-    owed = @milestones_by_district[district].sum(
-      each => each.clawback(each.outcome(@timeline.coverage[district]))
-    )
-    @total_owed += owed - replace(edit @owed_by_district[district], owed)
-    @is_stale[district] = false
-  }
-
-  @total_owed
-}
+fn Trial.owed(edit self) -> Rupees { @ledger.owed() }
 
 fn Trial.owed_after(edit self, repairs: [Repair]) -> Rupees {
   undos = @make(repairs)
@@ -117,10 +91,9 @@ fn Trial.owed_after_others(edit self, repairs: [Repair]) -> List<Rupees> {
 
 fn Trial.make(edit self, repairs: [Repair]) -> List<Undo> {
   repairs.map(repair => {
-    working = replace(edit @timeline.working[repair.part], repair.working)
-    gains =
-      routes.reconnect(@network.layout, @timeline.working, edit @timeline.connected, repair.part)
-    for gain in gains { @recount(gain, 1) }
+    working = replace(edit @working[repair.part], repair.working)
+    gains = routes.reconnect(@network.layout, @working, edit @connected, repair.part)
+    @ledger.recount(@network, gains, 1)
     Undo { part: repair.part, working, gains }
   })
 }
@@ -128,16 +101,11 @@ fn Trial.make(edit self, repairs: [Repair]) -> List<Undo> {
 // No two gains share a day of the same part, so they can be taken back in any order.
 fn Trial.take_back(edit self, undos: [Undo]) {
   for undo in undos {
-    @timeline.working[undo.part] = undo.working
+    @working[undo.part] = undo.working
     for gain in undo.gains {
-      @timeline.connected[gain.part] = @timeline.connected[gain.part].without(gain.days)
-      @recount(gain, -1)
+      @connected[gain.part] = @connected[gain.part].without(gain.days)
     }
-  }
-}
 
-fn Trial.recount(edit self, gain: Gain, step: Int) {
-  :village(district) = @network.kinds[gain.part] else return
-  @timeline.coverage[district].add(gain.days, step)
-  if not replace(edit @is_stale[district], true) { @stale_districts.push(district) }
+    @ledger.recount(@network, undo.gains, -1)
+  }
 }

@@ -1,0 +1,144 @@
+// A running total of the milestone clawback, for coverage that keeps changing. Only the districts
+// that have changed are retested.
+import ./coverage { Coverage }
+import ./days { Days }
+import ./milestones { Milestone, total_owed_with }
+import ./money { Rupees }
+import ./network { Network, is_village_of }
+import ./routes { Gain }
+
+// Each list but `milestones` and `stale_districts` has an item for each district.
+pub type Ledger {
+  pub readonly milestones: ProofOnly<List<Milestone>>,
+  pub readonly coverage: List<Coverage>,
+  milestones_by_district: List<List<Milestone>>,
+  owed_by_district: List<Rupees>,
+  total_owed: Rupees = 0,
+  stale_districts: List<Size>,
+  is_stale: List<Bool>,
+}
+  claim @milestones_by_district.size == @coverage.size
+    and @owed_by_district.size == @coverage.size
+    and @is_stale.size == @coverage.size
+  claim are_grouped(@milestones_by_district, @milestones)
+  claim @total_owed.units == @owed_by_district.sum(owed => owed.units)
+  claim every district in 0..@coverage.size {
+    if @is_stale[district] {
+      @stale_districts.has(district)
+    } else {
+      @owed_by_district[district].units
+        == owed_on(@milestones_by_district[district], @coverage[district])
+    }
+  }
+
+spec fn are_grouped(by_district: [List<Milestone>], milestones: [Milestone]) -> Bool {
+  every district, group in by_district {
+    group == milestones.filter(each => each.district == district)
+  }
+}
+
+spec fn owed_on(milestones: [Milestone], coverage: Coverage) -> Int {
+  milestones.sum(each => each.owed_with(coverage))
+}
+
+pub fn Ledger.new(milestones: [Milestone], take coverage: List<Coverage>) -> Ledger {
+  claim result.milestones == milestones and result.coverage == old coverage
+
+  district_count = coverage.size
+  var milestones_by_district = List.filled(district_count, List<Milestone>())
+  for at, milestone in milestones {
+    invariant are_grouped(milestones_by_district, milestones[..at])
+
+    milestones_by_district[milestone.district].push(milestone)
+  }
+
+  Ledger {
+    milestones: proof_only(milestones),
+    coverage,
+    milestones_by_district,
+    owed_by_district: List.filled(district_count, Rupees(0)),
+    stale_districts: List.filled_by(district_count, district => district),
+    is_stale: List.filled(district_count, true),
+  }
+}
+
+pub fn Ledger.owed(edit self) -> Rupees {
+  claim result.units == total_owed_with(@milestones, @coverage)
+  claim @milestones == old @milestones and @coverage == old @coverage
+
+  while @stale_districts.pop() is some(district) {
+    invariant @total_owed.units == @owed_by_district.sum(owed => owed.units)
+    invariant every each in 0..@coverage.size {
+      if @is_stale[each] {
+        @stale_districts.has(each)
+      } else {
+        @owed_by_district[each].units == owed_on(@milestones_by_district[each], @coverage[each])
+      }
+    }
+
+    owed = clawback_on(@milestones_by_district[district], @coverage[district])
+    @total_owed += owed - replace(edit @owed_by_district[district], owed)
+    @is_stale[district] = false
+  }
+
+  proof districts_add_up(@milestones, @coverage, @owed_by_district)
+  @total_owed
+}
+
+fn clawback_on(milestones: [Milestone], coverage: Coverage) -> Rupees {
+  claim result.units == owed_on(milestones, coverage)
+
+  milestones.sum(each => each.clawback_with(coverage))
+}
+
+// Counts the villages among these gains, or with a step of -1, stops counting them.
+pub fn Ledger.recount(edit self, network: Network, gains: [Gain], step: Int) {
+  claim @milestones == old @milestones and @coverage.size == (old @coverage).size
+  claim every district in 0..@coverage.size {
+    every day: Int {
+      @coverage[district].count_on(day)
+        == (old @coverage)[district].count_on(day)
+          + step * villages_gained(gains, network, district, day)
+    }
+  }
+
+  for at, gain in gains {
+    invariant @milestones == old @milestones and @coverage.size == (old @coverage).size
+    invariant every district in 0..@coverage.size {
+      every day: Int {
+        @coverage[district].count_on(day)
+          == (old @coverage)[district].count_on(day)
+            + step * villages_gained(gains[..at], network, district, day)
+      }
+    }
+
+    if network.kinds[gain.part] is :village(district) { @add(district, gain.days, step) }
+  }
+}
+
+fn Ledger.add(edit self, district: Size, days: Days, step: Int) {
+  @coverage[district].add(days, step)
+  if not replace(edit @is_stale[district], true) { @stale_districts.push(district) }
+}
+
+pub spec fn villages_gained(gains: [Gain], network: Network, district: Int, day: Int) -> Int {
+  gains.count(gain => is_village_of(network.kinds, gain.part, district) and gain.days.has(day))
+}
+
+proof fn districts_add_up(milestones: [Milestone], coverage: [Coverage], owed: [Rupees]) {
+  require owed.size == coverage.size
+  require every district in 0..coverage.size {
+    owed[district].units
+      == owed_on(milestones.filter(each => each.district == district), coverage[district])
+  }
+
+  claim owed.sum(each => each.units) == total_owed_with(milestones, coverage)
+
+  if coverage.size > 0 {
+    last = coverage.size - 1
+    districts_add_up(milestones, coverage[..last], owed[..last])
+    prove total_owed_with(milestones, coverage)
+      == total_owed_with(milestones, coverage[..last])
+        + owed_on(milestones.filter(each => each.district == last), coverage[last])
+  }
+}
