@@ -49,7 +49,7 @@ pub fn recalculate(case: Case) -> Report uses nothing {
   Timelines { on_paper, actual, credited } = Timelines.of(network, faults, proof_only(case))
 
   results = milestone_results(milestones, on_paper.coverage, credited.coverage, proof_only(case))
-  quotes = repairs.quote(network, faults, milestones, credited, case.as_of)
+  quotes = repairs.quote(network, faults, milestones, credited, case)
   losses = upkeep_losses(upkeep, actual.connected, case, proof_only(network), proof_only(:actual))
   milestone_clawback = results.sum(each => each.clawback)
   upkeep_lost = losses.sum(each => each.lost)

@@ -44,7 +44,13 @@ pub fn Days.first(self) -> Day? {
   @edges.first()
 }
 
-pub fn Days.is_empty(self) -> Bool { @edges.is_empty() }
+pub fn Days.is_empty(self) -> Bool {
+  claim if result {
+    every day: Int { not @has(day) }
+  }
+
+  @edges.is_empty()
+}
 
 // The runs of consecutive days, in order.
 pub fn Days.spans(self) -> List<Span> {

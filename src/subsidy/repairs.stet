@@ -1,20 +1,18 @@
 // Works out how much of the milestone clawback each outstanding repair would restore, if it were
 // made on the report's date. Upkeep for days that are already lost can't be restored.
-import time { Date }
 import ./days { Days }
-import ./faults { Fault, against_milestones, working_days }
-import ./ledger { Ledger }
-import ./milestones { Milestone }
+import ./faults { Fault, against_milestones, are_faults_of, working_days }
+import ./milestones { Milestone, are_milestones_of }
 import ./money { Rupees }
 import ./network { Network }
+import ./records { Case }
 import ./report { RepairResult }
-import ./routes { Gain, Part }
+import ./routes { Part, includes }
 import ./timeline { Timeline }
+import ./trial { Trial, are_repairable }
+import ./rules
 
 pub data Quotes { repairs: List<RepairResult>, all_together: Rupees }
-
-// One repair settles all of a part's outstanding findings, and leaves it with these `working` days.
-data Repair { part: Part, faults: List<Fault>, working: Days }
 
 // `credited` is the timeline that counts towards milestones, with no further repairs.
 pub fn quote(
@@ -22,18 +20,24 @@ pub fn quote(
   faults: [Fault],
   milestones: [Milestone],
   take credited: Timeline,
-  as_of: Date,
+  case: Case,
 ) -> Quotes {
-  repairs = outstanding_repairs(network, faults, as_of)
-  var trial = Trial.new(network, milestones, credited)
+  proved require network.is_of(case.map, case.as_of) and are_faults_of(faults, case, network)
+  proved require are_milestones_of(milestones, case)
+    and credited.shows(:for_milestones, case, network)
+
+  by_part = outstanding_by_part(faults)
+  parts = by_part.keys()
+  repaired = days_once_repaired(network, faults, case)
+  var trial = Trial.new(network, milestones, credited, repaired, proof_only(case))
   owed_now = trial.owed()
-  owed_after_one = List.filled_by(repairs.size, at => trial.owed_after(repairs[at..at + 1]))
-  owed_after_all = trial.owed_after(repairs)
-  owed_after_others = trial.owed_after_others(repairs)
-  results = List.filled_by(repairs.size, at => RepairResult {
-    repair: network.ids[repairs[at].part],
-    findings: repairs[at].faults.map(fault => fault.id),
-    repair_by: repairs[at].faults.map(fault => fault.repair_by).min()
+  owed_after_one = parts.map(part => trial.owed_after([part]))
+  owed_after_all = trial.owed_after(parts)
+  owed_after_others = trial.owed_after_others(parts)
+  results = List.filled_by(parts.size, at => RepairResult {
+    repair: network.ids[parts[at]],
+    findings: by_part[parts[at]].map(fault => fault.id),
+    repair_by: by_part[parts[at]].map(fault => fault.repair_by).min()
       else panic("a repair has at least one fault"),
     restores_alone: owed_now - owed_after_one[at],
     restores_if_last: owed_after_others[at] - owed_after_all,
@@ -42,70 +46,30 @@ pub fn quote(
   Quotes { repairs: results, all_together: owed_now - owed_after_all }
 }
 
-fn outstanding_repairs(network: Network, faults: [Fault], as_of: Date) -> List<Repair> {
+// One repair settles all of a part's outstanding findings.
+fn outstanding_by_part(faults: [Fault]) -> Map<Part, List<Fault>> {
+  claim every part: Part {
+    result.has(part) == any fault in faults { fault.status.is_outstanding and fault.part == part }
+  }
+
   var by_part = Map<Part, List<Fault>>()
   for fault in faults {
     if fault.status.is_outstanding { by_part.get_or_insert(fault.part, []).push(fault) }
   }
 
-  remaining = against_milestones(faults.map(fault => fault.repaired_today(as_of)))
-  working = working_days(network.accepted, remaining)
-  by_part.map((part, its_faults) => Repair { part, faults: its_faults, working: working[part] })
+  by_part
 }
 
-// A timeline on which repairs are made and taken back. Each touches just the parts that it
-// reconnects.
-type Trial { network: read Network, working: List<Days>, connected: List<Days>, ledger: Ledger }
-
-// What it takes to undo a repair.
-data Undo { part: Part, working: Days, gains: List<Gain> }
-
-fn Trial.new(network: Network, milestones: [Milestone], take timeline: Timeline) -> Trial {
-  Timeline { working, connected, coverage } = take timeline
-  Trial { network, working, connected, ledger: Ledger.new(milestones, coverage) }
-}
-
-fn Trial.owed(edit self) -> Rupees { @ledger.owed() }
-
-fn Trial.owed_after(edit self, repairs: [Repair]) -> Rupees {
-  undos = @make(repairs)
-  owed = @owed()
-  @take_back(undos)
-  owed
-}
-
-// For each repair, what would be owed after all of the others. Each half is worked out with the
-// other half made, so n repairs take n log n steps and not n squared.
-fn Trial.owed_after_others(edit self, repairs: [Repair]) -> List<Rupees> {
-  if repairs.size <= 1 { return repairs.map(_ => @owed()) }
-  var owed = List<Rupees>()
-  (first, second) = (repairs[..repairs.size / 2], repairs[repairs.size / 2..])
-  for (half, other_half) in [(first, second), (second, first)] {
-    undos = @make(other_half)
-    owed.append(@owed_after_others(half))
-    @take_back(undos)
-  }
-
-  owed
-}
-
-fn Trial.make(edit self, repairs: [Repair]) -> List<Undo> {
-  repairs.map(repair => {
-    working = replace(edit @working[repair.part], repair.working)
-    gains = routes.reconnect(@network.layout, @working, edit @connected, repair.part)
-    @ledger.recount(@network, gains, 1)
-    Undo { part: repair.part, working, gains }
-  })
-}
-
-// No two gains share a day of the same part, so they can be taken back in any order.
-fn Trial.take_back(edit self, undos: [Undo]) {
-  for undo in undos {
-    @working[undo.part] = undo.working
-    for gain in undo.gains {
-      @connected[gain.part] = @connected[gain.part].without(gain.days)
+// The days that would count towards milestones if every outstanding repair were made.
+fn days_once_repaired(network: Network, faults: [Fault], case: Case) -> List<Days> {
+  proved require network.is_of(case.map, case.as_of) and are_faults_of(faults, case, network)
+  claim result.size == network.ids.size
+  claim every id: Text, day: Int {
+    if rules.works(case, :for_milestones, id, day) {
+      routes.is_on(result, network.number_of(id), day)
     }
-
-    @ledger.recount(@network, undo.gains, -1)
   }
+
+  remaining = against_milestones(faults.map(fault => fault.repaired_today(case.as_of)))
+  working_days(network.accepted, remaining)
 }

@@ -35,6 +35,23 @@ pub spec fn is_on(days_by_part: [Days], part: Int, day: Int) -> Bool {
   0 <= part < days_by_part.size and days_by_part[part].has(day)
 }
 
+pub spec fn are_exact(connected: [Days], layout: Layout, working: [Days]) -> Bool {
+  connected.size == working.size and every part: Int, day: Int {
+    is_on(connected, part, day) == has_route(layout, working, part, day)
+  }
+}
+
+pub spec fn times_gained(gains: [Gain], part: Int, day: Int) -> Int {
+  gains.count(gain => gain.part == part and gain.days.has(day))
+}
+
+// Whether the gains are just the days that were added, with none of them given twice.
+pub spec fn are_added(gains: [Gain], before: [Days], after: [Days]) -> Bool {
+  every part: Int, day: Int {
+    Int(is_on(after, part, day)) == Int(is_on(before, part, day)) + times_gained(gains, part, day)
+  }
+}
+
 // Returns each part's connected days, given the days on which each part itself worked.
 pub fn connected_days(layout: Layout, working: [Days]) -> List<Days> {
   claim result.size == working.size
@@ -62,19 +79,68 @@ pub fn connected_days(layout: Layout, working: [Days]) -> List<Days> {
   connected
 }
 
-// Brings `connected` up to date after a link or a village has been given more working days.
+// Brings `connected` up to date after a link or a village has been given more working days than it
+// had `before`.
 pub fn reconnect(
   layout: Layout,
   working: [Days],
   edit connected: List<Days>,
   part: Part,
+  before: ProofOnly<List<Days>>,
 ) -> List<Gain> {
+  proved require are_exact(connected, layout, before)
+  proved require working.size == before.size and includes(working, before)
+  proved require every other in 0..working.size { other == part or working[other] == before[other] }
+  proved require not layout.exchanges.has(part)
+  proved require every from: Int, to: Int {
+    leads_to(layout, from, to) == leads_to(layout, to, from)
+  }
+
+  claim are_exact(connected, layout, working)
+  claim are_added(result, old connected, connected)
+
+  proof routes_remain(layout, before, working)
+  proof routes_are_passed_on(layout, before, connected)
+  proof exchanges_have_routes(layout, before)
   var offered = Days.empty()
-  for neighbor in layout.neighbors[part] { offered = offered.union(connected[neighbor]) }
+  for at, neighbor in layout.neighbors[part] {
+    invariant every day: Int {
+      offered.has(day) == any done in layout.neighbors[part][..at] { is_on(connected, done, day) }
+    }
+
+    offered = offered.union(connected[neighbor])
+  }
+
+  prove every from: Int, day: Int {
+    if leads_to(layout, from, part) and is_on(connected, from, day) { offered.has(day) }
+  }
+
+  prove every from in layout.neighbors[part] {
+    every day: Int {
+      if is_on(connected, from, day) and is_on(working, part, day) {
+        has_route(layout, working, part, day)
+      }
+    }
+  } by {
+    prove leads_to(layout, part, from)
+    route_extends(layout, working, from, part)
+  }
+
   gained = offered.intersection(working[part]).without(connected[part])
-  if gained.is_empty() { return [] }
+  if gained.is_empty() {
+    prove every from: Int { is_passed_on(layout, working, connected, from) }
+    proof no_route_is_missed(layout, working, connected)
+    return []
+  }
+
   connected[part] = connected[part].union(gained)
+  prove are_routed(layout, working, connected)
+  prove every from: Int {
+    from == part or is_passed_on(layout, working, connected, from)
+  }
+
   var gains = spread(layout, working, edit connected, [part])
+  proof no_route_is_missed(layout, working, connected)
   gains.push(Gain { part, days: gained })
   gains
 }
@@ -92,6 +158,7 @@ fn spread(
 
   claim connected.size == old connected.size
   claim includes(connected, old connected)
+  claim are_added(result, old connected, connected)
   claim if was_right { are_routed(layout, working, connected) }
   claim if was_right {
     every part: Int { is_passed_on(layout, working, connected, part) }
@@ -113,8 +180,11 @@ fn spread(
       }
     }
 
+    invariant are_added(gains, old connected, connected)
+
     from = next.part
     for at, to in layout.neighbors[from] {
+      invariant are_added(gains, old connected, connected)
       invariant if was_right { are_routed(layout, working, connected) }
       invariant if was_right {
         every part: Int {
@@ -156,7 +226,7 @@ spec fn are_routed(layout: Layout, working: [Days], connected: [Days]) -> Bool {
   }
 }
 
-spec fn includes(more: [Days], fewer: [Days]) -> Bool {
+pub spec fn includes(more: [Days], fewer: [Days]) -> Bool {
   every part: Int, day: Int {
     if is_on(fewer, part, day) { is_on(more, part, day) }
   }
@@ -230,5 +300,31 @@ proof fn no_route_is_missed(layout: Layout, working: [Days], connected: [Days]) 
     if is_route(layout, working, route.parts, day) {
       is_on(connected, route.parts[route.parts.size - 1], day)
     }
+  }
+}
+
+proof fn routes_remain(layout: Layout, fewer: [Days], more: [Days]) {
+  require includes(more, fewer)
+  claim every part: Int, day: Int {
+    if has_route(layout, fewer, part, day) { has_route(layout, more, part, day) }
+  }
+
+  prove every route: Route, part: Int, day: Int {
+    if is_route(layout, fewer, route.parts, day) and route.parts.last() == part {
+      has_route(layout, more, part, day)
+    }
+  } by {
+    route_counts(layout, more, route, part, day)
+  }
+}
+
+proof fn routes_are_passed_on(layout: Layout, working: [Days], connected: [Days]) {
+  require are_exact(connected, layout, working)
+  claim every from: Int { is_passed_on(layout, working, connected, from) }
+
+  prove every from: Int, to: Int {
+    if leads_to(layout, from, to) { is_offered(working, connected, from, to) }
+  } by {
+    route_extends(layout, working, from, to)
   }
 }

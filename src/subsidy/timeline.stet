@@ -4,7 +4,7 @@ import ./days { Days }
 import ./faults { Fault, against_milestones, are_faults_of, are_seen_in, is_faulty, working_days }
 import ./network { Network }
 import ./records { Case }
-import ./routes { Route, connected_days, has_route, is_on, is_route, route_counts }
+import ./routes { Route, are_exact, connected_days, has_route, is_on, is_route, route_counts }
 import ./rules { Trail, View, is_connected, is_working_route, works }
 
 // `working` and `connected` have an item for each part, and `coverage` one for each district.
@@ -71,8 +71,13 @@ fn Timeline.in_view(
   timeline
 }
 
+pub spec fn Timeline.is_exact(self, network: Network) -> Bool {
+  are_exact(@connected, network.layout, @working) and are_counts_of(@coverage, network, @connected)
+}
+
 pub spec fn Timeline.shows(self, view: View, case: Case, network: Network) -> Bool {
-  work_as_in(@working, view, case, network)
+  @is_exact(network)
+    and work_as_in(@working, view, case, network)
     and are_connected_as_in(@connected, view, case, network)
     and count_as_in(@coverage, view, case)
 }
