@@ -36,6 +36,10 @@ pub fn recalculate(case: Case) -> Report uses nothing {
 
   claim if succeeds { promises.are_totals_right(result.totals, case) }
   claim if succeeds {
+    promises.are_repairs_right(result.repairs, result.totals.restorable, case)
+  }
+
+  claim if succeeds {
     promises.are_later_payments_right(result.later_payments, case.payments, case.as_of)
       and result.as_of == case.as_of
   }

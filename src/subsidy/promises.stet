@@ -1,9 +1,14 @@
 // What each part of a report has to say about a case, by the rules in rules.stet. `recalculate`
 // claims all of these.
 import time { Date }
+import ./money { Rupees }
 import ./records { Case, District, MilestoneTerms, UpkeepPayment }
-import ./report { FindingResult, MilestoneResult, Period, Totals, UpkeepResult, VillageResult }
-import ./rules { View, connected_count, is_connected, is_cut_off, is_enough, is_met }
+import ./report {
+  FindingResult, MilestoneResult, Period, RepairResult, Totals, UpkeepResult, VillageResult,
+}
+import ./rules {
+  View, clawback_after, connected_count, is_connected, is_cut_off, is_enough, is_met,
+}
 
 pub spec fn covers(periods: [Period], day: Int) -> Bool {
   any period in periods {
@@ -139,4 +144,20 @@ pub spec fn are_later_payments_right(ids: [Text], payments: records.Payments, as
   ids
     == payments.milestones.filter(each => each.paid_on > as_of).map(each => each.id)
       + payments.upkeep.filter(each => each.paid_on > as_of).map(each => each.id)
+}
+
+// Each link or village with an outstanding finding is listed once, with what its repair restores.
+pub spec fn are_repairs_right(repairs: [RepairResult], restorable: Rupees, case: Case) -> Bool {
+  ids = repairs.map(each => each.repair)
+  owed_now = rules.total_clawback(case, :for_milestones)
+  (every id: Text { ids.has(id) == rules.needs_repair(case, id) })
+    and (every later in 0..ids.size {
+      every earlier in 0..later { ids[earlier] != ids[later] }
+    })
+    and restorable.units == owed_now - clawback_after(case, ids)
+    and every at, each in repairs {
+      each.restores_alone.units == owed_now - clawback_after(case, [each.repair])
+        and each.restores_if_last.units
+          == clawback_after(case, ids.without(at)) - clawback_after(case, ids)
+    }
 }

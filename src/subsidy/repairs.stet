@@ -1,16 +1,17 @@
 // Works out how much of the milestone clawback each outstanding repair would restore, if it were
 // made on the report's date. Upkeep for days that are already lost can't be restored.
 import ./days { Days }
-import ./faults { Fault, against_milestones, are_faults_of, working_days }
+import ./faults { Fault, against_milestones, are_faults_of, are_seen_in, is_faulty, working_days }
 import ./milestones { Milestone, are_milestones_of }
 import ./money { Rupees }
 import ./network { Network }
+import ./promises
 import ./records { Case }
 import ./report { RepairResult }
-import ./routes { Part, includes }
-import ./timeline { Timeline }
-import ./trial { Trial, are_repairable }
-import ./rules
+import ./routes { Part, includes, is_on }
+import ./timeline { Timeline, work_as_in }
+import ./trial { Trial, are_repairable, is_among, is_owed, with_repairs }
+import ./rules { clawback_after, needs_repair, works }
 
 pub data Quotes { repairs: List<RepairResult>, all_together: Rupees }
 
@@ -25,25 +26,77 @@ pub fn quote(
   proved require network.is_of(case.map, case.as_of) and are_faults_of(faults, case, network)
   proved require are_milestones_of(milestones, case)
     and credited.shows(:for_milestones, case, network)
+  claim promises.are_repairs_right(result.repairs, result.all_together, case)
 
   by_part = outstanding_by_part(faults)
   parts = by_part.keys()
-  repaired = days_once_repaired(network, faults, case)
-  var trial = Trial.new(network, milestones, credited, repaired, proof_only(case))
-  owed_now = trial.owed()
-  owed_after_one = parts.map(part => trial.owed_after([part]))
-  owed_after_all = trial.owed_after(parts)
-  owed_after_others = trial.owed_after_others(parts)
+  spec ids = ids_of(parts, network)
+  proof outstanding_parts(parts, faults, case, network)
+  repaired = days_once_repaired(network, faults, case, proof_only(ids))
+  owed = owed_after_repairs(network, milestones, credited, repaired, parts, proof_only(case))
   results = List.filled_by(parts.size, at => RepairResult {
     repair: network.ids[parts[at]],
     findings: by_part[parts[at]].map(fault => fault.id),
     repair_by: by_part[parts[at]].map(fault => fault.repair_by).min()
       else panic("a repair has at least one fault"),
-    restores_alone: owed_now - owed_after_one[at],
-    restores_if_last: owed_after_others[at] - owed_after_all,
+    restores_alone: owed.now - owed.after_one[at],
+    restores_if_last: owed.after_others[at] - owed.after_all,
   })
 
-  Quotes { repairs: results, all_together: owed_now - owed_after_all }
+  prove results.map(each => each.repair) == ids
+  Quotes { repairs: results, all_together: owed.now - owed.after_all }
+}
+
+// The milestone clawback with no repairs and with all of them, and for each repair, with it alone
+// and with all but it.
+data Owed { now: Rupees, after_all: Rupees, after_one: List<Rupees>, after_others: List<Rupees> }
+
+fn owed_after_repairs(
+  network: Network,
+  milestones: [Milestone],
+  take credited: Timeline,
+  repaired: [Days],
+  parts: [Part],
+  case: ProofOnly<Case>,
+) -> Owed {
+  spec ids = ids_of(parts, network)
+  proved require network.is_of(case.map, case.as_of) and are_milestones_of(milestones, case)
+  proved require credited.shows(:for_milestones, case, network) and are_repairable(parts, network)
+  proved require work_as_in(repaired, :after_repairs(ids), case, network)
+  claim result.now.units == rules.total_clawback(case, :for_milestones)
+  claim result.after_all.units == clawback_after(case, ids)
+  claim result.after_one.size == parts.size and result.after_others.size == parts.size
+  claim every at, id in ids { result.after_one[at].units == clawback_after(case, [id]) }
+  claim every at in 0..ids.size {
+    result.after_others[at].units == clawback_after(case, ids.without(at))
+  }
+
+  spec working = credited.working
+  proof repairs_add_days(working, repaired, ids, case, network)
+  var trial = Trial.new(network, milestones, credited, repaired, case)
+  now = trial.owed()
+  var after_one = List<Rupees>()
+  for at, part in parts {
+    invariant trial.working == working and after_one.size == at
+    invariant every done in 0..at { after_one[done].units == clawback_after(case, [ids[done]]) }
+
+    owed = trial.owed_after([part])
+    proof owed_by_the_rules(owed, working, repaired, [part], parts, case, network)
+    prove ids_of([part], network) == [ids[at]]
+    after_one.push(owed)
+  }
+
+  after_all = trial.owed_after(parts)
+  proof owed_by_the_rules(after_all, working, repaired, parts, parts, case, network)
+  after_others = trial.owed_after_others(parts)
+  prove every at in 0..ids.size {
+    after_others[at].units == clawback_after(case, ids.without(at))
+  } by {
+    owed_by_the_rules(after_others[at], working, repaired, parts.without(at), parts, case, network)
+    prove ids_of(parts.without(at), network) == ids.without(at)
+  }
+
+  Owed { now, after_all, after_one, after_others }
 }
 
 // One repair settles all of a part's outstanding findings.
@@ -61,15 +114,95 @@ fn outstanding_by_part(faults: [Fault]) -> Map<Part, List<Fault>> {
 }
 
 // The days that would count towards milestones if every outstanding repair were made.
-fn days_once_repaired(network: Network, faults: [Fault], case: Case) -> List<Days> {
+fn days_once_repaired(
+  network: Network,
+  faults: [Fault],
+  case: Case,
+  ids: ProofOnly<List<Text>>,
+) -> List<Days> {
   proved require network.is_of(case.map, case.as_of) and are_faults_of(faults, case, network)
-  claim result.size == network.ids.size
-  claim every id: Text, day: Int {
-    if rules.works(case, :for_milestones, id, day) {
-      routes.is_on(result, network.number_of(id), day)
+  proved require every id: Text { ids.has(id) == needs_repair(case, id) }
+  claim work_as_in(result, :after_repairs(ids), case, network)
+
+  repaired = faults.map(fault => fault.repaired_today(case.as_of))
+  prove every at, finding in case.findings {
+    repaired[at].part == network.number_of(finding.rejects) and every day: Int {
+      if rules.is_in_calendar(case.as_of, day) {
+        (repaired[at].status.delays_milestones and repaired[at].days.has(day))
+          == rules.disables(case, :after_repairs(ids), finding, day)
+      }
     }
   }
 
-  remaining = against_milestones(faults.map(fault => fault.repaired_today(case.as_of)))
+  remaining = against_milestones(repaired)
+  prove are_seen_in(remaining, :after_repairs(ids), case, network)
   working_days(network.accepted, remaining)
+}
+
+// The rest is the proof, which puts a trial's answers in terms of the case's own ids.
+
+spec fn ids_of(parts: [Part], network: Network) -> [Text] {
+  parts.map(part => network.ids.get(part) else "")
+}
+
+proof fn outstanding_parts(parts: [Part], faults: [Fault], case: Case, network: Network) {
+  require are_faults_of(faults, case, network)
+  require every part: Part {
+    parts.has(part) == any fault in faults { fault.status.is_outstanding and fault.part == part }
+  }
+
+  claim are_repairable(parts, network)
+  claim every id: Text { ids_of(parts, network).has(id) == needs_repair(case, id) }
+}
+
+proof fn repairs_add_days(
+  working: [Days],
+  repaired: [Days],
+  ids: [Text],
+  case: Case,
+  network: Network,
+) {
+  require work_as_in(working, :for_milestones, case, network)
+  require work_as_in(repaired, :after_repairs(ids), case, network)
+  claim includes(repaired, working)
+
+  prove every part, id in network.ids {
+    network.number_of(id) == part and every day: Int {
+      if works(case, :for_milestones, id, day) { works(case, :after_repairs(ids), id, day) }
+    }
+  }
+}
+
+// A repair changes the days of its own part alone, so it doesn't matter that `repaired` was worked
+// out with all of them made.
+proof fn owed_by_the_rules(
+  amount: Rupees,
+  working: [Days],
+  repaired: [Days],
+  made: [Part],
+  all: [Part],
+  case: Case,
+  network: Network,
+) {
+  spec ids = ids_of(made, network)
+
+  require are_repairable(all, network) and every part in made { all.has(part) }
+  require work_as_in(working, :for_milestones, case, network)
+  require work_as_in(repaired, :after_repairs(ids_of(all, network)), case, network)
+  require is_owed(amount, with_repairs(working, repaired, made), case, network)
+
+  claim amount.units == clawback_after(case, ids)
+
+  prove every id: Text { is_among(made, network.number_of(id)) == ids.has(id) }
+  prove every id in ids { ids_of(all, network).has(id) }
+  prove every id: Text, day: Int {
+    works(case, :after_repairs(ids), id, day)
+      == if ids.has(id) {
+        works(case, :after_repairs(ids_of(all, network)), id, day)
+      } else {
+        works(case, :for_milestones, id, day)
+      }
+  }
+
+  prove work_as_in(with_repairs(working, repaired, made), :after_repairs(ids), case, network)
 }

@@ -47,8 +47,9 @@ pub spec fn are_joined(links: [Link], from: Str, to: Str) -> Bool {
   any link in links { joins(link, from, to) }
 }
 
-// Which findings count: none, all, or those that weren't repaired in time.
-pub spec type View = on_paper | actual | for_milestones
+// Which findings count: none, all, or those that weren't repaired in time. `after_repairs` is
+// `for_milestones` once these links and villages have been repaired on the report's date.
+pub spec type View = on_paper | actual | for_milestones | after_repairs(List<Text>)
 
 // The last day on which a repair is in time.
 pub spec fn deadline(case: Case, finding: Finding) -> Int {
@@ -89,6 +90,13 @@ pub spec fn disables(case: Case, view: View, finding: Finding, day: Int) -> Bool
     :on_paper => false
     :actual => is_broken(case, finding, day)
     :for_milestones => is_broken(case, finding, day) and not is_repaired_in_time(case, finding)
+    :after_repairs(ids) => if is_outstanding(case, finding) and ids.has(finding.rejects) {
+      is_broken(case, finding, day)
+        and day < case.as_of.day_number()
+        and deadline(case, finding) < case.as_of.day_number()
+    } else {
+      is_broken(case, finding, day) and not is_repaired_in_time(case, finding)
+    }
   }
 }
 
@@ -197,4 +205,12 @@ pub spec fn paid_for_milestones(payments: [records.MilestonePayment], as_of: Dat
 
 pub spec fn paid_for_upkeep(payments: [UpkeepPayment], as_of: Date) -> Int {
   payments.sum(each => if each.paid_on <= as_of { each.amount.units } else { 0 })
+}
+
+pub spec fn needs_repair(case: Case, id: Str) -> Bool {
+  any finding in case.findings { finding.rejects == id and is_outstanding(case, finding) }
+}
+
+pub spec fn clawback_after(case: Case, repaired: [Text]) -> Int {
+  total_clawback(case, :after_repairs(repaired))
 }
