@@ -161,7 +161,7 @@ proof fn route_is_on_map(
   trail_counts(case, view, trail, id, day)
 }
 
-proof fn trail_counts(case: Case, view: View, trail: Trail, id: Str, day: Int) {
+pub proof fn trail_counts(case: Case, view: View, trail: Trail, id: Str, day: Int) {
   require is_working_route(case, view, trail.ids, day) and trail.ids[trail.ids.size - 1] == id
   claim is_connected(case, view, id, day)
 }
