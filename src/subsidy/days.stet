@@ -45,10 +45,9 @@ pub fn Days.first(self) -> Day? {
 }
 
 pub fn Days.is_empty(self) -> Bool {
-  claim if result {
-    every day: Int { not @has(day) }
-  }
+  claim result == every day: Int { not @has(day) }
 
+  prove if @edges.first() is some(first) { @has(first) }
   @edges.is_empty()
 }
 

@@ -155,9 +155,18 @@ pub spec fn are_repairs_right(repairs: [RepairResult], restorable: Rupees, case:
       every earlier in 0..later { ids[earlier] != ids[later] }
     })
     and restorable.units == owed_now - clawback_after(case, ids)
+    and (every each in repairs { are_open_findings_right(each, case) })
     and every at, each in repairs {
       each.restores_alone.units == owed_now - clawback_after(case, [each.repair])
         and each.restores_if_last.units
           == clawback_after(case, ids.without(at)) - clawback_after(case, ids)
     }
+}
+
+// A repair names its open findings in order, and has the earliest of their deadlines.
+pub spec fn are_open_findings_right(repair: RepairResult, case: Case) -> Bool {
+  open = rules.open_findings(case.findings, repair.repair, case)
+  repair.findings == open.map(each => each.id)
+    and (any each in open { repair.repair_by.day_number() == rules.deadline(case, each) })
+    and every each in open { repair.repair_by.day_number() <= rules.deadline(case, each) }
 }

@@ -1,12 +1,13 @@
 // Works out how much of the milestone clawback each outstanding repair would restore, if it were
 // made on the report's date. Upkeep for days that are already lost can't be restored.
+import time { Date }
 import ./days { Days }
 import ./faults { Fault, against_milestones, are_faults_of, are_seen_in, is_faulty, working_days }
 import ./milestones { Milestone, are_milestones_of }
 import ./money { Rupees }
 import ./network { Network }
 import ./promises
-import ./records { Case }
+import ./records { Case, Finding }
 import ./report { RepairResult }
 import ./routes { Part, includes, is_on }
 import ./timeline { Timeline, work_as_in }
@@ -34,14 +35,17 @@ pub fn quote(
   proof outstanding_parts(parts, faults, case, network)
   repaired = days_once_repaired(network, faults, case, proof_only(ids))
   owed = owed_after_repairs(network, milestones, credited, repaired, parts, proof_only(case))
-  results = List.filled_by(parts.size, at => RepairResult {
-    repair: network.ids[parts[at]],
-    findings: by_part[parts[at]].map(fault => fault.id),
-    repair_by: by_part[parts[at]].map(fault => fault.repair_by).min()
-      else panic("a repair has at least one fault"),
-    restores_alone: owed.now - owed.after_one[at],
-    restores_if_last: owed.after_others[at] - owed.after_all,
-  })
+  proof open_findings_agree(faults, case.findings, case, network)
+  results = List.filled_by(
+    parts.size,
+    at => repair_result(
+      network.ids[parts[at]],
+      by_part[parts[at]],
+      alone: owed.now - owed.after_one[at],
+      if_last: owed.after_others[at] - owed.after_all,
+      case: case,
+    ),
+  )
 
   prove results.map(each => each.repair) == ids
   Quotes { repairs: results, all_together: owed.now - owed.after_all }
@@ -105,12 +109,45 @@ fn outstanding_by_part(faults: [Fault]) -> Map<Part, List<Fault>> {
     result.has(part) == any fault in faults { fault.status.is_outstanding and fault.part == part }
   }
 
+  claim every part, its_faults in result { its_faults == open_on(part, faults) }
+
   var by_part = Map<Part, List<Fault>>()
-  for fault in faults {
+  for at, fault in faults {
+    invariant every part: Part { (by_part.get(part) else []) == open_on(part, faults[..at]) }
+
     if fault.status.is_outstanding { by_part.get_or_insert(fault.part, []).push(fault) }
   }
 
   by_part
+}
+
+fn repair_result(
+  id: Str,
+  faults: [Fault],
+  alone: Rupees,
+  if_last: Rupees,
+  case: Case,
+) -> RepairResult {
+  proved require have_ids_and_deadlines(faults, rules.open_findings(case.findings, id, case), case)
+  claim promises.are_open_findings_right(result, case)
+  claim result.repair == id
+    and result.restores_alone == alone
+    and result.restores_if_last == if_last
+
+  RepairResult {
+    repair: id,
+    findings: faults.map(fault => fault.id),
+    repair_by: earliest_deadline(faults),
+    restores_alone: alone,
+    restores_if_last: if_last,
+  }
+}
+
+fn earliest_deadline(faults: [Fault]) -> Date {
+  claim any fault in faults { fault.repair_by == result }
+  claim every fault in faults { result.day_number() <= fault.repair_by.day_number() }
+
+  faults.map(fault => fault.repair_by).min() else panic("a repair has at least one fault")
 }
 
 // The days that would count towards milestones if every outstanding repair were made.
@@ -143,6 +180,42 @@ fn days_once_repaired(
 
 spec fn ids_of(parts: [Part], network: Network) -> [Text] {
   parts.map(part => network.ids.get(part) else "")
+}
+
+spec fn open_on(part: Int, faults: [Fault]) -> [Fault] {
+  faults.filter(fault => fault.status.is_outstanding and fault.part == part)
+}
+
+spec fn have_ids_and_deadlines(faults: [Fault], findings: [Finding], case: Case) -> Bool {
+  faults.size == findings.size and every at, finding in findings {
+    faults[at].id == finding.id
+      and faults[at].repair_by.day_number() == rules.deadline(case, finding)
+  }
+}
+
+proof fn open_findings_agree(faults: [Fault], findings: [Finding], case: Case, network: Network) {
+  require faults.size == findings.size
+  require every at, finding in findings { faults[at].is_of(finding, case, network) }
+  claim every part, id in network.ids {
+    have_ids_and_deadlines(open_on(part, faults), rules.open_findings(findings, id, case), case)
+  }
+
+  if faults.size > 0 {
+    last = faults.size - 1
+    open_findings_agree(faults[..last], findings[..last], case, network)
+    prove faults[last].status.is_outstanding == rules.is_outstanding(case, findings[last])
+    prove every part, id in network.ids {
+      have_ids_and_deadlines(open_on(part, faults), rules.open_findings(findings, id, case), case)
+    } by {
+      is_open = faults[last].status.is_outstanding and faults[last].part == part
+      prove (faults[last].part == part) == (findings[last].rejects == id)
+      prove open_on(part, faults)
+        == open_on(part, faults[..last]) + if is_open { [faults[last]] } else { [] }
+      prove rules.open_findings(findings, id, case)
+        == rules.open_findings(findings[..last], id, case)
+          + if is_open { [findings[last]] } else { [] }
+    }
+  }
 }
 
 proof fn outstanding_parts(parts: [Part], faults: [Fault], case: Case, network: Network) {

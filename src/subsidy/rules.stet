@@ -211,6 +211,10 @@ pub spec fn needs_repair(case: Case, id: Str) -> Bool {
   any finding in case.findings { finding.rejects == id and is_outstanding(case, finding) }
 }
 
+pub spec fn open_findings(findings: [Finding], id: Str, case: Case) -> [Finding] {
+  findings.filter(finding => finding.rejects == id and is_outstanding(case, finding))
+}
+
 pub spec fn clawback_after(case: Case, repaired: [Text]) -> Int {
   total_clawback(case, :after_repairs(repaired))
 }
