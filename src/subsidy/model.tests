@@ -189,3 +189,30 @@ pub fn traced_villages(case: Case) -> List<List<Text>> {
     villages.filter(village => listed.has(village.id)).map(village => Text(village.id))
   })
 }
+
+fn are_different(ids: [Id]) -> Bool { Set.of(ids).size == ids.size }
+
+// Whether no id is repeated or unknown, and every target could be met.
+pub fn is_valid(case: Case) -> Bool {
+  villages = case.map.districts.flat_map(district => district.villages.map(village => village.id))
+  sites = case.map.exchanges + case.map.junctions + villages
+  links = case.map.links.map(link => link.id)
+  milestones = case.terms.milestones.map(terms => terms.id)
+  are_different(sites + links)
+    and are_different(case.map.districts.map(district => district.name))
+    and are_different(milestones)
+    and are_different(case.findings.map(finding => finding.id))
+    and are_different(
+      case.payments.milestones.map(each => each.id) + case.payments.upkeep.map(each => each.id)
+    )
+    and case.map.links.all(
+      link => link.ends[0] != link.ends[1] and link.ends.all(end => sites.has(end))
+    )
+    and case.findings.all(finding => villages.has(finding.rejects) or links.has(finding.rejects))
+    and case.payments.milestones.all(payment => milestones.has(payment.milestone))
+    and case.payments.upkeep.all(payment => villages.has(payment.village))
+    and case.terms.milestones.all(terms => case.map.districts.any(district => {
+      least = if terms.target is :villages(count) { count } else { 1 }
+      district.name == terms.district and district.villages.size >= least
+    }))
+}

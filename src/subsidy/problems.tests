@@ -1,0 +1,96 @@
+// The claims are about the cases that are accepted, so these check which ones are.
+import ./audit { recalculate }
+import ./model
+import ./random_cases { random_case }
+import ./records { Case, Id, UpkeepPayment }
+import ./samples { finding, link, on, sample_case }
+
+// Each place where a case gives an id, or refers to one.
+type Field =
+  | exchange
+  | junction
+  | district
+  | village
+  | link
+  | first_end
+  | second_end
+  | milestone
+  | milestone_district
+  | payment
+  | payment_milestone
+  | upkeep
+  | upkeep_village
+  | finding
+  | rejects
+
+// It has spare records that nothing refers to, and payments and findings dated after `as_of`.
+fn full_case() -> Case {
+  var case = sample_case()
+  case.map.exchanges.push("Y")
+  case.map.junctions = ["J", "K"]
+  case.map.districts.push(records.District {
+    name: "East",
+    villages: [records.Village { id: "F" }],
+  })
+
+  case.map.links.insert(0, link("xj", "X", "J"))
+  case.terms.milestones.push(records.MilestoneTerms { ..case.terms.milestones[0], id: "unpaid" })
+  case.payments.upkeep = ["U1", "U2"].map(id => UpkeepPayment {
+    id,
+    village: "A",
+    paid_on: on("07-01"),
+    from: on("04-01"),
+    through: on("06-30"),
+    amount: 90,
+  })
+
+  case.findings = [finding("ab"), finding("C")]
+  case
+}
+
+fn with_id(take case: Case, field: Field, id: Id) -> Case {
+  match field {
+    :exchange => case.map.exchanges[1] = id
+    :junction => case.map.junctions[1] = id
+    :district => case.map.districts[2].name = id
+    :village => case.map.districts[2].villages[0].id = id
+    :link => case.map.links[0].id = id
+    :first_end => case.map.links[1].ends[0] = id
+    :second_end => case.map.links[1].ends[1] = id
+    :milestone => case.terms.milestones[2].id = id
+    :milestone_district => case.terms.milestones[0].district = id
+    :payment => case.payments.milestones[0].id = id
+    :payment_milestone => case.payments.milestones[0].milestone = id
+    :upkeep => case.payments.upkeep[0].id = id
+    :upkeep_village => case.payments.upkeep[0].village = id
+    :finding => case.findings[0].id = id
+    :rejects => case.findings[0].rejects = id
+  }
+
+  case
+}
+
+fn is_accepted(case: Case) -> Bool {
+  _ = recalculate(case) catch _ { return false }
+  true
+}
+
+const ids: List<Id> = [
+  "X", "J", "North", "South", "A", "E", "xa", "xj", "ex", "north", "south", "P-south", "U2", "F-C",
+  "a", "new",
+]
+
+test "with any id in any field, a case is refused just if the model says it's invalid" {
+  var case = full_case()
+  case.as_of = on(each("12-31", "03-31"))
+  for field in Field.all {
+    changed = ids.map(id => with_id(case, field, id))
+    expect changed.map(each => is_accepted(each)) == changed.map(each => model.is_valid(each))
+    expect changed.any(each => is_accepted(each)) and not changed.all(each => is_accepted(each))
+  }
+}
+
+test "a random case is valid, and is accepted" (seed: u32) {
+  case = random_case(seed)
+  expect model.is_valid(case) and is_accepted(case)
+}
