@@ -4,7 +4,7 @@ import ./coverage { Coverage }
 import ./days { Days }
 import ./faults { Fault, are_faults_of, faults_of }
 import ./milestones {
-  Milestone, are_milestones_of, clawbacks_agree, milestones_of, targets_agree, total_owed_with,
+  Milestone, are_milestones_of, clawbacks_agree, milestones_of, total_owed_with,
 }
 import ./money { Rupees }
 import ./network { Network }
@@ -15,7 +15,7 @@ import ./repairs
 import ./report {
   FindingResult, MilestoneResult, Report, Totals, UpkeepResult, VillageResult, periods_of,
 }
-import ./routes { Part, is_on }
+import ./routes { is_on }
 import ./rules { View }
 import ./timeline { Timelines, are_connected_as_in, count_as_in }
 import ./tracing { trace_faults }
@@ -113,8 +113,6 @@ fn retest(
   claim promises.is_milestone_right(result, milestone.terms, case)
   claim 0 <= result.clawback <= result.paid
 
-  proof targets_agree(milestone, on_paper, :on_paper, case)
-  proof targets_agree(milestone, credited, :for_milestones, case)
   coverage = credited[milestone.district]
   outcome = milestone.outcome(coverage)
   MilestoneResult {
@@ -228,8 +226,6 @@ fn village_results(
 
   var results = List<VillageResult>()
   for at, district in network.districts {
-    invariant promises.are_villages_right(results, case.map.districts[..at], case)
-
     listed = district.villages.map(village => VillageResult {
       id: network.ids[village],
       district: district.name,

@@ -57,8 +57,6 @@ pub fn Coverage.peak_through(self, last: Day) -> Int {
   var count = 0, peak = 0
   for at, change in @changes {
     invariant count == @changes[..at].sum(each => each.step) and count <= peak
-    invariant peak == 0 or any day: Int { day <= last and @count_on(day) == peak }
-    invariant every day: Int { total_by(@changes[..at], day) <= peak }
 
     if change.day > last { break }
     count += change.step

@@ -47,7 +47,6 @@ pub fn Days.first(self) -> Day? {
 pub fn Days.is_empty(self) -> Bool {
   claim result == every day: Int { not @has(day) }
 
-  prove if @edges.first() is some(first) { @has(first) }
   @edges.is_empty()
 }
 

@@ -1,12 +1,8 @@
 // Harms that must never happen to a builder. These compare whole reports, so they would also show a
 // mistake in rules.stet.
 import ./audit { recalculate }
-import ./records { Case, Finding, MilestoneTerms, UpkeepPayment }
-import ./report { Report }
-import ./rules {
-  Trail, View, is_connected, is_met, is_working_route, total_clawback, total_upkeep_lost, works,
-}
-import ./timeline { trail_counts }
+import ./records { Case, Finding }
+import ./rules { View, is_connected, is_met, total_clawback, total_upkeep_lost, works }
 
 // A finding that was repaired within the allowed period moves no milestone's date and costs it
 // nothing, whatever other faults there are. `without` is the case without those findings.
@@ -20,8 +16,6 @@ pub proof fn a_repair_in_time_keeps_the_date(case: Case, without: Case) {
           and milestone.clawback == expected.milestones[at].clawback
       }
   }
-
-  prove work_alike(case, :for_milestones, without, :for_milestones)
 
   same_days_cost_the_same(case, :for_milestones, without, :for_milestones)
 }
@@ -171,20 +165,8 @@ proof fn more_days_never_cost(case: Case, view: View, other: Case, other_view: V
     }
   }
 
-  prove every terms in case.terms.milestones {
-    every day: Int {
-      if is_met(case, view, terms, day) { is_met(other, other_view, terms, day) }
-    }
-  }
-
-  prove every terms in case.terms.milestones {
-    rules.clawback(other, other_view, terms) <= rules.clawback(case, view, terms)
-  }
-
   prove every payment in case.payments.upkeep {
     rules.upkeep_lost(other, other_view, payment) <= rules.upkeep_lost(case, view, payment)
-  } by {
-    prove rules.days_lost(other, other_view, payment) <= rules.days_lost(case, view, payment)
   }
 }
 
@@ -192,13 +174,5 @@ proof fn routes_remain(case: Case, view: View, other: Case, other_view: View) {
   require works_no_less(case, view, other, other_view)
   claim every id: Text, day: Int {
     if is_connected(case, view, id, day) { is_connected(other, other_view, id, day) }
-  }
-
-  prove every trail: Trail, id: Text, day: Int {
-    if is_working_route(case, view, trail.ids, day) and trail.ids[trail.ids.size - 1] == id {
-      is_connected(other, other_view, id, day)
-    }
-  } by {
-    trail_counts(other, other_view, trail, id, day)
   }
 }

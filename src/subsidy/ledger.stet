@@ -46,11 +46,7 @@ pub fn Ledger.new(milestones: [Milestone], take coverage: List<Coverage>) -> Led
 
   district_count = coverage.size
   var milestones_by_district = List.filled(district_count, List<Milestone>())
-  for at, milestone in milestones {
-    invariant are_grouped(milestones_by_district, milestones[..at])
-
-    milestones_by_district[milestone.district].push(milestone)
-  }
+  for milestone in milestones { milestones_by_district[milestone.district].push(milestone) }
 
   Ledger {
     milestones: proof_only(milestones),
@@ -67,15 +63,6 @@ pub fn Ledger.owed(edit self) -> Rupees {
   claim @milestones == old @milestones and @coverage == old @coverage
 
   while @stale_districts.pop() is some(district) {
-    invariant @total_owed.units == @owed_by_district.sum(owed => owed.units)
-    invariant every each in 0..@coverage.size {
-      if @is_stale[each] {
-        @stale_districts.has(each)
-      } else {
-        @owed_by_district[each].units == owed_on(@milestones_by_district[each], @coverage[each])
-      }
-    }
-
     owed = clawback_on(@milestones_by_district[district], @coverage[district])
     @total_owed += owed - replace(edit @owed_by_district[district], owed)
     @is_stale[district] = false
@@ -103,7 +90,6 @@ pub fn Ledger.recount(edit self, network: Network, gains: [Gain], step: Int) {
   }
 
   for at, gain in gains {
-    invariant @milestones == old @milestones and @coverage.size == (old @coverage).size
     invariant every district in 0..@coverage.size {
       every day: Int {
         @coverage[district].count_on(day)
@@ -137,8 +123,5 @@ proof fn districts_add_up(milestones: [Milestone], coverage: [Coverage], owed: [
   if coverage.size > 0 {
     last = coverage.size - 1
     districts_add_up(milestones, coverage[..last], owed[..last])
-    prove total_owed_with(milestones, coverage)
-      == total_owed_with(milestones, coverage[..last])
-        + owed_on(milestones.filter(each => each.district == last), coverage[last])
   }
 }

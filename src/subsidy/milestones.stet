@@ -169,14 +169,6 @@ pub spec fn total_owed_with(milestones: [Milestone], by_district: [Coverage]) ->
   })
 }
 
-pub proof fn targets_agree(milestone: Milestone, coverage: [Coverage], view: View, case: Case) {
-  require milestone.is_of(milestone.terms, case) and count_as_in(coverage, view, case)
-  claim every day: Int {
-    (coverage[milestone.district].count_on(day) >= milestone.needed)
-      == rules.is_met(case, view, milestone.terms, day)
-  }
-}
-
 pub proof fn clawbacks_agree(
   milestones: [Milestone],
   coverage: [Coverage],
@@ -188,7 +180,5 @@ pub proof fn clawbacks_agree(
 
   prove every at, each in milestones {
     each.owed_with(coverage[each.district]) == rules.clawback(case, view, case.terms.milestones[at])
-  } by {
-    targets_agree(each, coverage, view, case)
   }
 }

@@ -95,12 +95,9 @@ pub fn Network.of(map: NetworkMap, as_of: Date) -> Network {
       network.accepts(other, day) == (is_listed(map.exchanges[..at], other) and all_days.has(day))
     }
 
-    invariant every from: Text, to: Text { not network.joins(from, to) }
     invariant every other: Text {
       network.has_exchange(other) == is_listed(map.exchanges[..at], other)
     }
-
-    invariant network.districts.size == 0
 
     _ = network.add_part(id, :exchange, all_days)
   }
@@ -116,8 +113,6 @@ pub fn Network.of(map: NetworkMap, as_of: Date) -> Network {
     invariant every other: Text {
       network.has_exchange(other) == is_listed(map.exchanges, other)
     }
-
-    invariant network.districts.size == 0
 
     _ = network.add_part(id, :junction, all_days)
   }
@@ -219,17 +214,7 @@ fn Network.add_districts(edit self, districts: [records.District], as_of: Date) 
     }
   }
 
-  for at, district in districts {
-    invariant @has_districts(districts[..at])
-    invariant @has_same_joins(old self) and @has_same_exchanges(old self)
-    invariant every id: Text, day: Int {
-      @accepts(id, day)
-        == ((old self).accepts(id, day)
-          or any done in districts[..at] { has_accepted_village(done.villages, as_of, id, day) })
-    }
-
-    @add_district(district, as_of)
-  }
+  for district in districts { @add_district(district, as_of) }
 }
 
 fn Network.add_district(edit self, district: records.District, as_of: Date) {
@@ -257,7 +242,6 @@ fn Network.add_district(edit self, district: records.District, as_of: Date) {
   @districts.push(District { name: district.name, villages: [] })
   for at, village in district.villages {
     invariant @extends(old self) and @has_same_joins(old self) and @has_same_exchanges(old self)
-    invariant @districts.size == number + 1 and @districts[number].name == district.name
     invariant every n, earlier in old @districts { @districts[n] == earlier }
     invariant @are_numbers_of(@districts[number].villages, district.villages[..at])
     invariant every id: Text, day: Int {
@@ -290,15 +274,8 @@ fn Network.add_links(edit self, links: [records.Link], as_of: Date) {
   }
 
   for at, link in links {
-    invariant @extends(old self) and @has_same_exchanges(old self) and @districts == old @districts
     invariant every from: Text, to: Text {
       @joins(from, to) == ((old self).joins(from, to) or are_joined(links[..at], from, to))
-    }
-
-    invariant every id: Text, day: Int {
-      @accepts(id, day)
-        == ((old self).accepts(id, day)
-          or any done in links[..at] { done.id == id and is_since(done.accepted, as_of, day) })
     }
 
     @add_link(link, as_of)

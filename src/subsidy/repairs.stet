@@ -2,14 +2,14 @@
 // made on the report's date. Upkeep for days that are already lost can't be restored.
 import time { Date }
 import ./days { Days }
-import ./faults { Fault, against_milestones, are_faults_of, are_seen_in, is_faulty, working_days }
+import ./faults { Fault, against_milestones, are_faults_of, are_seen_in, working_days }
 import ./milestones { Milestone, are_milestones_of }
 import ./money { Rupees }
 import ./network { Network }
 import ./promises
 import ./records { Case, Finding }
 import ./report { RepairResult }
-import ./routes { Part, includes, is_on }
+import ./routes { Part, includes }
 import ./timeline { Timeline, work_as_in }
 import ./trial { Trial, are_repairable, is_among, is_owed, with_repairs }
 import ./rules { clawback_after, needs_repair, works }
@@ -82,11 +82,9 @@ fn owed_after_repairs(
   var after_one = List<Rupees>()
   for at, part in parts {
     invariant trial.working == working and after_one.size == at
-    invariant every done in 0..at { after_one[done].units == clawback_after(case, [ids[done]]) }
 
     owed = trial.owed_after([part])
     proof owed_by_the_rules(owed, working, repaired, [part], parts, case, network)
-    prove ids_of([part], network) == [ids[at]]
     after_one.push(owed)
   }
 
@@ -204,17 +202,6 @@ proof fn open_findings_agree(faults: [Fault], findings: [Finding], case: Case, n
     last = faults.size - 1
     open_findings_agree(faults[..last], findings[..last], case, network)
     prove faults[last].status.is_outstanding == rules.is_outstanding(case, findings[last])
-    prove every part, id in network.ids {
-      have_ids_and_deadlines(open_on(part, faults), rules.open_findings(findings, id, case), case)
-    } by {
-      is_open = faults[last].status.is_outstanding and faults[last].part == part
-      prove (faults[last].part == part) == (findings[last].rejects == id)
-      prove open_on(part, faults)
-        == open_on(part, faults[..last]) + if is_open { [faults[last]] } else { [] }
-      prove rules.open_findings(findings, id, case)
-        == rules.open_findings(findings[..last], id, case)
-          + if is_open { [findings[last]] } else { [] }
-    }
   }
 }
 
@@ -268,14 +255,6 @@ proof fn owed_by_the_rules(
 
   prove every id: Text { is_among(made, network.number_of(id)) == ids.has(id) }
   prove every id in ids { ids_of(all, network).has(id) }
-  prove every id: Text, day: Int {
-    works(case, :after_repairs(ids), id, day)
-      == if ids.has(id) {
-        works(case, :after_repairs(ids_of(all, network)), id, day)
-      } else {
-        works(case, :for_milestones, id, day)
-      }
-  }
 
   prove work_as_in(with_repairs(working, repaired, made), :after_repairs(ids), case, network)
 }

@@ -122,7 +122,6 @@ pub fn reconnect(
       }
     }
   } by {
-    prove leads_to(layout, part, from)
     route_extends(layout, working, from, part)
   }
 
@@ -179,8 +178,6 @@ fn spread(
         is_passed_on(layout, working, connected, part) or is_pending(pending.items(), part)
       }
     }
-
-    invariant are_added(gains, old connected, connected)
 
     from = next.part
     for at, to in layout.neighbors[from] {
@@ -307,14 +304,6 @@ proof fn routes_remain(layout: Layout, fewer: [Days], more: [Days]) {
   require includes(more, fewer)
   claim every part: Int, day: Int {
     if has_route(layout, fewer, part, day) { has_route(layout, more, part, day) }
-  }
-
-  prove every route: Route, part: Int, day: Int {
-    if is_route(layout, fewer, route.parts, day) and route.parts.last() == part {
-      has_route(layout, more, part, day)
-    }
-  } by {
-    route_counts(layout, more, route, part, day)
   }
 }
 

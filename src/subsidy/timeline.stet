@@ -67,7 +67,6 @@ fn Timeline.in_view(
 
   timeline = Timeline.of(network, faults)
   proof routes_agree(case, view, network, timeline.working)
-  proof counts_agree(case, view, network, timeline.connected, timeline.coverage)
   timeline
 }
 
@@ -161,7 +160,7 @@ proof fn route_is_on_map(
   trail_counts(case, view, trail, id, day)
 }
 
-pub proof fn trail_counts(case: Case, view: View, trail: Trail, id: Str, day: Int) {
+proof fn trail_counts(case: Case, view: View, trail: Trail, id: Str, day: Int) {
   require is_working_route(case, view, trail.ids, day) and trail.ids[trail.ids.size - 1] == id
   claim is_connected(case, view, id, day)
 }
@@ -181,16 +180,4 @@ proof fn trail_is_in_network(
 
   route = Route { parts: trail.ids.map(each => network.number_of(each)) }
   route_counts(network.layout, working, route, network.number_of(id), day)
-}
-
-pub proof fn counts_agree(
-  case: Case,
-  view: View,
-  network: Network,
-  connected: [Days],
-  coverage: [Coverage],
-) {
-  require network.has_districts(case.map.districts) and are_counts_of(coverage, network, connected)
-  require are_connected_as_in(connected, view, case, network)
-  claim count_as_in(coverage, view, case)
 }

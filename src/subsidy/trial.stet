@@ -1,6 +1,5 @@
 // A timeline on which repairs are made and taken back, to see what would be owed. Each repair
 // touches just the parts that it reconnects.
-import ./coverage { Coverage }
 import ./days { Days }
 import ./ledger { Ledger, villages_gained }
 import ./milestones { Milestone, are_milestones_of, clawbacks_agree }
@@ -9,7 +8,7 @@ import ./network { Network }
 import ./records { Case }
 import ./routes { Gain, Part, are_added, are_exact, has_route, includes, is_on, times_gained }
 import ./rules { View, total_clawback }
-import ./timeline { Timeline, are_counts_of, counts_agree, routes_agree, work_as_in }
+import ./timeline { Timeline, are_counts_of, routes_agree, work_as_in }
 
 // `repaired` has the days on which each part would work once it's repaired.
 pub type Trial {
@@ -78,7 +77,6 @@ pub fn Trial.owed(edit self) -> Rupees {
     if work_as_in(@working, view, @case, @network) { owed.units == total_clawback(@case, view) }
   } by {
     routes_agree(@case, view, @network, @working)
-    counts_agree(@case, view, @network, @connected, @ledger.coverage)
     clawbacks_agree(@ledger.milestones, @ledger.coverage, view, @case)
   }
 
@@ -170,7 +168,6 @@ fn Trial.take_back(edit self, parts: [Part], undo: Undo, before: ProofOnly<List<
     @connected[gain.part] = @connected[gain.part].without(gain.days)
   }
 
-  prove @working == before
   @ledger.recount(@network, undo.gains, -1)
   proof gains_are_counted(undo.gains, @network, @connected, old @connected)
 }
@@ -226,24 +223,10 @@ proof fn halves_make_the_whole(working: [Days], repaired: [Days], parts: [Part],
   claim every at in 0..middle {
     with_repairs(with_repairs(working, repaired, second), repaired, first.without(at))
       == with_repairs(working, repaired, parts.without(at))
-  } by {
-    prove parts.without(at) == first.without(at) + second
-    repairs_in_turn(working, repaired, first.without(at), second)
   }
 
   claim every at in middle..parts.size {
     with_repairs(with_repairs(working, repaired, first), repaired, second.without(at - middle))
       == with_repairs(working, repaired, parts.without(at))
-  } by {
-    prove parts.without(at) == first + second.without(at - middle)
-    repairs_in_turn(working, repaired, first, second.without(at - middle))
   }
-}
-
-proof fn repairs_in_turn(working: [Days], repaired: [Days], first: [Part], second: [Part]) {
-  require working.size == repaired.size
-
-  spec both = with_repairs(working, repaired, first + second)
-  claim with_repairs(with_repairs(working, repaired, first), repaired, second) == both
-  claim with_repairs(with_repairs(working, repaired, second), repaired, first) == both
 }
