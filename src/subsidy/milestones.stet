@@ -137,8 +137,7 @@ pub fn Milestone.clawback(self, outcome: Outcome) -> Amount {
 // Connecting more villages, or connecting them sooner, never makes a builder owe more.
 pub proof fn coverage_never_costs(milestone: Milestone, before: Coverage, after: Coverage) {
   require every day: Int { before.count_on(day) <= after.count_on(day) }
-  claim milestone.clawback(milestone.outcome(after))
-    <= milestone.clawback(milestone.outcome(before))
+  claim milestone.owed_with(after) <= milestone.owed_with(before)
 }
 
 // What's owed on a milestone whose district has this coverage.
