@@ -21,7 +21,8 @@ import ./timeline { Timelines, are_connected_as_in, count_as_in }
 import ./tracing { trace_faults }
 import ./upkeep { Upkeep, is_upkeep_of, loss_on, upkeep_of }
 
-// Fails with a Problem if the records contradict each other.
+// Fails with a Problem if the records contradict each other. The claims tie each part of the report
+// to the case, and fairness.stet compares reports.
 pub fn recalculate(case: Case) -> Report uses nothing {
   claim if succeeds { 0 <= result.totals.owed <= result.totals.paid }
   claim if succeeds {
@@ -49,7 +50,6 @@ pub fn recalculate(case: Case) -> Report uses nothing {
   faults = faults_of(case, network)
   milestones = milestones_of(case, network)
   upkeep = upkeep_of(case.payments.upkeep, network, case.as_of)
-
   Timelines { on_paper, actual, credited } = Timelines.of(network, faults, proof_only(case))
 
   results = milestone_results(milestones, on_paper.coverage, credited.coverage, proof_only(case))

@@ -31,6 +31,7 @@ pub spec fn are_faults_of(faults: [Fault], case: Case, network: Network) -> Bool
     and every at, finding in case.findings { faults[at].is_of(finding, case, network) }
 }
 
+// Whether it has the finding's part, deadline, status and days.
 pub spec fn Fault.is_of(self, finding: Finding, case: Case, network: Network) -> Bool {
   @id == finding.id
     and @part == network.number_of(finding.rejects)

@@ -22,6 +22,8 @@ pub type Ledger {
     and @is_stale.size == @coverage.size
   claim are_grouped(@milestones_by_district, @milestones)
   claim @total_owed.units == @owed_by_district.sum(owed => owed.units)
+
+  // A district's amount is up to date, or it's waiting to be retested.
   claim every district in 0..@coverage.size {
     if @is_stale[district] {
       @stale_districts.has(district)

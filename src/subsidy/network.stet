@@ -9,6 +9,8 @@ import ./rules { are_joined, has_accepted_village, is_accepted, is_listed, is_si
 pub type Kind = exchange | junction | village(district: Size) | link
 pub data District { name: Text, villages: List<Part> }
 
+pub const earliest_date = Date { year: 0, month: 1, day: 1 }
+
 // `ids`, `kinds` and `accepted` have an item for each part.
 pub type Network {
   pub readonly ids: List<Text> = [],
@@ -22,16 +24,22 @@ pub type Network {
   claim @kinds.size == @ids.size
     and @accepted.size == @ids.size
     and @layout.neighbors.size == @ids.size
+
+  // Each id and each district's name has just one number.
   claim every part, id in @ids { @parts_by_id.get(id) == part }
   claim every id, part in @parts_by_id { part < @ids.size and @ids[part] == id }
   claim every at, district in @districts { @districts_by_name.get(district.name) == at }
   claim every name, at in @districts_by_name {
     at < @districts.size and @districts[at].name == name
   }
+
+  // Links work both ways.
   claim every from: Int, to: Int { leads_to(@layout, from, to) == leads_to(@layout, to, from) }
   claim every exchange in @layout.exchanges {
     exchange < @kinds.size and @kinds[exchange] is :exchange
   }
+
+  // A village is listed once, and only in its own district.
   claim every kind in @kinds {
     if kind is :village(district) { district < @districts.size }
   }
@@ -57,8 +65,6 @@ pub spec fn Network.accepts(self, id: Str, day: Int) -> Bool {
 pub spec fn Network.joins(self, from: Str, to: Str) -> Bool {
   leads_to(@layout, @number_of(from), @number_of(to))
 }
-
-pub const earliest_date = Date { year: 0, month: 1, day: 1 }
 
 pub spec fn Network.has_exchange(self, id: Str) -> Bool {
   any exchange in @layout.exchanges { exchange == @number_of(id) }
@@ -306,6 +312,7 @@ fn Network.add_link(edit self, link: records.Link, as_of: Date) {
   @attach(link.id, part, link.ends[1])
 }
 
+// Makes a link and the site at one of its ends neighbors.
 fn Network.attach(edit self, link: Str, part: Part, end: Str) {
   proved require @number_of(link) == part
   claim if succeeds {

@@ -10,9 +10,9 @@ import ./promises
 import ./records { Case, Finding }
 import ./report { RepairResult }
 import ./routes { Part, includes }
+import ./rules { clawback_after, needs_repair, works }
 import ./timeline { Timeline, work_as_in }
 import ./trial { Trial, are_repairable, is_among, is_owed, with_repairs }
-import ./rules { clawback_after, needs_repair, works }
 
 pub data Quotes { repairs: List<RepairResult>, all_together: Rupees }
 
@@ -255,6 +255,5 @@ proof fn owed_by_the_rules(
 
   prove every id: Text { is_among(made, network.number_of(id)) == ids.has(id) }
   prove every id in ids { ids_of(all, network).has(id) }
-
   prove work_as_in(with_repairs(working, repaired, made), :after_repairs(ids), case, network)
 }

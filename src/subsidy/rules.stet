@@ -9,7 +9,7 @@ import ./records {
   Case, District, Finding, Link, MilestoneTerms, NetworkMap, Target, UpkeepPayment,
 }
 
-// Whether a day is from `first` through the report's date. None is without a first day.
+// Whether a day is from `first` through the report's date. Without a first day, no day is.
 pub spec fn is_since(first: Date?, as_of: Date, day: Int) -> Bool {
   first is some(date) and date.day_number() <= day <= as_of.day_number()
 }
@@ -85,6 +85,7 @@ pub spec fn is_broken(case: Case, finding: Finding, day: Int) -> Bool {
     and not is_repaired_by(finding, day)
 }
 
+// Whether the finding keeps its link or village from counting on that day.
 pub spec fn disables(case: Case, view: View, finding: Finding, day: Int) -> Bool {
   match view {
     :on_paper => false
@@ -173,6 +174,7 @@ pub spec fn paid_for(payments: [records.MilestonePayment], as_of: Date, mileston
   })
 }
 
+// It depends on the outcome alone, however many faults led to it.
 pub spec fn clawback(case: Case, view: View, terms: MilestoneTerms) -> Int {
   max(paid_for(case.payments.milestones, case.as_of, terms.id) - earned(case, view, terms), 0)
 }

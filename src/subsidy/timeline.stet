@@ -70,6 +70,8 @@ fn Timeline.in_view(
   timeline
 }
 
+// The rest is the proof that a timeline, which numbers its parts, agrees with the case's records.
+
 pub spec fn Timeline.is_exact(self, network: Network) -> Bool {
   are_exact(@connected, network.layout, @working) and are_counts_of(@coverage, network, @connected)
 }

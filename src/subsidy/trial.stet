@@ -29,6 +29,7 @@ pub type Trial {
 // The parts' days before they were repaired, and all that was reconnected.
 data Undo { working: List<Days>, gains: List<Gain> }
 
+// Each part's working days once these parts are repaired.
 pub spec fn with_repairs(working: [Days], repaired: [Days], parts: [Part]) -> [Days] {
   range_list(0, min(working.size, repaired.size))
     .map(part => if is_among(parts, part) { repaired[part] } else { working[part] })
@@ -172,6 +173,9 @@ fn Trial.take_back(edit self, parts: [Part], undo: Undo, before: ProofOnly<List<
   proof gains_are_counted(undo.gains, @network, @connected, old @connected)
 }
 
+// The rest is the proof.
+
+// Whether it has the parts' earlier days, and each day that gained a route just once.
 spec fn Undo.leads_back(
   self,
   parts: [Part],
