@@ -4,6 +4,31 @@ import ./audit { recalculate }
 import ./records { Case, Finding }
 import ./rules { View, is_connected, is_met, total_clawback, total_upkeep_lost, works }
 
+// However many times the same faults are reported, and in whatever order, the same amount is owed.
+pub proof fn a_fault_is_charged_once(case: Case, other: Case) {
+  require differ_only_in_findings(case, other)
+  require are_among(case.findings, other.findings) and are_among(other.findings, case.findings)
+  claim if recalculate(case) returns report and recalculate(other) returns again {
+    report.totals.owed == again.totals.owed
+  }
+
+  same_days_cost_the_same(case, :for_milestones, other, :for_milestones)
+  more_days_never_cost(case, :actual, other, :actual)
+  more_days_never_cost(other, :actual, case, :actual)
+}
+
+// Whether each of the findings is one of `others`, perhaps under another id.
+spec fn are_among(findings: [Finding], others: [Finding]) -> Bool {
+  every finding in findings {
+    any other in others {
+      other.rejects == finding.rejects
+        and other.found == finding.found
+        and other.failed_from == finding.failed_from
+        and other.repaired == finding.repaired
+    }
+  }
+}
+
 // A finding that was repaired within the allowed period moves no milestone's date and costs it
 // nothing, whatever other faults there are. `without` is the case without those findings.
 pub proof fn a_repair_in_time_keeps_the_date(case: Case, without: Case) {
@@ -42,12 +67,14 @@ pub proof fn a_repair_restores_its_quote(case: Case, later: Case, ids: [Text]) {
   require has_repairs_entered(later, case, ids)
   claim if recalculate(case) returns before and recalculate(later) returns after {
     restored = before.totals.milestone_clawback.units - after.totals.milestone_clawback.units
-    (every each in before.repairs {
-      if ids == [each.repair] { restored == each.restores_alone.units }
+    all = before.repairs.map(each => each.repair)
+    (every at, each in before.repairs {
+      (if ids == [each.repair] { restored == each.restores_alone.units })
+        and if ids == all.without(at) {
+          restored + each.restores_if_last.units == before.totals.restorable.units
+        }
     })
-      and (if ids == before.repairs.map(each => each.repair) {
-        restored == before.totals.restorable.units
-      })
+      and (if ids == all { restored == before.totals.restorable.units })
       and restored >= 0
       and after.totals.upkeep_lost <= before.totals.upkeep_lost
   }
