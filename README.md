@@ -57,28 +57,44 @@ A case with 640,000 villages, as many upkeep payments and 64,000 findings takes 
 
 ## What's proved
 
-These hold for every calculation that finishes.
+These hold for every report that `recalculate` returns. They're stated against the case's own map,
+terms, payments and findings, in [rules.stet](src/subsidy/rules.stet) and
+[promises.stet](src/subsidy/promises.stet), which call none of the library's logic.
 
-- The route search gives a village exactly the days on which some route from an exchange was
-  accepted and free of the faults that it's given.
-- Once it's found, a fault covers exactly the days from its failure up to its repair. It's marked as
-  counting against milestones unless it was repaired within the allowed period.
-- A target is met on the first day when enough of the district's villages were connected at once,
-  and it's on time only if that's by the due date.
-- On each milestone, the builder keeps what was paid or what was earned, whichever is less. Better
-  coverage never raises its clawback.
+- Every village on the map is listed, as connected on exactly the days when some route from an
+  exchange was accepted and working, and as cut off on exactly those when it only had one on paper.
+- Each finding has the right deadline and status.
+- A milestone is reached on the first day when enough of its district's villages were connected at
+  once, leaving out the faults that were repaired in time. It's on time just if that's by the due
+  date. Its original date and its counts of villages are exact too.
+- On each milestone, the builder keeps what was paid by `as_of` or what was earned, whichever is less.
 - An upkeep payment loses exactly its share for the days without a route, rounded down.
-- The total that a report says is owed is never more than the total that it says was paid.
+- The totals are the sums of the case's payments and of those losses, with the findings and without.
+  The total owed is never more than the total paid, and later payments are listed and left out.
+- Each link or village with an open finding is listed once as a repair, with those findings, the
+  earliest of their deadlines, and exactly what it would restore.
+
+[fairness.stet](src/subsidy/fairness.stet) proves these of the reports themselves.
+
+- Reporting the same faults again, or in another order, doesn't change what's owed.
+- With the findings that were repaired in time, every milestone has the same date and clawback as
+  without them. If there are no others, that's its original date.
+- Entering a repair on `as_of` lowers the clawback by just what was quoted, whether it's made alone,
+  last or with all the others. It never raises the clawback or the upkeep that's lost.
+- No quote is negative, or more than the findings cost.
+
+The proofs start at a `Case` and end at a `Report`. They don't say that a case is accepted, or that
+the calculation finishes without a panic. Indexes and overflow are checked at run time.
 
 ## What's only tested
 
-- Reading and refusing records, turning the map into a graph, and adding up each milestone's payments.
-- Giving each of the proved steps the right faults, and putting its answers in the report. That
-  includes the rule that a repair in time keeps the original milestone date.
-- What each repair would restore, the count of villages by the due date, and the amount that's owed
-  even without findings.
-- Tracing findings to villages, and the printed summary.
+- Reading JSON, and which cases are refused. That includes refusing a payment whose id is repeated.
+  Refusals for ids are compared with a model, for ids of every kind in every field.
+- The villages that are listed under each finding, on which no amount depends.
+- That a village's periods are in order and don't overlap.
+- The command, its printed summary and its JSON report.
 
-Dates and amounts are compared with a separate day-by-day model on random cases, and each repair's
-amounts with what the model says once that repair is entered. `test/large.py` runs large rings, a
-star, a mesh and a chain through the built program.
+Dates, amounts, repairs and each finding's villages are compared with a separate day-by-day model on
+random cases, which cross the ends of months and years, and leap days. `test/large.py` runs large
+rings, a star, a mesh and a chain through the built program, and checks the milestone clawback and a
+sample of the single repairs against a plain search.
