@@ -55,14 +55,17 @@ test "a link that's accepted after the repair doesn't put a neighboring branch d
   expect traced(findings, case) == ["ABC", "BC"]
 }
 
-test "once a ring is closed, none of it is upstream, even for an earlier fault" {
+test "a line's upstream villages stay upstream until the day that it's closed into a ring" {
   var case = Case { ..sample_case(), as_of: on("06-30") }
   case.map.links.push(link("cx", "C", "X", accepted: on("07-01")))
   findings = [finding("xa", repaired: on("03-01")), finding("bc", repaired: on("03-01"))]
   expect traced(findings, case) == ["ABC", "C"]
 
   case.as_of = on("07-01")
-  expect traced(findings, case) == ["ABC", "ABC"]
+  expect traced(findings, case) == ["ABC", "C"]
+
+  // From the day that the ring is closed, bc is one of the ways to A and B.
+  expect traced([finding("xa"), finding("bc"), finding("cx")], case) == ["ABC", "ABC", "ABC"]
 }
 
 test "each finding lists the villages that the model does" (seed: u32) {
