@@ -158,31 +158,43 @@ fn reachable(case: Case, starts: [Id], allowed: Set<Id>) -> Set<Id> {
   }
 }
 
-// The other sites and links that all of a part's routes pass, on the map as accepted by `as_of`.
-fn upstream_of(case: Case, part: Id) -> Set<Id> {
-  on_paper = parts_connected_on(case, case.as_of, :on_paper)
+// The other sites and links that all of a part's routes pass, of those with a route `on_paper`.
+fn upstream_of(case: Case, part: Id, on_paper: Set<Id>) -> Set<Id> {
   on_paper.filter(other => {
     the_rest = on_paper.difference(Set.of([other]))
     other != part and not reachable(case, case.map.exchanges, the_rest).has(part)
   })
 }
 
+// The sites and links that had a route on paper, and those that were cut off, on some days.
+data State { on_paper: Set<Id>, cut_off: Set<Id>, days: List<Date> }
+
+// A run of days on which nothing changed is only searched once.
+fn states(case: Case) -> List<State> {
+  var all = List<State>()
+  for day in calendar(case) {
+    on_paper = parts_connected_on(case, day, :on_paper)
+    cut_off = on_paper.difference(parts_connected_on(case, day, :actual))
+    if edit all.last() is some(last) and last.on_paper == on_paper and last.cut_off == cut_off {
+      last.days.push(day)
+    } else {
+      all.push(State { on_paper, cut_off, days: [day] })
+    }
+  }
+
+  all
+}
+
 // The villages that each finding lists.
 pub fn traced_villages(case: Case) -> List<List<Text>> {
-  cut_off_by_day = calendar(case).map(day => {
-    (
-      day,
-      parts_connected_on(case, day, :on_paper).difference(parts_connected_on(case, day, :actual)),
-    )
-  })
-
+  all_states = states(case)
   villages = case.map.districts.flat_map(district => district.villages)
   case.findings.map(finding => {
-    upstream = upstream_of(case, finding.rejects)
     var listed = Set<Id>()
-    for (day, cut_off) in cut_off_by_day {
-      if is_broken(case, finding, day) {
-        listed.add_all(reachable(case, [finding.rejects], cut_off.difference(upstream)))
+    for state in all_states {
+      if state.days.any(day => is_broken(case, finding, day)) {
+        upstream = upstream_of(case, finding.rejects, state.on_paper)
+        listed.add_all(reachable(case, [finding.rejects], state.cut_off.difference(upstream)))
       }
     }
 

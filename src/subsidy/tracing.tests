@@ -72,3 +72,15 @@ test "each finding lists the villages that the model does" (seed: u32) {
   case = random_case(seed)
   expect recalculate(case).findings.map(each => each.cut_off) == model.traced_villages(case)
 }
+
+test "fiber that's built after a fault's repair doesn't change whom it cut off" (seed: u32) {
+  case = random_case(seed)
+  before = recalculate(case).findings
+  for village in case.map.districts.flat_map(district => district.villages) {
+    var extended = copy case
+    extended.map.links.push(link("new", village.id, case.map.exchanges[0], case.as_of))
+    for at, after in recalculate(extended).findings {
+      if not after.status.is_outstanding { expect after.cut_off == before[at].cut_off }
+    }
+  }
+}
