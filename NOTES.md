@@ -1,7 +1,7 @@
 # Notes
 
 ## Open questions about the spec
-Each has been decided for now, and all but the last change how much a builder owes.
+Each has been decided for now, and changes how much a builder owes.
 
 1. **Does a rejected village connection cut off the villages beyond it?** Here it does, as does a
    connection that isn't accepted yet. Where the fiber only passes a village, the map has to show a
@@ -17,8 +17,6 @@ Each has been decided for now, and all but the last change how much a builder ow
    It only costs upkeep.
 7. **What if the map doesn't support a payment, even with no findings?** Here it's clawed back too,
    and the report shows that part separately.
-8. **Which day's map says what's upstream of a fault?** Here, the one on `as_of`. So if a line with
-   two faults was later closed into a ring, the farther fault also lists the villages between them.
 
 ## Rules that must always hold
 1. A village counts as connected on exactly the days when it has an accepted, working route to an
@@ -48,7 +46,8 @@ Each has been decided for now, and all but the last change how much a builder ow
   findings.
   - A site or a link is *cut off* on a day when it has a route on paper, but none that works. Fiber
     that wasn't accepted yet isn't cut off, so it joins nothing.
-  - It's *upstream* if every route to the rejected part passes it, on the map as accepted by `as_of`.
+  - It's *upstream* on a day when every route to the rejected part passes it, on the map as accepted
+    by that day.
 - A case is refused whole for an unknown field or id, a repeated id, a link from a site to itself, a
   finding on an exchange or a junction, a failure dated after its finding or its repair, a target
   above the district's number of villages, a negative amount, a `late_amount` above its `amount`, or
