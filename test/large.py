@@ -8,6 +8,7 @@ import datetime
 import json
 import os
 import random
+import resource
 import subprocess
 import sys
 import time
@@ -163,6 +164,35 @@ def check(shape, finding_count):
     return check_repairs(case, report)
 
 
+def timed(case):
+    """Returns the report, and the processor time that it took, which other load barely changes."""
+    source = json.dumps(case).encode()
+    before = resource.getrusage(resource.RUSAGE_CHILDREN).ru_utime
+    run = subprocess.run(
+        [os.environ["PROGRAM"], "--json"], input=source, stdout=subprocess.PIPE, check=True, timeout=300
+    )
+    return json.loads(run.stdout), resource.getrusage(resource.RUSAGE_CHILDREN).ru_utime - before
+
+
+def check_one_cut(shape):
+    """Rejects the map's only link to an exchange. Tracing that is about one more pass over the map."""
+    case = make_case(shape, 0)
+
+    # With the villages and the nearest links there from the start, routes arrive on many more days.
+    for district in case["map"]["districts"]:
+        for village in district["villages"]:
+            village["accepted"] = DAYS[0]
+    for link in case["map"]["links"][:1000]:
+        link["accepted"] = DAYS[0]
+
+    _, uncut = timed(case)
+    case["findings"] = [{"id": "F", "rejects": "L0-0", "found": DAYS[1420]}]
+    report, cut = timed(case)
+    print(f"{shape.__name__}, cut at its exchange: {cut:.1f} s, against {uncut:.1f} s", flush=True)
+    assert len(report["findings"][0]["cut_off"]) == VILLAGES
+    assert cut < 5 * uncut + 1
+
+
 amounts = check(rings, VILLAGES // 10)
 amounts |= check(star, VILLAGES // 10)
 amounts |= check(mesh, VILLAGES // 100)
@@ -171,3 +201,5 @@ amounts |= check(chain, 20)  # Each of these findings lists most of the map's vi
 # The checked repairs include ones that stand in for each other, and ones that need each other.
 assert any(alone > if_last for alone, if_last in amounts)
 assert any(alone < if_last for alone, if_last in amounts)
+
+check_one_cut(mesh)
