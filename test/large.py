@@ -1,5 +1,5 @@
 #!/usr/bin/env python3
-"""Runs the built program on large maps of several shapes, and checks their totals and repairs.
+"""Runs the built program on large maps of several shapes, and checks their totals, repairs and times.
 
 The first argument is the number of villages. India has about 640,000.
 """
@@ -11,7 +11,6 @@ import random
 import resource
 import subprocess
 import sys
-import time
 
 VILLAGES = int(sys.argv[1]) if len(sys.argv) > 1 else 40_000
 DISTRICT_SIZE = 800
@@ -38,6 +37,17 @@ def mesh(village):
     left = [f"V{village - 1}"] if village % 200 else []
     above = [f"V{village - 200}"] if village >= 200 else []
     return left + above or ["X0"]
+
+
+def tangle(village):
+    """Each village is linked to two earlier ones, at random."""
+    rng = random.Random(village)
+    return [f"V{rng.randrange(village)}" for _ in range(2)] if village else ["X0"]
+
+
+def wheel(village):
+    """A line of villages, each of which is also linked to the first."""
+    return ["V0", f"V{village - 1}"] if village else ["X0"]
 
 
 def make_case(shape, finding_count):
@@ -141,16 +151,21 @@ def check_repairs(case, report):
     return set(by_amounts)
 
 
-def check(shape, finding_count):
-    case = make_case(shape, finding_count)
+def timed(case):
+    """Returns the report, and the processor time that it took, which other load barely changes."""
     source = json.dumps(case).encode()
-    started = time.monotonic()
+    before = resource.getrusage(resource.RUSAGE_CHILDREN).ru_utime
     run = subprocess.run(
         [os.environ["PROGRAM"], "--json"], input=source, stdout=subprocess.PIPE, check=True, timeout=300
     )
-    print(f"{shape.__name__}, {finding_count} findings: {time.monotonic() - started:.1f} s", flush=True)
+    return json.loads(run.stdout), resource.getrusage(resource.RUSAGE_CHILDREN).ru_utime - before
 
-    report = json.loads(run.stdout)
+
+def check(shape, finding_count):
+    case = make_case(shape, finding_count)
+    report, seconds = timed(case)
+    print(f"{shape.__name__}, {finding_count} findings: {seconds:.1f} s", flush=True)
+
     totals = report["totals"]
     assert len(report["villages"]) == VILLAGES
     assert len(report["repairs"]) == finding_count // 2
@@ -164,31 +179,30 @@ def check(shape, finding_count):
     return check_repairs(case, report)
 
 
-def timed(case):
-    """Returns the report, and the processor time that it took, which other load barely changes."""
-    source = json.dumps(case).encode()
-    before = resource.getrusage(resource.RUSAGE_CHILDREN).ru_utime
-    run = subprocess.run(
-        [os.environ["PROGRAM"], "--json"], input=source, stdout=subprocess.PIPE, check=True, timeout=300
-    )
-    return json.loads(run.stdout), resource.getrusage(resource.RUSAGE_CHILDREN).ru_utime - before
+def scattered(position, rng):
+    """The nearest links are there from the start, and the rest come in any order."""
+    return 0 if position < 0.02 else rng.randrange(900)
 
 
-def check_one_cut(shape):
+def outwards(position, rng):
+    """The work moves away from the exchange, with each link up to 300 days behind it."""
+    return int(600 * position) + rng.randrange(300)
+
+
+def check_one_cut(shape, schedule):
     """Rejects the map's only link to an exchange. Tracing that is about one more pass over the map."""
-    case = make_case(shape, 0)
-
-    # With the villages and the nearest links there from the start, routes arrive on many more days.
+    case, rng = make_case(shape, 0), random.Random(1)
     for district in case["map"]["districts"]:
         for village in district["villages"]:
             village["accepted"] = DAYS[0]
-    for link in case["map"]["links"][:1000]:
-        link["accepted"] = DAYS[0]
+    links = case["map"]["links"]
+    for n, link in enumerate(links):
+        link["accepted"] = DAYS[schedule(n / len(links), rng)]
 
     _, uncut = timed(case)
     case["findings"] = [{"id": "F", "rejects": "L0-0", "found": DAYS[1420]}]
     report, cut = timed(case)
-    print(f"{shape.__name__}, cut at its exchange: {cut:.1f} s, against {uncut:.1f} s", flush=True)
+    print(f"{shape.__name__}, {schedule.__name__}, one cut: {cut:.1f} s, against {uncut:.1f} s", flush=True)
     assert len(report["findings"][0]["cut_off"]) == VILLAGES
     assert cut < 5 * uncut + 1
 
@@ -202,4 +216,6 @@ amounts |= check(chain, 20)  # Each of these findings lists most of the map's vi
 assert any(alone > if_last for alone, if_last in amounts)
 assert any(alone < if_last for alone, if_last in amounts)
 
-check_one_cut(mesh)
+for map_shape in (chain, wheel, tangle, mesh):
+    for link_schedule in (outwards, scattered):
+        check_one_cut(map_shape, link_schedule)
