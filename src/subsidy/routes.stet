@@ -208,11 +208,11 @@ fn spread(
 }
 
 // A part whose neighbors haven't been offered its new days, the first of which is `since`.
-data Pending { part: Part, since: Day }
+pub data Pending { part: Part, since: Day }
 
 // Any order gives the same answer. Taking the earliest days first means that a mesh is crossed a
 // few times, and not again for each slightly older route that turns up.
-fn is_earlier(a: Pending, b: Pending) -> Bool { a.since < b.since }
+pub fn is_earlier(a: Pending, b: Pending) -> Bool { a.since < b.since }
 
 // The rest is the proof. No day is given to a part without a route, and since the search only stops
 // when every part has passed its days on, no route is missed.

@@ -3,7 +3,7 @@
 import ./days { Days }
 import ./faults { Fault }
 import ./network { Network }
-import ./routes { Part }
+import ./routes { Part, Pending, is_earlier }
 import ./upstream { Upstream }
 
 // Returns the villages for each fault, in the map's order. `cut_off` has the days on which each
@@ -18,16 +18,20 @@ pub fn trace_faults(network: Network, faults: [Fault], cut_off: [Days]) -> List<
 
 // Follows the fault's days through parts that were cut off on them, but never a step upstream.
 fn downstream(network: Network, fault: Fault, upstream: Upstream, cut_off: [Days]) -> List<Part> {
-  var reached = Map<Part, Days>(), pending = Deque<(Part, Days)>()
-  pending.push_back((fault.part, fault.days))
-  while pending.pop_front() is some((part, days)) {
-    var fresh = days.intersection(cut_off[part])
-    if reached.get(part) is some(known) { fresh = fresh.without(known) }
-    if fresh.is_empty() { continue }
-    edit all_days = reached.get_or_insert(part, Days.empty())
-    all_days = all_days.union(fresh)
-    for neighbor in network.layout.neighbors[part] {
-      pending.push_back((neighbor, upstream.open_days(part, neighbor, fresh)))
+  var reached = Map<Part, Days>(), pending = Heap<Pending>()
+  lost = fault.days.intersection(cut_off[fault.part])
+  first_lost = lost.first() else return []
+  reached[fault.part] = lost
+  pending.push(Pending { part: fault.part, since: first_lost }, is_earlier)
+  while pending.pop(is_earlier) is some(next) {
+    from = next.part
+    for to in network.layout.neighbors[from] {
+      var fresh = upstream.open_days(from, to, reached[from]).intersection(cut_off[to])
+      if reached.get(to) is some(known) { fresh = fresh.without(known) }
+      since = fresh.first() else continue
+      edit all_days = reached.get_or_insert(to, Days.empty())
+      all_days = all_days.union(fresh)
+      pending.push(Pending { part: to, since }, is_earlier)
     }
   }
 
