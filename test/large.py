@@ -15,6 +15,7 @@ import sys
 VILLAGES = int(sys.argv[1]) if len(sys.argv) > 1 else 40_000
 DISTRICT_SIZE = 800
 DAYS = [str(datetime.date(2023, 1, 1) + datetime.timedelta(n)) for n in range(1461)]
+BUILDING_DAYS = DAYS[:900]
 AMOUNT, UPKEEP = 1_000_000, 900
 
 
@@ -53,13 +54,13 @@ def wheel(village):
 def make_case(shape, finding_count):
     rng = random.Random(1)
     links = [
-        {"id": f"L{village}-{n}", "ends": [end, f"V{village}"], "accepted": rng.choice(DAYS[:900])}
+        {"id": f"L{village}-{n}", "ends": [end, f"V{village}"], "accepted": rng.choice(BUILDING_DAYS)}
         for village in range(VILLAGES)
         for n, end in enumerate(shape(village))
     ]
     districts = [
         {"name": f"D{first}", "villages": [
-            {"id": f"V{village}", "accepted": rng.choice(DAYS[:900])}
+            {"id": f"V{village}", "accepted": rng.choice(BUILDING_DAYS)}
             for village in range(first, min(first + DISTRICT_SIZE, VILLAGES))
         ]}
         for first in range(0, VILLAGES, DISTRICT_SIZE)
@@ -189,9 +190,9 @@ def outwards(position, rng):
     return int(600 * position) + rng.randrange(300)
 
 
-def check_one_cut(shape, schedule):
+def check_one_cut(name, case, schedule):
     """Rejects the map's only link to an exchange. Tracing that is about one more pass over the map."""
-    case, rng = make_case(shape, 0), random.Random(1)
+    rng = random.Random(1)
     for district in case["map"]["districts"]:
         for village in district["villages"]:
             village["accepted"] = DAYS[0]
@@ -200,9 +201,8 @@ def check_one_cut(shape, schedule):
         link["accepted"] = DAYS[schedule(n / len(links), rng)]
 
     _, uncut = timed(case)
-    case["findings"] = [{"id": "F", "rejects": "L0-0", "found": DAYS[1420]}]
-    report, cut = timed(case)
-    print(f"{shape.__name__}, {schedule.__name__}, one cut: {cut:.1f} s, against {uncut:.1f} s", flush=True)
+    report, cut = timed({**case, "findings": [{"id": "F", "rejects": "L0-0", "found": DAYS[1420]}]})
+    print(f"{name}, {schedule.__name__}, one cut: {cut:.1f} s, against {uncut:.1f} s", flush=True)
     assert len(report["findings"][0]["cut_off"]) == VILLAGES
     assert cut < 5 * uncut + 1
 
@@ -217,5 +217,6 @@ assert any(alone > if_last for alone, if_last in amounts)
 assert any(alone < if_last for alone, if_last in amounts)
 
 for map_shape in (chain, wheel, tangle, mesh):
+    uncut_case = make_case(map_shape, 0)
     for link_schedule in (outwards, scattered):
-        check_one_cut(map_shape, link_schedule)
+        check_one_cut(map_shape.__name__, uncut_case, link_schedule)
