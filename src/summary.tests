@@ -18,3 +18,33 @@ test "a village's periods go on lines of their own, and don't widen the other vi
 
     """
 }
+
+// Only a finding's villages can run on, since they end their line and so pad no other.
+test "however many outages and open findings there are, each is listed and the lines stay short" (
+  outages: List<(u8, Bool)>,
+) {
+  links = ["xa", "ab", "bc", "xd", "de", "ex"]
+  findings = List.filled_by(outages.size, at => {
+    (day, is_open) = outages[at]
+    from = on("01-02").plus_days(Int(day)) else panic("it's in 2026")
+    Finding {
+      id: "F{at}.",
+      rejects: links[Int(day) % links.size],
+      found: from,
+      failed_from: from,
+      repaired: if is_open { none } else { from.plus_days(1) },
+    }
+  })
+
+  report = recalculate(Case { ..sample_case(), findings })
+  summary = summary_of(report)
+  expect summary.lines().all(line => line.size <= 100)
+  for each in report.findings {
+    expect summary.count(each.id) == if each.status.is_outstanding { 2 } else { 1 }
+  }
+
+  listed = report.villages.filter(each => not each.cut_off.is_empty())
+  for period in listed.flat_map(each => each.cut_off + each.connected) {
+    expect summary.contains("{period.from} to {period.through}")
+  }
+}
