@@ -74,13 +74,13 @@ fn repairs(report: Report) -> Text {
     "Outstanding repairs, if made on {report.as_of} (the amounts overlap)",
     ["Repair", "Findings", "Deadline", "Restores alone", "After all others"],
     [:left, :left, :left, :right, :right],
-    report.repairs.map(each => [
-      each.repair,
-      each.findings.join(", "),
-      if each.repair_by < report.as_of { "{each.repair_by} (missed)" } else { "{each.repair_by}" },
-      in_lakhs(each.restores_alone),
-      in_lakhs(each.restores_if_last),
-    ]),
+    report.repairs.flat_map(each => rows_of([
+      [each.repair],
+      each.findings,
+      [deadline(each.repair_by, report.as_of)],
+      [in_lakhs(each.restores_alone)],
+      [in_lakhs(each.restores_if_last)],
+    ])),
   )
 }
 
@@ -103,9 +103,12 @@ fn villages(report: Report) -> Text {
     "Villages that were cut off",
     ["Village", "District", "Cut off", "Connected"],
     [],
-    report.villages
-      .filter(each => not each.cut_off.is_empty())
-      .map(each => [each.id, each.district, periods(each.cut_off), periods(each.connected)]),
+    report.villages.filter(each => not each.cut_off.is_empty()).flat_map(each => rows_of([
+      [each.id],
+      [each.district],
+      periods(each.cut_off),
+      periods(each.connected),
+    ])),
   )
 }
 
@@ -115,13 +118,23 @@ fn section(title: Str, headings: List<Text>, alignments: [Align], rows: List<Lis
   "{title}\n" + unicode.format_table([headings] + rows, alignments)
 }
 
+// Gives each of a column's values a row of its own. In one cell, they would widen the whole table.
+fn rows_of(columns: List<List<Text>>) -> List<List<Text>> {
+  row_count = columns.map(values => values.size).max() else 0
+  List.filled_by(row_count, row => columns.map(values => Text(values.get(row) else "")))
+}
+
+fn deadline(last_day: Date, as_of: Date) -> Text {
+  if last_day < as_of { "{last_day} (missed)" } else { "{last_day}" }
+}
+
 fn date_or_not_yet(date: Date?) -> Text {
   if date is some(day) { "{day}" } else { "not yet" }
 }
 
-fn periods(all: [Period]) -> Text {
-  if all.is_empty() { return "never" }
-  all.map(period => "{period.from} to {period.through}").join(", ")
+fn periods(all: [Period]) -> List<Text> {
+  if all.is_empty() { return ["never"] }
+  all.map(period => "{period.from} to {period.through}")
 }
 
 // Groups digits the Indian way: the last three, and then in twos.
