@@ -17,12 +17,12 @@ each fault cut off, and what each outstanding repair would restore.
 With no file, it reads standard input. It exits with 1 for a case that it refuses, 2 for a wrong
 option or an unreadable file, and 3 if output was lost.
 
-From Stet, call `recalculate`. It takes a [Case](src/subsidy/records.stet) and returns a
+To use it in a Stet program, run `stet add DIR program/subsidy` with this folder as DIR, and call
+`recalculate`. It takes a [Case](src/subsidy/records.stet) and returns a
 [Report](src/subsidy/report.stet), or fails with a [Problem](src/subsidy/problems.stet).
 
 ```stet
-import ./subsidy/audit { recalculate }
-import ./subsidy/records { Case }
+import program/subsidy { Case, recalculate }
 
 pub fn print_clawbacks(source: Str) {
   report = recalculate(Case.from_json(source))

@@ -1,11 +1,10 @@
-// The command that drives the library in subsidy/.
+// The command that drives the library. It sees just what any other caller does.
 import cli
 import io
 import json
+import subsidy { Case, recalculate }
 import system
 import time { Date }
-import ./subsidy/audit
-import ./subsidy/records { Case }
 import ./summary { summary_of }
 
 // Recalculates broadband subsidies after an audit. Reads a case in JSON from FILE, or else from
@@ -41,7 +40,7 @@ fn main() -> u8 {
     }
   }
 
-  report = audit.recalculate(case) catch problem { return complain(invalid_case, problem.text()) }
+  report = recalculate(case) catch problem { return complain(invalid_case, problem.text()) }
   output = if options.json { json.pretty(json.encode(report)) + "\n" } else { summary_of(report) }
   io.with_stdout(add => add(output)) catch e {
     return complain(lost_output, "the output is incomplete: {e}")

@@ -88,6 +88,6 @@ test "a damaged case is reported on or refused, and never panics" (
     input.truncate(at)
   }
 
-  report = audit.recalculate(Case.from_json(input)) catch _ { return }
+  report = recalculate(Case.from_json(input)) catch _ { return }
   expect summary_of(report).starts_with("As of")
 }

@@ -1,8 +1,7 @@
 // Lays a report out for a person to read.
+import subsidy { Period, Report, Rupees }
 import time { Date }
 import unicode { Align }
-import ./subsidy/money { Rupees }
-import ./subsidy/report { Period, Report }
 
 pub fn summary_of(report: Report) -> Text {
   sections = [

@@ -80,4 +80,4 @@ fn is_in_order(earlier: Date?, later: Date?) -> Bool {
 }
 
 // A misspelled field is refused, since skipping one could change what a builder owes.
-pub fn Case.from_json(source: [u8]) -> Case { json.decode_strict<Case>(source) }
+pub fn Case.from_json(source: [u8]) -> Case fails json.Error { json.decode_strict<Case>(source) }
