@@ -63,6 +63,7 @@ terms, payments and findings, in [rules.stet](src/subsidy/rules.stet) and
 
 - Every village on the map is listed, as connected on exactly the days when some route from an
   exchange was accepted and working, and as cut off on exactly those when it only had one on paper.
+  Those periods are in order, and don't touch or overlap.
 - Each finding has the right deadline and status.
 - A milestone is reached on the first day when enough of its district's villages were connected at
   once, leaving out the faults that were repaired in time. It's on time just if that's by the due
@@ -71,6 +72,7 @@ terms, payments and findings, in [rules.stet](src/subsidy/rules.stet) and
 - An upkeep payment loses exactly its share for the days without a route, rounded down.
 - The totals are the sums of the case's payments and of those losses, with the findings and without.
   The total owed is never more than the total paid, and later payments are listed and left out.
+- No two payments have the same id, so none is clawed back twice.
 - Each link or village with an open finding is listed once as a repair, with those findings, the
   earliest of their deadlines, and exactly what it would restore.
 
@@ -88,10 +90,9 @@ the calculation finishes without a panic. Indexes and overflow are checked at ru
 
 ## What's only tested
 
-- Reading JSON, and which cases are refused. That includes refusing a payment whose id is repeated.
-  Refusals for ids are compared with a model, for ids of every kind in every field.
+- Reading JSON, and which other cases are refused. Refusals for ids are compared with a model, for
+  ids of every kind in every field.
 - The villages that are listed under each finding, on which no amount depends.
-- That a village's periods are in order and don't overlap.
 - The command, its printed summary and its JSON report.
 
 Dates, amounts, repairs and each finding's villages are compared with a separate day-by-day model on

@@ -53,6 +53,7 @@ pub fn Days.is_empty(self) -> Bool {
 // The runs of consecutive days, in order.
 pub fn Days.spans(self) -> List<Span> {
   claim every span in result { span.start < span.end }
+  claim every at in 1..result.size { result[at - 1].end < result[at].start }
   claim every day: Int {
     result.count(span => span.start <= day < span.end) == Int(@has(day))
   }

@@ -15,6 +15,8 @@ fn entries_of(payments: Payments) -> List<Entry> {
 // A payment that was entered twice would be clawed back twice, so ids can't repeat. Every sum in a
 // report is part of the total that's checked here, so none of them can overflow.
 pub fn validate(payments: Payments) {
+  claim if succeeds { promises.are_entered_once(payments) }
+
   entries = entries_of(payments)
   refuse_repeats("payment", entries.map(entry => entry.id))
   var total = Rupees(0)

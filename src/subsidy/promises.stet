@@ -16,6 +16,14 @@ pub spec fn covers(periods: [Period], day: Int) -> Bool {
   }
 }
 
+// Each period has a day, and there's a gap before the next one starts.
+pub spec fn are_apart(periods: [Period]) -> Bool {
+  (every period in periods { period.from.day_number() <= period.through.day_number() })
+    and every at in 1..periods.size {
+      periods[at - 1].through.day_number() + 1 < periods[at].from.day_number()
+    }
+}
+
 // Every village on the map is listed, in order, with just the days on which it had a route.
 pub spec fn are_villages_right(
   results: [VillageResult],
@@ -38,7 +46,7 @@ pub spec fn is_district_right(results: [VillageResult], district: District, case
 }
 
 pub spec fn is_village_right(village: VillageResult, case: Case) -> Bool {
-  every day: Int {
+  are_apart(village.connected) and are_apart(village.cut_off) and every day: Int {
     covers(village.connected, day) == is_connected(case, :actual, village.id, day)
       and covers(village.cut_off, day) == is_cut_off(case, village.id, day)
   }
@@ -138,6 +146,14 @@ pub spec fn are_totals_right(totals: Totals, case: Case) -> Bool {
     and totals.owed.units == totals.milestone_clawback.units + totals.upkeep_lost.units
     and totals.owed_without_findings.units
       == rules.total_clawback(case, :on_paper) + rules.total_upkeep_lost(case, :on_paper)
+}
+
+// A payment that was entered twice would be clawed back twice, with every sum still right.
+pub spec fn are_entered_once(payments: records.Payments) -> Bool {
+  ids = payments.milestones.map(each => each.id) + payments.upkeep.map(each => each.id)
+  every later in 0..ids.size {
+    every earlier in 0..later { ids[earlier] != ids[later] }
+  }
 }
 
 pub spec fn are_later_payments_right(ids: [Text], payments: records.Payments, as_of: Date) -> Bool {

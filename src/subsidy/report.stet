@@ -5,7 +5,7 @@ import ./days { Days }
 import ./faults
 import ./milestones { Outcome }
 import ./money { Rupees }
-import ./promises { covers }
+import ./promises { are_apart, covers }
 
 pub data Report {
   as_of: Date,
@@ -75,6 +75,7 @@ pub data Period { from: Date, through: Date }
 
 pub fn periods_of(days: Days) -> List<Period> {
   claim every day: Int { covers(result, day) == days.has(day) }
+  claim are_apart(result)
 
   days.spans().map(span => {
     Period { from: Date.from_day_number(span.start), through: Date.from_day_number(span.end - 1) }
