@@ -1,7 +1,7 @@
 # Notes
 
 ## Open questions about the spec
-Each has been decided for now, and changes how much a builder owes.
+Each has been decided for now, and all but the last change how much a builder owes.
 
 1. **Does a rejected village connection cut off the villages beyond it?** Here it does, as does a
    connection that isn't accepted yet. Where the fiber only passes a village, the map has to show a
@@ -17,6 +17,14 @@ Each has been decided for now, and changes how much a builder owes.
    It only costs upkeep.
 7. **What if the map doesn't support a payment, even with no findings?** Here it's clawed back too,
    and the report shows that part separately.
+8. **Can a repair be dated before its finding?** Here it can, and it's in time, even if it's dated
+   before the link was accepted. So a repair with a mistyped year cancels its finding. Such a case
+   could be refused instead.
+9. **Does a repair close a link's other findings too?** Here it only closes the finding that it's
+   entered on. If two audits found one fault and the repair is entered on just one, the link stays
+   broken. A repair could instead close every finding that was open on its date.
+10. **Should a repair's amounts include upkeep?** Here they cover milestones only. A repair also saves
+    the upkeep for its own day, and for later days that were paid in advance, which isn't quoted.
 
 ## Rules that must always hold
 1. A village counts as connected on exactly the days when it has an accepted, working route to an
@@ -26,7 +34,7 @@ Each has been decided for now, and changes how much a builder owes.
 4. A builder keeps a milestone's full amount only if enough of the district's villages were
    connected, on the same day, by the due date. One who did that loses none of it.
 5. Upkeep is lost only for the days when the village had no route.
-6. A repair restores what the report said it would, and never makes a builder owe more.
+6. A repair restores the clawback that the report said it would, and never makes a builder owe more.
 
 ## Other rules
 - A link or a village counts from the day that it's accepted, and works again on the day of its
@@ -37,10 +45,8 @@ Each has been decided for now, and changes how much a builder owes.
 - A milestone that was underpaid isn't set against what's owed on others.
 - Each finding has its own repair period, so a second finding on a link doesn't extend the first's.
   One outstanding repair covers all of that link's or village's open findings.
-- A repair that was made before the audit found the fault is in time.
 - Upkeep is spread evenly over its period, and days after `as_of` aren't lost yet. Two payments for
   the same village and days are each judged alone.
-- A repair's amounts cover milestones only.
 - A finding lists a village if, on a day of the fault, fiber that was cut off that day ran from the
   rejected part to the village without going upstream. So a village can be listed under several
   findings.

@@ -15,7 +15,7 @@ each fault cut off, and what each outstanding repair would restore.
     tmp/main demo/case.json --as-of 2026-10-20    # once L3's repair period has run out
 
 With no file, it reads standard input. It exits with 1 for a case that it refuses, 2 for a wrong
-option or an unreadable file, and 3 if output was lost.
+option or an unreadable file, and 3 if output was lost. A closed pipe ends it with SIGPIPE.
 
 To use it in a Stet program, run `stet add DIR program/subsidy` with this folder as DIR, and call
 `recalculate`. It takes a [Case](src/subsidy/records.stet) and returns a
@@ -52,7 +52,7 @@ and what it restores once all the others are made. Two cuts on one route restore
 either side of a ring restores the same money, so don't add them up. The totals say what all of the
 repairs restore together. In the JSON report, a milestone that isn't reached has no `reached`.
 
-A case with 640,000 villages, as many upkeep payments and 64,000 findings takes about 8 seconds and
+A case with 640,000 villages, as many upkeep payments and 64,000 findings takes about 10 seconds and
 1.3 GB. Each finding lists its villages, so thousands on one very long chain make a huge report.
 
 ## What's proved
@@ -98,4 +98,5 @@ the calculation finishes without a panic. Indexes and overflow are checked at ru
 Dates, amounts, repairs and each finding's villages are compared with a separate day-by-day model on
 random cases, which cross the ends of months and years, and leap days. `test/large.py` runs large
 rings, a star, a mesh and a chain through the built program, and checks the milestone clawback and a
-sample of the single repairs against a plain search.
+sample of the single repairs against a plain search. It also limits the time for tracing one cut.
+`test/library.sh` calls the library from another project.

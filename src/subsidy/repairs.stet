@@ -1,5 +1,5 @@
 // Works out how much of the milestone clawback each outstanding repair would restore, if it were
-// made on the report's date. Upkeep for days that are already lost can't be restored.
+// made on the report's date. It leaves out upkeep (question 10 in NOTES.md).
 import time { Date }
 import ./days { Days }
 import ./faults { Fault, against_milestones, are_faults_of, are_seen_in, working_days }
