@@ -72,7 +72,7 @@ terms, payments and findings, in [rules.stet](src/subsidy/rules.stet) and
 - An upkeep payment loses exactly its share for the days without a route, rounded down.
 - The totals are the sums of the case's payments and of those losses, with the findings and without.
   The total owed is never more than the total paid, and later payments are listed and left out.
-- No two payments have the same id, so none is clawed back twice.
+- No two payments have the same id. One that's entered under two ids counts as two payments.
 - Each link or village with an open finding is listed once as a repair, with those findings, the
   earliest of their deadlines, and exactly what it would restore.
 
