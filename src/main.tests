@@ -51,6 +51,17 @@ test "a finding's dates have to be in order" with scenarios {
   })
 }
 
+test "a repair with the wrong year is refused, and no report is printed" with scenarios {
+  with_tool(() => {
+    failed_from = each("", `, "failed_from": "2025-08-01"`)
+    found = `"found": "2026-08-20"`
+    input =
+      demo_case.utf8_lossy().replace(found, found + failed_from + `, "repaired": "2025-09-01"`)
+    expect run_command(each("", "--json", "--as-of 2026-08-01"), input: input)
+      == refusal("finding F1: L3 was repaired on 2025-09-01, before it was accepted on 2026-02-10")
+  })
+}
+
 test "the demo prints its summary" with scenarios {
   with_tool(() => {
     write_file("demo.json", demo_case)
