@@ -83,14 +83,16 @@ def make_case(shape, finding_count):
         ],
     }
 
-    # Half never worked, and await repair. The rest are outages that were repaired in time.
+    # Half never worked, and await repair. The rest are outages that were repaired in time, and not
+    # before the link was accepted.
+    rejected = rng.sample(links, finding_count)
     findings = [
-        {"id": f"F{n}", "rejects": link["id"], "found": DAYS[1420]}
-        for n, link in enumerate(rng.sample(links, finding_count))
+        {"id": f"F{n}", "rejects": link["id"], "found": DAYS[1420]} for n, link in enumerate(rejected)
     ]
-    for finding in findings[::2]:
+    for finding, link in zip(findings[::2], rejected[::2]):
         start = rng.randrange(1300)
-        finding.update(failed_from=DAYS[start], repaired=DAYS[start + rng.randrange(100)])
+        repaired = max(DAYS[start + rng.randrange(100)], link["accepted"])
+        finding.update(failed_from=DAYS[start], repaired=repaired)
 
     exchanges = [f"X{n}" for n in range(VILLAGES // 100 + 1)]
     return {

@@ -26,6 +26,7 @@ import ./upkeep { Upkeep, is_upkeep_of, loss_on, upkeep_of }
 pub fn recalculate(case: Case) -> Report uses nothing {
   claim if succeeds { 0 <= result.totals.owed <= result.totals.paid }
   claim if succeeds { promises.are_entered_once(case.payments) }
+  claim if succeeds { promises.has_no_misdated_repair(case.findings, case.map) }
   claim if succeeds {
     promises.are_villages_right(result.villages, case.map.districts, case)
   }

@@ -204,7 +204,21 @@ pub fn traced_villages(case: Case) -> List<List<Text>> {
 
 fn are_different(ids: [Id]) -> Bool { Set.of(ids).size == ids.size }
 
-// Whether no id is repeated or unknown, and every target could be met.
+pub fn acceptance(case: Case, id: Str) -> Date? {
+  villages = case.map.districts.flat_map(district => district.villages)
+  if villages.first_where(each => each.id == id) is some(village) { return village.accepted }
+  link = try case.map.links.first_where(each => each.id == id)
+  link.accepted
+}
+
+// What it rejects had been accepted by the day of the finding, but not by the day of the repair.
+pub fn is_misdated(case: Case, finding: Finding) -> Bool {
+  accepted = acceptance(case, finding.rejects)
+  repaired = finding.repaired else return false
+  has_happened(accepted, finding.found) and not has_happened(accepted, repaired)
+}
+
+// Whether no id is repeated or unknown, no repair is misdated, and every target could be met.
 pub fn is_valid(case: Case) -> Bool {
   villages = case.map.districts.flat_map(district => district.villages.map(village => village.id))
   sites = case.map.exchanges + case.map.junctions + villages
@@ -221,6 +235,7 @@ pub fn is_valid(case: Case) -> Bool {
       link => link.ends[0] != link.ends[1] and link.ends.all(end => sites.has(end))
     )
     and case.findings.all(finding => villages.has(finding.rejects) or links.has(finding.rejects))
+    and not case.findings.any(finding => is_misdated(case, finding))
     and case.payments.milestones.all(payment => milestones.has(payment.milestone))
     and case.payments.upkeep.all(payment => villages.has(payment.village))
     and case.terms.milestones.all(terms => case.map.districts.any(district => {

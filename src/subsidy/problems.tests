@@ -1,8 +1,8 @@
 // The claims are about the cases that are accepted, so these check which ones are.
 import ./audit { recalculate }
 import ./model
-import ./random_cases { random_case }
-import ./records { Case, Id, UpkeepPayment }
+import ./random_cases { random_case, uncorrected_case }
+import ./records { Case, Finding, Id, UpkeepPayment }
 import ./samples { finding, link, on, sample_case }
 
 // Each place where a case gives an id, or refers to one.
@@ -93,4 +93,32 @@ test "with any id in any field, a case is refused just if the model says it's in
 test "a random case is valid, and is accepted" (seed: u32) {
   case = random_case(seed)
   expect model.is_valid(case) and is_accepted(case)
+}
+
+test "with any repair dates, a case is refused just if the model says it's invalid" (seed: u32) {
+  case = uncorrected_case(seed)
+  expect is_accepted(case) == model.is_valid(case)
+}
+
+// Four days are enough for every order of an acceptance, a finding, its repair and the report.
+test "with a finding's dates in any order, a case is refused just if the model says it's invalid" {
+  days = on("06-01").through(on("06-04"))
+  optional_days = days.map(day => some(day)) + [none]
+  var case = Case { ..sample_case(), as_of: each(days) }
+  rejects = each("ab", "E")
+  accepted = each(optional_days)
+  if rejects == "ab" {
+    case.map.links[1].accepted = accepted
+  } else {
+    case.map.districts[1].villages[1].accepted = accepted
+  }
+
+  for found in days {
+    for repaired in optional_days {
+      for failed_from in [none, some(on("05-01")), some(min(found, repaired else found))] {
+        case.findings = [Finding { id: "F", rejects, found, failed_from, repaired }]
+        expect is_accepted(case) == model.is_valid(case)
+      }
+    }
+  }
 }

@@ -156,6 +156,11 @@ pub spec fn are_entered_once(payments: records.Payments) -> Bool {
   }
 }
 
+// Such a repair would cancel its finding, with every sum still right.
+pub spec fn has_no_misdated_repair(findings: [records.Finding], map: records.NetworkMap) -> Bool {
+  every finding in findings { not rules.is_misdated(map, finding) }
+}
+
 pub spec fn are_later_payments_right(ids: [Text], payments: records.Payments, as_of: Date) -> Bool {
   ids
     == payments.milestones.filter(each => each.paid_on > as_of).map(each => each.id)

@@ -1,6 +1,7 @@
 // Small, busy cases: a few sites with rings and parallel links, and 25 dates to choose from.
 import random { Rng }
 import time { Date }
+import ./model
 import ./money { Rupees }
 import ./records {
   Case, District, Finding, Id, Link, MilestonePayment, MilestoneTerms, NetworkMap, Payments,
@@ -125,7 +126,20 @@ fn random_payments(
   Payments { milestones: installments, upkeep }
 }
 
+// A valid case, in which each misdated repair has been moved to the day of the acceptance.
 pub fn random_case(seed: u32) -> Case {
+  case = uncorrected_case(seed)
+  findings = case.findings.map(finding => if model.is_misdated(case, finding) {
+    Finding { ..finding, repaired: model.acceptance(case, finding.rejects) }
+  } else {
+    finding
+  })
+
+  Case { ..case, findings }
+}
+
+// Its repairs are dated without looking at the map, so some come before an acceptance.
+pub fn uncorrected_case(seed: u32) -> Case {
   var rng = random.new(seed)
   calendar = random_calendar(edit rng)
   map = random_map(edit rng, calendar)

@@ -68,6 +68,22 @@ pub spec fn is_repaired_in_time(case: Case, finding: Finding) -> Bool {
   is_repaired_by(finding, min(deadline(case, finding), case.as_of.day_number()))
 }
 
+// Whether the map has a link or a village with this id and this acceptance date.
+pub spec fn was_accepted_on(map: NetworkMap, id: Str, date: Date) -> Bool {
+  (any link in map.links { link.id == id and link.accepted == date })
+    or any district in map.districts {
+      any village in district.villages { village.id == id and village.accepted == date }
+    }
+}
+
+// The audit says that accepted work failed, and the repair that it was mended before it was
+// accepted. Both can't be true, whatever the report's date is.
+pub spec fn is_misdated(map: NetworkMap, finding: Finding) -> Bool {
+  finding.repaired is some(repaired) and any accepted: Date {
+    was_accepted_on(map, finding.rejects, accepted) and repaired < accepted <= finding.found
+  }
+}
+
 pub spec fn is_outstanding(case: Case, finding: Finding) -> Bool {
   is_found(case, finding) and not is_repaired_by(finding, case.as_of.day_number())
 }
