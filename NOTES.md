@@ -17,14 +17,11 @@ Each has been decided for now, and all but the last change how much a builder ow
    It only costs upkeep.
 7. **What if the map doesn't support a payment, even with no findings?** Here it's clawed back too,
    and the report shows that part separately.
-8. **Can a repair be dated before its finding?** Here it can, and it's in time, even if it's dated
-   before the link was accepted. So a repair with a mistyped year cancels its finding. Such a case
-   could be refused instead.
-9. **Does a repair close a link's other findings too?** Here it only closes the finding that it's
+8. **Does a repair close a link's other findings too?** Here it only closes the finding that it's
    entered on. If two audits found one fault and the repair is entered on just one, the link stays
    broken. A repair could instead close every finding that was open on its date.
-10. **Should a repair's amounts include upkeep?** Here they cover milestones only. A repair also saves
-    the upkeep for its own day, and for later days that were paid in advance, which isn't quoted.
+9. **Should a repair's amounts include upkeep?** Here they cover milestones only. A repair also saves
+   the upkeep for its own day, and for later days that were paid in advance, which isn't quoted.
 
 ## Rules that must always hold
 1. A village counts as connected on exactly the days when it has an accepted, working route to an
@@ -35,6 +32,9 @@ Each has been decided for now, and all but the last change how much a builder ow
    connected, on the same day, by the due date. One who did that loses none of it.
 5. Upkeep is lost only for the days when the village had no route.
 6. A repair restores the clawback that the report said it would, and never makes a builder owe more.
+7. No report is given for a case with a *misdated* repair: one that's dated before an acceptance that
+   came on or before its finding. Neither `as_of` nor `failed_from` makes a difference.
+8. Entering an outstanding repair on the report's date never makes a case refused.
 
 ## Other rules
 - A link or a village counts from the day that it's accepted, and works again on the day of its
@@ -58,4 +58,7 @@ Each has been decided for now, and all but the last change how much a builder ow
   finding on an exchange or a junction, a failure dated after its finding or its repair, a target
   above the district's number of villages, a negative amount, a `late_amount` above its `amount`, or
   a period that ends before it starts.
+- A repair that isn't misdated can come before its finding, and is then in time.
+- Of several misdated repairs, the refusal names the first in the case. If the case has another
+  problem too, it names that instead.
 - Ids are compared exactly. Sites and links share one set of ids, and so do both kinds of payment.

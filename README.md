@@ -37,7 +37,7 @@ rupees with up to two decimal places. A field with `?` can be left out.
 
 | Field | What it holds |
 |-|-|
-| `as_of` | The report's date. Anything dated later hasn't happened yet. |
+| `as_of` | The report's date. Anything dated later hasn't happened yet, but is still checked. |
 | `map.exchanges`, `map.junctions?` | Ids. These sites always work. |
 | `map.districts` | `name`, and `villages`, each with an `id` and the date it was `accepted?`. |
 | `map.links` | `id`, the two sites at its `ends`, and the date it was `accepted?`. Links work both ways. |
@@ -46,6 +46,13 @@ rupees with up to two decimal places. A field with `?` can be left out.
 | `payments.milestones?` | `id`, `milestone`, `paid_on`, `amount`. A milestone can have several. |
 | `payments.upkeep?` | `id`, `village`, `paid_on`, `amount`, and its period, `from` and `through`. |
 | `findings` | `id`, the link or village that it `rejects`, the date it was `found`, and the dates `failed_from?` and `repaired?`. Without `failed_from`, it never worked. |
+
+A case is refused if a link or a village was accepted on or before the day of a finding on it, and
+that finding's repair is dated before the acceptance. A program gets the Problem
+`repaired_before_acceptance`. A wrong year that still falls on or after the acceptance can't be
+caught, since an audit can uncover an old outage that has since been mended. Nor can one on work that
+wasn't accepted by the day of its finding. **So check any repair that's dated before its finding:**
+it counts as in time, and can lower what's owed.
 
 Each outstanding repair gets two amounts, both for a repair made on `as_of`: what it restores alone,
 and what it restores once all the others are made. Two cuts on one route restore nothing alone, and
@@ -73,6 +80,7 @@ terms, payments and findings, in [rules.stet](src/subsidy/rules.stet) and
 - The totals are the sums of the case's payments and of those losses, with the findings and without.
   The total owed is never more than the total paid, and later payments are listed and left out.
 - No two payments have the same id. One that's entered under two ids counts as two payments.
+- No repair is dated before an acceptance that came on or before its finding.
 - Each link or village with an open finding is listed once as a repair, with those findings, the
   earliest of their deadlines, and exactly what it would restore.
 

@@ -54,6 +54,14 @@ fn main() {
   _ = recalculate(case_rejecting("Z")) catch Problem(problem) {
     if problem is :unknown(_, _, id) { Console.print("unknown {id}") }
   }
+
+  var misdated = case_rejecting("xa")
+  misdated.findings[0].repaired = day.plus_days(-1)
+  _ = recalculate(misdated) catch Problem(problem) {
+    if problem is :repaired_before_acceptance(finding, rejects, repaired, accepted) {
+      Console.print("{finding} {rejects} {repaired} {accepted}")
+    }
+  }
 }
 END
 
@@ -62,4 +70,5 @@ diff - out <<'END'
 3215200.00
 not_reached 5.00 100.00 awaiting_repair 2026-01-01
 unknown Z
+F xa 2025-12-31 2026-01-01
 END

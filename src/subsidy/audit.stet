@@ -2,7 +2,7 @@
 import time { Date }
 import ./coverage { Coverage }
 import ./days { Days }
-import ./faults { Fault, are_faults_of, faults_of }
+import ./faults { Fault, are_faults_of, faults_of, refuse_misdated_repairs }
 import ./milestones {
   Milestone, are_milestones_of, clawbacks_agree, milestones_of, total_owed_with,
 }
@@ -52,6 +52,7 @@ pub fn recalculate(case: Case) -> Report uses nothing {
   faults = faults_of(case, network)
   milestones = milestones_of(case, network)
   upkeep = upkeep_of(case.payments.upkeep, network, case.as_of)
+  refuse_misdated_repairs(case.findings, network, proof_only(case.map))
   Timelines { on_paper, actual, credited } = Timelines.of(network, faults, proof_only(case))
 
   results = milestone_results(milestones, on_paper.coverage, credited.coverage, proof_only(case))

@@ -4,7 +4,8 @@ import time { Date }
 import ./days { Days }
 import ./network { Network, days_since, earliest_date }
 import ./problems { Problem }
-import ./records { Case, Finding }
+import ./promises
+import ./records { Case, Finding, NetworkMap }
 import ./routes { Part, is_on }
 import ./rules
 
@@ -75,6 +76,21 @@ fn fault_of(finding: Finding, case: Case, network: Network) -> Fault {
     finding.found.plus_days(case.terms.repair_days) else fail Problem.period_too_long(finding.id)
   status = status_of(finding, repair_by, case.as_of)
   Fault { id: finding.id, part, days: days_lost(finding, case.as_of), repair_by, status }
+}
+
+// If an audit rejects accepted work, it can't have been mended before that acceptance. Work that
+// was rejected first can. The report's date makes no difference.
+pub fn refuse_misdated_repairs(findings: [Finding], network: Network, map: ProofOnly<NetworkMap>) {
+  proved require network.has_dates_of(map)
+  claim succeeds == promises.has_no_misdated_repair(findings, map)
+
+  for finding in findings {
+    if finding.repaired is some(repaired)
+        and network.acceptance_date(finding.rejects) is some(accepted)
+        and repaired < accepted <= finding.found {
+      fail Problem.repaired_before_acceptance(finding.id, finding.rejects, repaired, accepted)
+    }
+  }
 }
 
 fn status_of(finding: Finding, repair_by: Date, as_of: Date) -> Status {

@@ -76,3 +76,65 @@ test "a repair period counts a leap day, and runs over the end of a year" {
   case.findings[0].repaired = deadline.plus_days(1)
   expect recalculate(case).milestones[0].reached == deadline.plus_days(1)
 }
+
+const demo_source: [u8] = embed "../../demo/case.json"
+
+// F1 rejects L3, which was accepted on 2026-02-10, and was found on 2026-08-20.
+fn demo_with_f1(repaired: Str, found: Str = "2026-08-20") -> Case {
+  var case = Case.from_json(demo_source)
+  case.findings[0] = Finding { ..case.findings[0], found: date(found), repaired: date(repaired) }
+  case
+}
+
+fn misdated(id: Str, rejects: Str, repaired: Str, accepted: Str) -> Problem {
+  :repaired_before_acceptance(id, rejects, date(repaired), date(accepted))
+}
+
+fn refusal(case: Case) -> Problem? {
+  _ = recalculate(case) catch problem { return problem }
+  none
+}
+
+test "a repair can be on the day of the acceptance, but not before it, on any report's date" {
+  var case = demo_with_f1(repaired: "2026-02-09")
+  case.as_of = date(each("2026-09-30", "2026-08-01", "2026-02-09", "2025-01-01"))
+  expect refusal(case) == misdated("F1", "L3", "2026-02-09", "2026-02-10")
+  expect recalculate(demo_with_f1(repaired: "2026-02-10")).totals.owed == 2_006_100
+}
+
+test "a village's repair is checked too, and the first misdated finding is named" {
+  var case = Case.from_json(demo_source)
+  case.findings[3].repaired = date("2025-06-01")
+  expect refusal(case) == misdated("F4", "Imli", "2025-06-01", "2026-03-15")
+
+  case.findings[1].repaired = date("2025-09-25")
+  expect refusal(case) == misdated("F2", "L5", "2025-09-25", "2026-03-12")
+}
+
+test "an audit can uncover an outage that has since been mended" {
+  report = recalculate(demo_with_f1(repaired: "2026-05-01"))
+  expect report.findings[0].status == :repaired_in_time
+  expect report.totals.milestone_clawback == 2_000_000 and report.totals.owed == 2_009_100
+  expect report.upkeep[0].payment == "U1"
+  expect report.upkeep[0].days_lost == 30 and report.upkeep[0].lost == 3_000
+}
+
+test "work can be rejected, mended and then accepted" {
+  expect recalculate(demo_with_f1(repaired: "2026-02-01", found: "2026-02-09")).totals.owed
+    == 2_006_100
+  expect refusal(demo_with_f1(repaired: "2026-02-01", found: "2026-02-10"))
+    == misdated("F1", "L3", "2026-02-01", "2026-02-10")
+}
+
+test "a link that was never accepted can have a repair of any date" {
+  var case = demo_with_f1(repaired: "2025-09-01")
+  case.map.links[2].accepted = none
+  totals = recalculate(case).totals
+  expect totals.owed == 3_215_200 and totals.owed_without_findings == 3_209_100
+}
+
+test "a case's other problems are named before a misdated repair" {
+  var case = demo_with_f1(repaired: "2025-09-01")
+  case.payments.upkeep[2].village = "nowhere"
+  expect recalculate(case) fails :unknown("payment U3", "village", "nowhere")
+}

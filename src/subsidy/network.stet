@@ -4,25 +4,31 @@ import ./days { Days }
 import ./problems { Problem }
 import ./records { NetworkMap }
 import ./routes { Layout, Part, is_on, leads_to }
-import ./rules { are_joined, has_accepted_village, is_accepted, is_listed, is_since, joins }
+import ./rules {
+  are_joined, has_accepted_village, has_village_accepted_on, is_accepted, is_listed, is_since,
+  joins,
+}
 
 pub type Kind = exchange | junction | village(district: Size) | link
 pub data District { name: Text, villages: List<Part> }
 
 pub const earliest_date = Date { year: 0, month: 1, day: 1 }
 
-// `ids`, `kinds` and `accepted` have an item for each part.
+// `ids`, `kinds`, `accepted` and `acceptance_dates` have an item for each part. `accepted` ends at
+// the report's date, while an acceptance date can be later.
 pub type Network {
   pub readonly ids: List<Text> = [],
   pub readonly kinds: List<Kind> = [],
   pub readonly accepted: List<Days> = [],
   pub readonly layout: Layout = Layout { neighbors: [], exchanges: [] },
   pub readonly districts: List<District> = [],
+  acceptance_dates: List<Date?> = [],
   parts_by_id: Map<Text, Part> = Map(),
   districts_by_name: Map<Text, Size> = Map(),
 }
   claim @kinds.size == @ids.size
     and @accepted.size == @ids.size
+    and @acceptance_dates.size == @ids.size
     and @layout.neighbors.size == @ids.size
 
   // Each id and each district's name has just one number.
@@ -62,6 +68,10 @@ pub spec fn Network.accepts(self, id: Str, day: Int) -> Bool {
   is_on(@accepted, @number_of(id), day)
 }
 
+pub spec fn Network.was_accepted_on(self, id: Str, date: Date) -> Bool {
+  @number_of(id) >= 0 and @acceptance_dates[@number_of(id)] == date
+}
+
 pub spec fn Network.joins(self, from: Str, to: Str) -> Bool {
   leads_to(@layout, @number_of(from), @number_of(to))
 }
@@ -91,8 +101,15 @@ pub spec fn Network.is_of(self, map: NetworkMap, as_of: Date) -> Bool {
     and @has_districts(map.districts)
 }
 
+pub spec fn Network.has_dates_of(self, map: NetworkMap) -> Bool {
+  every id: Text, date: Date {
+    @was_accepted_on(id, date) == rules.was_accepted_on(map, id, date)
+  }
+}
+
 pub fn Network.of(map: NetworkMap, as_of: Date) -> Network {
   claim if succeeds { result.is_of(map, as_of) }
+  claim if succeeds { result.has_dates_of(map) }
 
   var network = Network {}
   all_days = days_since(earliest_date, as_of)
@@ -104,6 +121,8 @@ pub fn Network.of(map: NetworkMap, as_of: Date) -> Network {
     invariant every other: Text {
       network.has_exchange(other) == is_listed(map.exchanges[..at], other)
     }
+
+    invariant every other: Text, date: Date { not network.was_accepted_on(other, date) }
 
     _ = network.add_part(id, :exchange, all_days)
   }
@@ -119,6 +138,8 @@ pub fn Network.of(map: NetworkMap, as_of: Date) -> Network {
     invariant every other: Text {
       network.has_exchange(other) == is_listed(map.exchanges, other)
     }
+
+    invariant every other: Text, date: Date { not network.was_accepted_on(other, date) }
 
     _ = network.add_part(id, :junction, all_days)
   }
@@ -142,6 +163,9 @@ pub fn Network.rejectable_called(self, id: Str) -> Part? {
   part = try @part_called(id)
   if @kinds[part] is :link | :village(_) { part } else { none }
 }
+
+// Only a link or a village can have one.
+pub fn Network.acceptance_date(self, id: Str) -> Date? { @acceptance_dates[try @part_called(id)] }
 
 // The days from `first` through `as_of`. There are none without a first day.
 pub fn days_since(first: Date?, as_of: Date) -> Days {
@@ -168,7 +192,13 @@ spec fn Network.has_same_exchanges(self, earlier: Network) -> Bool {
   every id: Text { @has_exchange(id) == earlier.has_exchange(id) }
 }
 
-fn Network.add_part(edit self, id: Str, kind: Kind, take accepted: Days) -> Part {
+fn Network.add_part(
+  edit self,
+  id: Str,
+  kind: Kind,
+  take accepted: Days,
+  acceptance_date: Date? = none,
+) -> Part {
   proved require if kind is :village(district) { district < @districts.size }
   claim if succeeds {
     @number_of(id) == result and @extends(old self) and @has_same_joins(old self)
@@ -188,6 +218,13 @@ fn Network.add_part(edit self, id: Str, kind: Kind, take accepted: Days) -> Part
     }
   }
 
+  claim if succeeds {
+    every other: Text, date: Date {
+      @was_accepted_on(other, date)
+        == ((old self).was_accepted_on(other, date) or (other == id and acceptance_date == date))
+    }
+  }
+
   claim if succeeds and kind is not :village(_) { @districts == old @districts }
 
   if @parts_by_id.has(id) { fail Problem.repeated("site or link", id) }
@@ -196,6 +233,7 @@ fn Network.add_part(edit self, id: Str, kind: Kind, take accepted: Days) -> Part
   @ids.push(id)
   @kinds.push(kind)
   @accepted.push(accepted)
+  @acceptance_dates.push(acceptance_date)
   @layout.neighbors.push([])
   match kind {
     :exchange => @layout.exchanges.push(part)
@@ -217,6 +255,14 @@ fn Network.add_districts(edit self, districts: [records.District], as_of: Date) 
       @accepts(id, day)
         == ((old self).accepts(id, day)
           or any district in districts { has_accepted_village(district.villages, as_of, id, day) })
+    }
+  }
+
+  claim if succeeds {
+    every id: Text, date: Date {
+      @was_accepted_on(id, date)
+        == ((old self).was_accepted_on(id, date)
+          or any district in districts { has_village_accepted_on(district.villages, id, date) })
     }
   }
 
@@ -242,6 +288,14 @@ fn Network.add_district(edit self, district: records.District, as_of: Date) {
     }
   }
 
+  claim if succeeds {
+    every id: Text, date: Date {
+      @was_accepted_on(id, date)
+        == ((old self).was_accepted_on(id, date)
+          or has_village_accepted_on(district.villages, id, date))
+    }
+  }
+
   if @districts_by_name.has(district.name) { fail Problem.repeated("district", district.name) }
   number = @districts.size
   @districts_by_name[district.name] = number
@@ -256,7 +310,18 @@ fn Network.add_district(edit self, district: records.District, as_of: Date) {
           or has_accepted_village(district.villages[..at], as_of, id, day))
     }
 
-    _ = @add_part(village.id, :village(number), days_since(village.accepted, as_of))
+    invariant every id: Text, date: Date {
+      @was_accepted_on(id, date)
+        == ((old self).was_accepted_on(id, date)
+          or has_village_accepted_on(district.villages[..at], id, date))
+    }
+
+    _ = @add_part(
+      village.id,
+      :village(number),
+      days_since(village.accepted, as_of),
+      village.accepted,
+    )
   }
 }
 
@@ -276,6 +341,14 @@ fn Network.add_links(edit self, links: [records.Link], as_of: Date) {
       @accepts(id, day)
         == ((old self).accepts(id, day)
           or any link in links { link.id == id and is_since(link.accepted, as_of, day) })
+    }
+  }
+
+  claim if succeeds {
+    every id: Text, date: Date {
+      @was_accepted_on(id, date)
+        == ((old self).was_accepted_on(id, date)
+          or any link in links { link.id == id and link.accepted == date })
     }
   }
 
@@ -306,8 +379,15 @@ fn Network.add_link(edit self, link: records.Link, as_of: Date) {
     }
   }
 
+  claim if succeeds {
+    every id: Text, date: Date {
+      @was_accepted_on(id, date)
+        == ((old self).was_accepted_on(id, date) or (link.id == id and link.accepted == date))
+    }
+  }
+
   if link.ends[0] == link.ends[1] { fail Problem.link_to_itself(link.id) }
-  part = @add_part(link.id, :link, days_since(link.accepted, as_of))
+  part = @add_part(link.id, :link, days_since(link.accepted, as_of), link.accepted)
   @attach(link.id, part, link.ends[0])
   @attach(link.id, part, link.ends[1])
 }

@@ -1,10 +1,12 @@
 // The reasons why a case can't be recalculated. Each names the record to correct.
+import time { Date }
 
 pub type Problem =
   | repeated(kind: Text, id: Text)
   | unknown(record: Text, kind: Text, id: Text)
   | link_to_itself(link: Text)
   | period_too_long(finding: Text)
+  | repaired_before_acceptance(finding: Text, rejects: Text, repaired: Date, accepted: Date)
   | too_few_villages(milestone: Text, village_count: Int)
   | total_too_large(payment: Text)
 
@@ -15,6 +17,7 @@ pub Problem is Shown {
       :unknown(record, kind, id) => "{record}: there is no {kind} called {id}"
       :link_to_itself(link) => "link {link}: both of its ends are the same"
       :period_too_long(finding) => "finding {finding}: its repair period ends after the year 9999"
+      :repaired_before_acceptance(finding, rejects, repaired, accepted) => "finding {finding}: {rejects} was repaired on {repaired}, before it was accepted on {accepted}"
       :too_few_villages(milestone, village_count) => "milestone {milestone}: its district has only {village_count.with_noun("village", "villages")}"
       :total_too_large(payment) => "payment {payment}: the total paid is too large to add up"
     }

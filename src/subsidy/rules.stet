@@ -71,9 +71,11 @@ pub spec fn is_repaired_in_time(case: Case, finding: Finding) -> Bool {
 // Whether the map has a link or a village with this id and this acceptance date.
 pub spec fn was_accepted_on(map: NetworkMap, id: Str, date: Date) -> Bool {
   (any link in map.links { link.id == id and link.accepted == date })
-    or any district in map.districts {
-      any village in district.villages { village.id == id and village.accepted == date }
-    }
+    or any district in map.districts { has_village_accepted_on(district.villages, id, date) }
+}
+
+pub spec fn has_village_accepted_on(villages: [records.Village], id: Str, date: Date) -> Bool {
+  any village in villages { village.id == id and village.accepted == date }
 }
 
 // The audit says that accepted work failed, and the repair that it was mended before it was
