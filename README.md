@@ -80,7 +80,8 @@ terms, payments and findings, in [rules.stet](src/subsidy/rules.stet) and
 - The totals are the sums of the case's payments and of those losses, with the findings and without.
   The total owed is never more than the total paid, and later payments are listed and left out.
 - No two payments have the same id. One that's entered under two ids counts as two payments.
-- No repair is dated before an acceptance that came on or before its finding.
+- No repair is dated before an acceptance that came on or before its finding. The check for that
+  refuses no other case, and names the first such finding, with its link or village and both dates.
 - Each link or village with an open finding is listed once as a repair, with those findings, the
   earliest of their deadlines, and exactly what it would restore.
 
@@ -91,6 +92,7 @@ terms, payments and findings, in [rules.stet](src/subsidy/rules.stet) and
   without them. If there are no others, that's its original date.
 - Entering a repair on `as_of` lowers the clawback by just what was quoted, whether it's made alone,
   last or with all the others. It never raises the clawback or the upkeep that's lost.
+- A repair that's entered on `as_of` is never refused for coming before an acceptance.
 - No quote is negative, or more than the findings cost.
 
 The proofs start at a `Case` and end at a `Report`. They don't say that a case is accepted, or that
@@ -98,8 +100,9 @@ the calculation finishes without a panic. Indexes and overflow are checked at ru
 
 ## What's only tested
 
-- Reading JSON, and which other cases are refused. Refusals for ids are compared with a model, for
-  ids of every kind in every field.
+- Reading JSON, and which other cases are refused. Refusals are compared with a model, for ids of
+  every kind in every field, and for a finding's dates in every order.
+- That no other check refuses a case once an outstanding repair is entered on `as_of`.
 - The villages that are listed under each finding, on which no amount depends.
 - The command, its printed summary and its JSON report.
 

@@ -1,6 +1,7 @@
 // Harms that must never happen to a builder. These compare whole reports, so they would also show a
 // mistake in rules.stet.
 import ./audit { recalculate }
+import ./promises
 import ./records { Case, Finding }
 import ./rules { View, is_connected, is_met, total_clawback, total_upkeep_lost, works }
 
@@ -85,6 +86,12 @@ pub proof fn a_repair_restores_its_quote(case: Case, later: Case, ids: [Text]) {
   more_days_never_cost(case, :for_milestones, case, :after_repairs(ids))
   prove works_no_less(case, :actual, later, :actual)
   more_days_never_cost(case, :actual, later, :actual)
+}
+
+// Officers who enter a repair on the report's date are never told that it's too early.
+pub proof fn a_repair_today_is_never_misdated(case: Case, later: Case, ids: [Text]) {
+  require has_repairs_entered(later, case, ids)
+  claim if recalculate(case) succeeds { promises.has_no_misdated_repair(later.findings, later.map) }
 }
 
 // Whether `later` is the case with its date entered as the repair of these links' and villages'

@@ -83,6 +83,10 @@ fn fault_of(finding: Finding, case: Case, network: Network) -> Fault {
 pub fn refuse_misdated_repairs(findings: [Finding], network: Network, map: ProofOnly<NetworkMap>) {
   proved require network.has_dates_of(map)
   claim succeeds == promises.has_no_misdated_repair(findings, map)
+  claim if fails {
+    fails :repaired_before_acceptance(id, rejects, repaired, accepted)
+      and promises.is_first_misdated(id, rejects, repaired, accepted, findings, map)
+  }
 
   for finding in findings {
     if finding.repaired is some(repaired)

@@ -118,6 +118,7 @@ test "with a finding's dates in any order, a case is refused just if the model s
       for failed_from in [none, some(on("05-01")), some(min(found, repaired else found))] {
         case.findings = [Finding { id: "F", rejects, found, failed_from, repaired }]
         expect is_accepted(case) == model.is_valid(case)
+        if model.is_valid(case) { expect is_accepted(model.after_repairs(case, [rejects])) }
       }
     }
   }

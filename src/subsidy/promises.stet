@@ -2,7 +2,7 @@
 // claims all of these.
 import time { Date }
 import ./money { Rupees }
-import ./records { Case, District, MilestoneTerms, UpkeepPayment }
+import ./records { Case, District, Finding, MilestoneTerms, NetworkMap, UpkeepPayment }
 import ./report {
   FindingResult, MilestoneResult, Period, RepairResult, Totals, UpkeepResult, VillageResult,
 }
@@ -157,8 +157,27 @@ pub spec fn are_entered_once(payments: records.Payments) -> Bool {
 }
 
 // Such a repair would cancel its finding, with every sum still right.
-pub spec fn has_no_misdated_repair(findings: [records.Finding], map: records.NetworkMap) -> Bool {
+pub spec fn has_no_misdated_repair(findings: [Finding], map: NetworkMap) -> Bool {
   every finding in findings { not rules.is_misdated(map, finding) }
+}
+
+// Whether a refusal gives the ids and dates of the first finding with a misdated repair.
+pub spec fn is_first_misdated(
+  id: Str,
+  rejects: Str,
+  repaired: Date,
+  accepted: Date,
+  findings: [Finding],
+  map: NetworkMap,
+) -> Bool {
+  any at, finding in findings {
+    rules.is_misdated(map, finding)
+      and has_no_misdated_repair(findings[..at], map)
+      and finding.id == id
+      and finding.rejects == rejects
+      and finding.repaired == repaired
+      and rules.was_accepted_on(map, rejects, accepted)
+  }
 }
 
 pub spec fn are_later_payments_right(ids: [Text], payments: records.Payments, as_of: Date) -> Bool {
