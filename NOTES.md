@@ -1,27 +1,7 @@
 # Notes
 
 ## Open questions about the spec
-Each has been decided for now, and all but the last change how much a builder owes.
-
-1. **Does a rejected village connection cut off the villages beyond it?** Here it does, as does a
-   connection that isn't accepted yet. Where the fiber only passes a village, the map has to show a
-   junction with a spur.
-2. **Does a repair in time also win back upkeep?** Here it doesn't. The spec only preserves the
-   milestone date, and the village had no service on those days.
-3. **When does the allowed period start?** Here, on the day of the audit finding, with one length
-   for the whole program. A repair on its last day is in time.
-4. **What is a late milestone worth?** Here, the `late_amount` in its terms, or nothing without one.
-5. **Is money owed while a repair could still be made in time?** Here it is. The report says how
-   much of it repairs would restore.
-6. **Does a later outage undo a milestone?** Here it doesn't, if the target was truly met before it.
-   It only costs upkeep.
-7. **What if the map doesn't support a payment, even with no findings?** Here it's clawed back too,
-   and the report shows that part separately.
-8. **Does a repair close a link's other findings too?** Here it only closes the finding that it's
-   entered on. If two audits found one fault and the repair is entered on just one, the link stays
-   broken. A repair could instead close every finding that was open on its date.
-9. **Should a repair's amounts include upkeep?** Here they cover milestones only. A repair also saves
-   the upkeep for its own day, and for later days that were paid in advance, which isn't quoted.
+None.
 
 ## Rules that must always hold
 1. A village counts as connected on exactly the days when it has an accepted, working route to an
@@ -39,12 +19,26 @@ Each has been decided for now, and all but the last change how much a builder ow
 ## Other rules
 - A link or a village counts from the day that it's accepted, and works again on the day of its
   repair. One with no acceptance date never counts.
+- A village connection that's rejected, or isn't accepted yet, cuts off the villages beyond it. Where
+  the fiber only passes a village, the map has to show a junction with a spur.
+- The allowed period starts on the day of the finding, with one length for the whole program. A
+  repair on its last day is in time.
+- A repair in time doesn't win back upkeep, since the village had no service on those days.
+- Money is owed even while a repair could still be made in time. The report says how much of it
+  repairs would restore.
+- A late milestone earns the `late_amount` in its terms, or nothing without one.
+- A later outage doesn't undo a milestone whose target was truly met before it. It only costs upkeep.
+- A payment that the map doesn't support, even with no findings, is clawed back too. The report shows
+  that part separately.
 - A percentage is of all the district's villages on the map, accepted or not, and is rounded up.
 - A village counts for its own district, whichever districts its route crosses.
 - A milestone that was paid but isn't reached is clawed back in full, even before its due date.
 - A milestone that was underpaid isn't set against what's owed on others.
 - Each finding has its own repair period, so a second finding on a link doesn't extend the first's.
-  One outstanding repair covers all of that link's or village's open findings.
+- A repair closes only the finding that it's entered on, since two findings on one link may be two
+  different defects.
+- An outstanding repair is listed once for a link or a village, and its amounts suppose that all of
+  its open findings are closed. They cover milestones only, and no upkeep.
 - Upkeep is spread evenly over its period, and days after `as_of` aren't lost yet. Two payments for
   the same village and days are each judged alone.
 - A finding lists a village if, on a day of the fault, fiber that was cut off that day ran from the

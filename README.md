@@ -5,7 +5,7 @@ connections, and a small command that drives it. It finds when each village trul
 exchange, retests each district's targets, and reports clawbacks, lost upkeep, the villages that
 each fault cut off, and what each outstanding repair would restore.
 
-[NOTES.md](NOTES.md) lists the decisions that change what a builder owes. Read those first.
+[NOTES.md](NOTES.md) lists the rules that change what a builder owes. Read those first.
 
 ## Running it
 
@@ -54,10 +54,15 @@ caught, since an audit can uncover an old outage that has since been mended. Nor
 wasn't accepted by the day of its finding. **So check any repair that's dated before its finding:**
 it counts as in time, and can lower what's owed.
 
-Each outstanding repair gets two amounts, both for a repair made on `as_of`: what it restores alone,
-and what it restores once all the others are made. Two cuts on one route restore nothing alone, and
-either side of a ring restores the same money, so don't add them up. The totals say what all of the
-repairs restore together. In the JSON report, a milestone that isn't reached has no `reached`.
+A repair closes only the finding that it's entered on. **So enter its date on every finding that it
+cures.** The report lists the findings that are still open under each outstanding repair.
+
+Each outstanding repair gets two amounts, both for a repair made on `as_of` that closes all of those
+findings: what it restores alone, and what it restores once all the others are made. They cover
+milestones only, and leave out any upkeep that the repair would save. Two cuts on one route restore
+nothing alone, and either side of a ring restores the same money, so don't add them up. The totals
+say what all of the repairs restore together, again for milestones only. In the JSON report, a
+milestone that isn't reached has no `reached`.
 
 A case with 640,000 villages, as many upkeep payments and 64,000 findings takes about 10 seconds and
 1.3 GB. Each finding lists its villages, so thousands on one very long chain make a huge report.

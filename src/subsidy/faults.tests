@@ -133,6 +133,15 @@ test "a link that was never accepted can have a repair of any date" {
   expect totals.owed == 3_215_200 and totals.owed_without_findings == 3_209_100
 }
 
+test "a repair closes only the finding that it's entered on" {
+  var case = demo_with_f1(repaired: "2026-09-10")
+  case.findings.push(Finding { id: "F5", rejects: "L3", found: date("2026-09-05") })
+  report = recalculate(case)
+  expect report.totals.owed == 3_215_200
+  repair = try report.repairs.first_where(each => each.repair == "L3")
+  expect repair.findings == ["F5"] and repair.restores_alone == 1_200_000
+}
+
 test "a case's other problems are named before a misdated repair" {
   var case = demo_with_f1(repaired: "2025-09-01")
   case.payments.upkeep[2].village = "nowhere"
