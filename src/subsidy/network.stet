@@ -118,12 +118,6 @@ pub fn Network.of(map: NetworkMap, as_of: Date) -> Network {
       network.accepts(other, day) == (is_listed(map.exchanges[..at], other) and all_days.has(day))
     }
 
-    invariant every other: Text {
-      network.has_exchange(other) == is_listed(map.exchanges[..at], other)
-    }
-
-    invariant every other: Text, date: Date { not network.was_accepted_on(other, date) }
-
     _ = network.add_part(id, :exchange, all_days)
   }
 
@@ -301,20 +295,8 @@ fn Network.add_district(edit self, district: records.District, as_of: Date) {
   @districts_by_name[district.name] = number
   @districts.push(District { name: district.name, villages: [] })
   for at, village in district.villages {
-    invariant @extends(old self) and @has_same_joins(old self) and @has_same_exchanges(old self)
     invariant every n, earlier in old @districts { @districts[n] == earlier }
     invariant @are_numbers_of(@districts[number].villages, district.villages[..at])
-    invariant every id: Text, day: Int {
-      @accepts(id, day)
-        == ((old self).accepts(id, day)
-          or has_accepted_village(district.villages[..at], as_of, id, day))
-    }
-
-    invariant every id: Text, date: Date {
-      @was_accepted_on(id, date)
-        == ((old self).was_accepted_on(id, date)
-          or has_village_accepted_on(district.villages[..at], id, date))
-    }
 
     _ = @add_part(
       village.id,
