@@ -97,7 +97,8 @@ terms, payments and findings, in [rules.stet](src/subsidy/rules.stet) and
   without them. If there are no others, that's its original date.
 - Entering a repair on `as_of` lowers the clawback by just what was quoted, whether it's made alone,
   last or with all the others. It never raises the clawback or the upkeep that's lost.
-- A repair that's entered on `as_of` is never refused for coming before an acceptance.
+- An outstanding repair that's entered on `as_of`, on any of its findings, passes the check against
+  acceptance dates.
 - No quote is negative, or more than the findings cost.
 
 The proofs start at a `Case` and end at a `Report`. They don't say that a case is accepted, or that

@@ -88,12 +88,6 @@ pub proof fn a_repair_restores_its_quote(case: Case, later: Case, ids: [Text]) {
   more_days_never_cost(case, :actual, later, :actual)
 }
 
-// Officers who enter a repair on the report's date are never told that it's too early.
-pub proof fn a_repair_today_is_never_misdated(case: Case, later: Case, ids: [Text]) {
-  require has_repairs_entered(later, case, ids)
-  claim if recalculate(case) succeeds { promises.has_no_misdated_repair(later.findings, later.map) }
-}
-
 // Whether `later` is the case with its date entered as the repair of these links' and villages'
 // open findings.
 spec fn has_repairs_entered(later: Case, case: Case, ids: [Text]) -> Bool {
@@ -107,6 +101,19 @@ spec fn has_repairs_entered(later: Case, case: Case, ids: [Text]) -> Bool {
         and entered.failed_from == finding.failed_from
         and entered.repaired == if is_repaired { some(case.as_of) } else { finding.repaired }
     }
+}
+
+// The report's date is never too early for an outstanding repair, whichever of the open findings
+// it's entered on.
+pub proof fn a_repair_today_is_never_misdated(case: Case, entered: [Finding]) {
+  require entered.size == case.findings.size and every at, finding in case.findings {
+    entered[at].rejects == finding.rejects
+      and entered[at].found == finding.found
+      and (entered[at].repaired == finding.repaired
+        or (rules.is_outstanding(case, finding) and entered[at].repaired == case.as_of))
+  }
+
+  claim if recalculate(case) succeeds { promises.has_no_misdated_repair(entered, case.map) }
 }
 
 // No repair is quoted as a cost, or as restoring more than the findings took.
