@@ -1,7 +1,8 @@
 # Notes
 
 ## Open questions about the spec
-None.
+1. May a statement name another builder's village, if that's what a finding rejects? It's to list
+   "only its own villages", so it doesn't, and says "another builder's village". It names any link.
 
 ## Rules that must always hold
 1. A village counts as connected on exactly the days when it has an accepted, working route to an
@@ -15,6 +16,13 @@ None.
 7. No report is given for a case with a *misdated* repair: one that's dated before an acceptance that
    came on or before its finding. Neither `as_of` nor `failed_from` makes a difference.
 8. Entering an outstanding repair on the report's date never makes a case refused.
+9. No rupee is demanded or refunded twice. Where no refund is dated later, entering every
+   `to_recover` and `to_refund` on the report's date is never refused, and settles every account.
+   Nobody is asked for more than they were paid.
+10. The builders' shares add up exactly to the totals. A statement shows no other builder's money,
+    and another's recoveries and refunds never change it.
+11. Builders, recoveries and refunds change no date or amount outside `accounts`. A case without
+    them has no `accounts`, and its summary says nothing of them.
 
 ## Other rules
 - A link or a village counts from the day that it's accepted, and works again on the day of its
@@ -55,4 +63,18 @@ None.
 - A repair that isn't misdated can come before its finding, and is then in time.
 - Of several misdated repairs, the refusal names the first in the case. If the case has another
   problem too, it names that instead.
-- Ids are compared exactly. Sites and links share one set of ids, and so do both kinds of payment.
+- Ids and builders' names are compared exactly. Sites and links share one set of ids, and so do all
+  four kinds of payment.
+- A builder answers for its districts' milestones and its villages' upkeep, wherever the fault lay.
+  Its `restorable` supposes that every outstanding repair is made, in anyone's district.
+- One builder's refund is never set against another's debt.
+- Recovering too much isn't refused, even if it's more than was paid. It shows as money to refund.
+- Whatever the report's date, a case is refused if only some districts name a builder, if a recovery
+  or a refund names an unknown one, or if at the end of any day a builder's refunds so far exceed its
+  recoveries so far. Of several such builders, the refusal names the first on the map.
+- Recoveries and refunds after `as_of` are listed last among the later payments, recoveries first. A
+  statement doesn't list later payments.
+- A case is refused if its recoveries by `as_of` and all that's still to recover are too much to add
+  up, at over 9 × 10^16 rupees. That's checked last, even after misdated repairs.
+- A statement lists recoveries and then refunds, each in the case's order. If the case is refused,
+  that's reported before an unknown `--builder`.
