@@ -34,6 +34,7 @@ pub type Percent = records.Percent
 pub type Payments = records.Payments
 pub type MilestonePayment = records.MilestonePayment
 pub type UpkeepPayment = records.UpkeepPayment
+pub type Transfer = records.Transfer
 pub type Finding = records.Finding
 
 // What they get back.

@@ -102,3 +102,28 @@ test "a damaged case is reported on or refused, and never panics" (
   report = recalculate(Case.from_json(input)) catch _ { return }
   expect summary_of(report).starts_with("As of")
 }
+
+// The demo, with North as Hill's builder and South as River's, and these lists of payments too.
+fn demo_with_builders(lists: Str = "") -> Text {
+  demo_case.utf8_lossy()
+    .replace(`"name": "Hill",`, `"name": "Hill", "builder": "North",`)
+    .replace(`"name": "River",`, `"name": "River", "builder": "South",`)
+    .replace(`"upkeep": [`, lists + `"upkeep": [`)
+}
+
+const one_recovery =
+  `"recoveries": [{"id": "R1", "builder": "North", "paid_on": "2026-09-15", "amount": 3209100}],`
+
+test "builders and recoveries that can't be right are refused" with scenarios {
+  with_tool(() => {
+    (good, bad, message) = each(
+      (`"builder": "South",`, "", "district River: it names no builder, though other districts do"),
+      (`"South"`, `" "`, "districts[1].builder"),
+      (`"North", "paid_on"`, `"north", "paid_on"`, "recovery R1: there is no builder called north"),
+      (`"R1"`, `"U1"`, "more than one payment is called U1"),
+      ("3209100", "-0.01", "recoveries[0].amount"),
+    )
+    run = run_command("", input: demo_with_builders(one_recovery).replace(good, bad))
+    expect run.exit_code == 1 and run.stdout == "" and run.stderr.contains(message)
+  })
+}

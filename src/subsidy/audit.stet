@@ -1,5 +1,6 @@
 // The library's entry point: `recalculate` turns a Case into a Report. It uses no files or clock.
 import time { Date }
+import ./builders
 import ./coverage { Coverage }
 import ./days { Days }
 import ./faults { Fault, are_faults_of, faults_of, refuse_misdated_repairs }
@@ -52,6 +53,7 @@ pub fn recalculate(case: Case) -> Report uses nothing {
   faults = faults_of(case, network)
   milestones = milestones_of(case, network)
   upkeep = upkeep_of(case.payments.upkeep, network, case.as_of)
+  builders.validate(case)
   refuse_misdated_repairs(case.findings, network, proof_only(case.map))
   Timelines { on_paper, actual, credited } = Timelines.of(network, faults, proof_only(case))
 

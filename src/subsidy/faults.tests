@@ -1,6 +1,6 @@
 import ./audit { recalculate }
 import ./records { Case }
-import ./samples { connected, date, finding, on, sample_case }
+import ./samples { connected, date, finding, on, refusal, sample_case }
 
 fn with_findings(findings: [Finding]) -> Case { Case { ..sample_case(), findings: copy findings } }
 
@@ -88,11 +88,6 @@ fn demo_with_f1(repaired: Str, found: Str = "2026-08-20") -> Case {
 
 fn misdated(id: Str, rejects: Str, repaired: Str, accepted: Str) -> Problem {
   :repaired_before_acceptance(id, rejects, date(repaired), date(accepted))
-}
-
-fn refusal(case: Case) -> Problem? {
-  _ = recalculate(case) catch problem { return problem }
-  none
 }
 
 test "a repair can be on the day of the acceptance, but not before it, on any report's date" {

@@ -218,6 +218,12 @@ pub fn is_misdated(case: Case, finding: Finding) -> Bool {
   has_happened(accepted, finding.found) and not has_happened(accepted, repaired)
 }
 
+fn are_builders_valid(case: Case) -> Bool {
+  builders = case.map.districts.filter_map(district => district.builder)
+  (builders.is_empty() or builders.size == case.map.districts.size)
+    and (case.payments.recoveries + case.payments.refunds).all(each => builders.has(each.builder))
+}
+
 // Whether no id is repeated or unknown, no repair is misdated, and every target could be met.
 pub fn is_valid(case: Case) -> Bool {
   villages = case.map.districts.flat_map(district => district.villages.map(village => village.id))
@@ -229,8 +235,11 @@ pub fn is_valid(case: Case) -> Bool {
     and are_different(milestones)
     and are_different(case.findings.map(finding => finding.id))
     and are_different(
-      case.payments.milestones.map(each => each.id) + case.payments.upkeep.map(each => each.id)
+      case.payments.milestones.map(each => each.id)
+        + case.payments.upkeep.map(each => each.id)
+        + (case.payments.recoveries + case.payments.refunds).map(each => each.id)
     )
+    and are_builders_valid(case)
     and case.map.links.all(
       link => link.ends[0] != link.ends[1] and link.ends.all(end => sites.has(end))
     )

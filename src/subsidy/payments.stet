@@ -1,4 +1,4 @@
-// Checks that apply to milestone and upkeep payments alike.
+// Checks that apply to payments of every kind.
 import time { Date }
 import ./money { Rupees }
 import ./problems { Problem, refuse_repeats }
@@ -12,13 +12,18 @@ fn entries_of(payments: Payments) -> List<Entry> {
     + payments.upkeep.map(each => Entry { id: each.id, amount: each.amount })
 }
 
-// A payment that was entered twice would be clawed back twice, so ids can't repeat. Every sum in a
-// report is part of the total that's checked here, so none of them can overflow.
+// A payment that was entered twice would be clawed back twice, so ids can't repeat. Every sum that
+// was paid or is owed is part of the total that's checked here, so none of them can overflow.
 pub fn validate(payments: Payments) {
   claim if succeeds { promises.are_entered_once(payments) }
 
   entries = entries_of(payments)
-  refuse_repeats("payment", entries.map(entry => entry.id))
+  refuse_repeats(
+    "payment",
+    entries.map(entry => entry.id)
+      + payments.recoveries.map(each => each.id[..])
+      + payments.refunds.map(each => each.id[..]),
+  )
   var total = Rupees(0)
   for entry in entries {
     total = total.checked_add(entry.amount) else fail Problem.total_too_large(entry.id)
@@ -31,4 +36,6 @@ pub fn made_after(payments: Payments, as_of: Date) -> List<Text> {
 
   payments.milestones.filter(each => each.paid_on > as_of).map(each => Text(each.id))
     + payments.upkeep.filter(each => each.paid_on > as_of).map(each => Text(each.id))
+    + payments.recoveries.filter(each => each.paid_on > as_of).map(each => Text(each.id))
+    + payments.refunds.filter(each => each.paid_on > as_of).map(each => Text(each.id))
 }

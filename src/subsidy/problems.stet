@@ -5,6 +5,7 @@ pub type Problem =
   | repeated(kind: Text, id: Text)
   | unknown(record: Text, kind: Text, id: Text)
   | link_to_itself(link: Text)
+  | no_builder(district: Text)
   | period_too_long(finding: Text)
   | repaired_before_acceptance(finding: Text, rejects: Text, repaired: Date, accepted: Date)
   | too_few_villages(milestone: Text, village_count: Int)
@@ -16,6 +17,7 @@ pub Problem is Shown {
       :repeated(kind, id) => "more than one {kind} is called {id}"
       :unknown(record, kind, id) => "{record}: there is no {kind} called {id}"
       :link_to_itself(link) => "link {link}: both of its ends are the same"
+      :no_builder(district) => "district {district}: it names no builder, though other districts do"
       :period_too_long(finding) => "finding {finding}: its repair period ends after the year 9999"
       :repaired_before_acceptance(finding, rejects, repaired, accepted) => "finding {finding}: {rejects} was repaired on {repaired}, before it was accepted on {accepted}"
       :too_few_villages(milestone, village_count) => "milestone {milestone}: its district has only {village_count.with_noun("village", "villages")}"

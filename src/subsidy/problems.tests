@@ -3,7 +3,7 @@ import ./audit { recalculate }
 import ./model
 import ./random_cases { random_case, uncorrected_case }
 import ./records { Case, Finding, Id, UpkeepPayment }
-import ./samples { finding, link, on, sample_case }
+import ./samples { finding, link, on, sample_case, transfer }
 
 // Each place where a case gives an id, or refers to one.
 type Field =
@@ -20,6 +20,11 @@ type Field =
   | payment_milestone
   | upkeep
   | upkeep_village
+  | recovery
+  | recovery_builder
+  | refund
+  | refund_builder
+  | builder
   | finding
   | rejects
 
@@ -44,6 +49,12 @@ fn full_case() -> Case {
     amount: 90,
   })
 
+  for edit district in case.map.districts { district.builder = district.name }
+  case.payments.recoveries = [
+    transfer("R1", "North", "08-01", 5),
+    transfer("R2", "South", "08-01", 5),
+  ]
+  case.payments.refunds = [transfer("B1", "South", "09-01", 0), transfer("B2", "South", "09-01", 5)]
   case.findings = [finding("ab"), finding("C")]
   case
 }
@@ -63,6 +74,11 @@ fn with_id(take case: Case, field: Field, id: Id) -> Case {
     :payment_milestone => case.payments.milestones[0].milestone = id
     :upkeep => case.payments.upkeep[0].id = id
     :upkeep_village => case.payments.upkeep[0].village = id
+    :recovery => case.payments.recoveries[0].id = id
+    :recovery_builder => case.payments.recoveries[0].builder = id
+    :refund => case.payments.refunds[0].id = id
+    :refund_builder => case.payments.refunds[0].builder = id
+    :builder => case.map.districts[0].builder = id
     :finding => case.findings[0].id = id
     :rejects => case.findings[0].rejects = id
   }
@@ -77,7 +93,7 @@ fn is_accepted(case: Case) -> Bool {
 
 const ids: List<Id> = [
   "X", "J", "North", "South", "A", "E", "xa", "xj", "ex", "north", "south", "P-south", "U2", "F-C",
-  "a", "new",
+  "R2", "B2", "a", "new",
 ]
 
 test "with any id in any field, a case is refused just if the model says it's invalid" {

@@ -150,7 +150,10 @@ pub spec fn are_totals_right(totals: Totals, case: Case) -> Bool {
 
 // A payment that was entered twice would be clawed back twice, with every sum still right.
 pub spec fn are_entered_once(payments: records.Payments) -> Bool {
-  ids = payments.milestones.map(each => each.id) + payments.upkeep.map(each => each.id)
+  ids = payments.milestones.map(each => each.id)
+    + payments.upkeep.map(each => each.id)
+    + payments.recoveries.map(each => each.id)
+    + payments.refunds.map(each => each.id)
   every later in 0..ids.size {
     every earlier in 0..later { ids[earlier] != ids[later] }
   }
@@ -184,6 +187,8 @@ pub spec fn are_later_payments_right(ids: [Text], payments: records.Payments, as
   ids
     == payments.milestones.filter(each => each.paid_on > as_of).map(each => each.id)
       + payments.upkeep.filter(each => each.paid_on > as_of).map(each => each.id)
+      + payments.recoveries.filter(each => each.paid_on > as_of).map(each => each.id)
+      + payments.refunds.filter(each => each.paid_on > as_of).map(each => each.id)
 }
 
 // Each link or village with an outstanding finding is listed once, with what its repair restores.

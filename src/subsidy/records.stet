@@ -23,7 +23,8 @@ pub data NetworkMap {
   links: List<Link>,
 }
 
-pub data District { name: Id, villages: List<Village> }
+// Either every district names its builder, or none does.
+pub data District { name: Id, villages: List<Village>, builder: Id? = none }
 
 // `accepted` is the day from which the village's own connection counts, if it has been accepted.
 pub data Village { id: Id, accepted: Date? = none }
@@ -51,7 +52,13 @@ pub type Target = villages(VillageCount) | percent(Percent)
 pub type VillageCount = Int where it >= 1
 pub type Percent = Decimal(2) where 0 < it <= 100
 
-pub data Payments { milestones: List<MilestonePayment> = [], upkeep: List<UpkeepPayment> = [] }
+pub data Payments {
+  milestones: List<MilestonePayment> = [],
+  upkeep: List<UpkeepPayment> = [],
+  recoveries: List<Transfer> = [],  // taken back from a builder
+  refunds: List<Transfer> = [],     // returned to one
+}
+
 pub data MilestonePayment { id: Id, milestone: Id, paid_on: Date, amount: Amount }
 
 // Pays for keeping one village connected on each day of a period.
@@ -63,6 +70,9 @@ pub data UpkeepPayment {
   through: Date,
   amount: Amount,
 } where from <= through, "from is after through"
+
+// A recovery or a refund.
+pub data Transfer { id: Id, builder: Id, paid_on: Date, amount: Amount }
 
 // Without `failed_from`, the audit found that it never worked.
 pub data Finding {

@@ -6,9 +6,12 @@
 // Each district was paid 1,000 for connecting all of its villages by 31 March. Late, that
 // earns 600.
 import time { Date }
+import ./audit { recalculate }
+import ./money { Amount }
+import ./problems { Problem }
 import ./records {
   Case, District, Finding, Link, MilestonePayment, MilestoneTerms, NetworkMap, Payments, Target,
-  Terms, Village,
+  Terms, Transfer, Village,
 }
 import ./report { Report }
 
@@ -75,4 +78,33 @@ pub fn connected(report: Report, id: Str) -> Text {
   village = report.villages.first_where(village => village.id == id) else panic("no such village")
   periods = village.connected.map(period => "{period.from}..{period.through}")
   periods.join(" ").replace("2026-", "")
+}
+
+pub fn transfer(id: Str, builder: Str, paid_on: Str, amount: Amount) -> Transfer {
+  Transfer { id, builder, paid_on: on(paid_on), amount }
+}
+
+const demo_source: [u8] = embed "../../demo/case.json"
+
+// The demo, as of 30 September, with North as Hill's builder and South as River's.
+pub fn demo_with_builders() -> Case {
+  var case = Case.from_json(demo_source) catch _ { panic("the demo is valid") }
+  case.map.districts[0].builder = "North"
+  case.map.districts[1].builder = "South"
+  case
+}
+
+// North has paid all that it owes, and South will pay a part after the report's date.
+pub fn demo_with_recoveries() -> Case {
+  var case = demo_with_builders()
+  case.payments.recoveries = [
+    transfer("R1", "North", "09-15", 3_209_100),
+    transfer("R2", "South", "10-05", 5_000),
+  ]
+  case
+}
+
+pub fn refusal(case: Case) -> Problem? {
+  _ = recalculate(case) catch problem { return problem }
+  none
 }
