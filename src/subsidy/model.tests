@@ -1,7 +1,7 @@
 // A slow model of the rules, which searches the map afresh for each day. It calls none of the
 // library's logic. Its amounts are in paise.
 import time { Date }
-import ./records { Case, Finding, Id, MilestoneTerms, UpkeepPayment }
+import ./records { Case, Finding, Id, MilestoneTerms, Transfer, UpkeepPayment }
 
 pub type View = on_paper | actual | for_milestones
 
@@ -218,13 +218,47 @@ pub fn is_misdated(case: Case, finding: Finding) -> Bool {
   has_happened(accepted, finding.found) and not has_happened(accepted, repaired)
 }
 
-fn are_builders_valid(case: Case) -> Bool {
-  builders = case.map.districts.filter_map(district => district.builder)
-  (builders.is_empty() or builders.size == case.map.districts.size)
-    and (case.payments.recoveries + case.payments.refunds).all(each => builders.has(each.builder))
+// In the order of their first districts.
+pub fn builders(case: Case) -> List<Id> {
+  var names = List<Id>()
+  for name in case.map.districts.filter_map(district => district.builder) {
+    names.push_unique(name)
+  }
+
+  names
 }
 
-// Whether no id is repeated or unknown, no repair is misdated, and every target could be met.
+pub fn total_by(day: Date, builder: Str, transfers: [Transfer]) -> Int {
+  transfers
+    .filter(each => each.builder == builder and each.paid_on <= day)
+    .sum(each => Int(each.amount.units))
+}
+
+// The first builder that was ever refunded more than had been recovered, and its first such day.
+pub fn overdraft(case: Case) -> (Id, Date)? {
+  (recoveries, refunds) = (case.payments.recoveries, case.payments.refunds)
+  dates = (recoveries + refunds).map(each => each.paid_on)
+  days = (try dates.min()).through(try dates.max())
+  for builder in builders(case) {
+    for day in days {
+      if total_by(day, builder, refunds) > total_by(day, builder, recoveries) {
+        return (builder, day)
+      }
+    }
+  }
+
+  none
+}
+
+fn are_builders_valid(case: Case) -> Bool {
+  names = builders(case)
+  (names.is_empty() or case.map.districts.all(district => district.builder is not none))
+    and (case.payments.recoveries + case.payments.refunds).all(each => names.has(each.builder))
+    and overdraft(case) is none
+}
+
+// Whether no id is repeated or unknown, no repair is misdated, every target could be met, and the
+// builders and their refunds are in order.
 pub fn is_valid(case: Case) -> Bool {
   villages = case.map.districts.flat_map(district => district.villages.map(village => village.id))
   sites = case.map.exchanges + case.map.junctions + villages

@@ -5,7 +5,7 @@ import ./model
 import ./money { Rupees }
 import ./records {
   Case, District, Finding, Id, Link, MilestonePayment, MilestoneTerms, NetworkMap, Payments,
-  Percent, Target, Terms, UpkeepPayment, Village,
+  Percent, Target, Terms, Transfer, UpkeepPayment, Village,
 }
 
 // A case's dates are numbered from 1 to 25. The first is `start`, and they're `stride` days apart.
@@ -161,4 +161,35 @@ pub fn uncorrected_case(seed: u32) -> Case {
     payments: random_payments(edit rng, calendar, milestones, villages),
     findings,
   }
+}
+
+// A valid case with builders, in which each refund that came too soon has been left out.
+pub fn case_with_builders(seed: u32) -> Case {
+  var case = case_with_any_refunds(seed)
+  for refund in replace(edit case.payments.refunds, []) {
+    case.payments.refunds.push(refund)
+    if model.overdraft(case) is not none { _ = case.payments.refunds.pop() }
+  }
+
+  case
+}
+
+// Its refunds are drawn without looking at the recoveries.
+pub fn case_with_any_refunds(seed: u32) -> Case {
+  var case = random_case(seed), rng = random.new(seed +% 1)
+  for edit district in case.map.districts { district.builder = pick(edit rng, ["B0", "B1", "B2"]) }
+  case.payments.recoveries = random_transfers(edit rng, "R", rng.below(8), case)
+  case.payments.refunds = random_transfers(edit rng, "B", rng.below(4), case)
+  case
+}
+
+// They're close to the report's date and have few amounts, so that both often tie.
+fn random_transfers(edit rng: Rng, prefix: Str, count: Int, case: Case) -> List<Transfer> {
+  builders = model.builders(case)
+  List.filled_by(count, n => Transfer {
+    id: "{prefix}{n}",
+    builder: pick(edit rng, builders),
+    paid_on: case.as_of.plus_days(between(edit rng, -4, 2)) else panic("it's far from both ends"),
+    amount: Rupees.units(rng.below(4) * 30_000 + rng.below(2)),
+  })
 }
