@@ -40,6 +40,9 @@ pub type Finding = records.Finding
 // What they get back.
 pub type Report = report.Report
 pub type Totals = report.Totals
+pub type Accounts = report.Accounts
+pub type Account = report.Account
+pub type Share = report.Share
 pub type MilestoneResult = report.MilestoneResult
 pub type UpkeepResult = report.UpkeepResult
 pub type RepairResult = report.RepairResult

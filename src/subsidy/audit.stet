@@ -1,23 +1,22 @@
 // The library's entry point: `recalculate` turns a Case into a Report. It uses no files or clock.
 import time { Date }
+import ./accounts { accounts_of }
 import ./builders
 import ./coverage { Coverage }
 import ./days { Days }
 import ./faults { Fault, are_faults_of, faults_of, refuse_misdated_repairs }
-import ./milestones {
-  Milestone, are_milestones_of, clawbacks_agree, milestones_of, total_owed_with,
-}
-import ./money { Rupees }
+import ./milestones { Milestone, are_milestones_of, clawbacks_agree, milestones_of, total_clawback }
 import ./network { Network }
 import ./payments
 import ./promises
 import ./records { Case }
 import ./repairs
 import ./report {
-  FindingResult, MilestoneResult, Report, Totals, UpkeepResult, VillageResult, periods_of,
+  Accounts, FindingResult, MilestoneResult, Report, Totals, UpkeepResult, VillageResult, periods_of,
 }
 import ./routes { is_on }
 import ./rules { View }
+import ./shares { shares_of }
 import ./timeline { Timelines, are_connected_as_in, count_as_in }
 import ./tracing { trace_faults }
 import ./upkeep { Upkeep, is_upkeep_of, loss_on, upkeep_of }
@@ -74,6 +73,12 @@ pub fn recalculate(case: Case) -> Report uses nothing {
     restorable: quotes.all_together,
   }
 
+  accounts: Accounts? = if case.map.districts.any(district => district.builder is not none) {
+    accounts_of(case, shares_of(network, milestones, results, quotes.coverage, upkeep, losses))
+  } else {
+    none
+  }
+
   cut_off = cut_off_days(on_paper.connected, actual.connected)
   Report {
     as_of: case.as_of,
@@ -84,6 +89,7 @@ pub fn recalculate(case: Case) -> Report uses nothing {
     findings: finding_results(network, faults, cut_off, proof_only(case)),
     villages: village_results(network, actual.connected, cut_off, proof_only(case)),
     later_payments: payments.made_after(case.payments, case.as_of),
+    accounts,
   }
 }
 
@@ -133,12 +139,6 @@ fn retest(
     earned: milestone.earned(outcome),
     clawback: milestone.clawback(outcome),
   }
-}
-
-fn total_clawback(milestones: [Milestone], by_district: [Coverage]) -> Rupees {
-  claim result.units == total_owed_with(milestones, by_district)
-
-  milestones.sum(each => each.clawback_with(by_district[each.district]))
 }
 
 fn upkeep_losses(

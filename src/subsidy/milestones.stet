@@ -1,7 +1,7 @@
 // Retests each district's targets, and works out what's owed on each milestone.
 import time { Date }
 import ./coverage { Coverage }
-import ./money { Amount }
+import ./money { Amount, Rupees }
 import ./network { Network }
 import ./problems { Problem, refuse_repeats }
 import ./records { Case, MilestoneTerms, Percent, VillageCount }
@@ -145,6 +145,12 @@ pub fn Milestone.clawback_with(self, coverage: Coverage) -> Amount {
   claim result.units == @owed_with(coverage)
 
   @clawback(@outcome(coverage))
+}
+
+pub fn total_clawback(milestones: [Milestone], by_district: [Coverage]) -> Rupees {
+  claim result.units == total_owed_with(milestones, by_district)
+
+  milestones.sum(each => each.clawback_with(by_district[each.district]))
 }
 
 pub spec fn Milestone.owed_with(self, coverage: Coverage) -> Int {

@@ -152,6 +152,12 @@ pub fn Network.village_called(self, id: Str) -> Part? {
   if @kinds[part] is :village(_) { part } else { none }
 }
 
+pub fn Network.district_of(self, village: Str) -> Size {
+  part = @part_called(village) else panic("it's on the map")
+  :village(district) = @kinds[part] else panic("it's a village")
+  district
+}
+
 // An audit can reject a link or a village's connection.
 pub fn Network.rejectable_called(self, id: Str) -> Part? {
   part = try @part_called(id)

@@ -7,6 +7,7 @@ pub type Problem =
   | link_to_itself(link: Text)
   | no_builder(district: Text)
   | period_too_long(finding: Text)
+  | recoveries_too_large(builder: Text)
   | refunded_too_much(builder: Text, day: Date)
   | repaired_before_acceptance(finding: Text, rejects: Text, repaired: Date, accepted: Date)
   | too_few_villages(milestone: Text, village_count: Int)
@@ -20,6 +21,8 @@ pub Problem is Shown {
       :link_to_itself(link) => "link {link}: both of its ends are the same"
       :no_builder(district) => "district {district}: it names no builder, though other districts do"
       :period_too_long(finding) => "finding {finding}: its repair period ends after the year 9999"
+      :recoveries_too_large(builder) =>
+        "builder {builder}: the total recovered and to recover is too large to add up"
       :refunded_too_much(builder, day) => "builder {builder}: by the end of {day}, more had been refunded to it than recovered from it"
       :repaired_before_acceptance(finding, rejects, repaired, accepted) => "finding {finding}: {rejects} was repaired on {repaired}, before it was accepted on {accepted}"
       :too_few_villages(milestone, village_count) => "milestone {milestone}: its district has only {village_count.with_noun("village", "villages")}"

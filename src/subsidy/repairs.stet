@@ -1,9 +1,10 @@
 // Works out how much of the milestone clawback each outstanding repair would restore, if it were
 // made on the report's date. It leaves out upkeep (question 10 in NOTES.md).
 import time { Date }
+import ./coverage { Coverage }
 import ./days { Days }
 import ./faults { Fault, against_milestones, are_faults_of, are_seen_in, working_days }
-import ./milestones { Milestone, are_milestones_of }
+import ./milestones { Milestone, are_milestones_of, total_clawback }
 import ./money { Rupees }
 import ./network { Network }
 import ./promises
@@ -14,7 +15,8 @@ import ./rules { clawback_after, needs_repair, works }
 import ./timeline { Timeline, work_as_in }
 import ./trial { Trial, are_repairable, is_among, is_owed, with_repairs }
 
-pub data Quotes { repairs: List<RepairResult>, all_together: Rupees }
+// `coverage` is each district's once all of the repairs are made.
+pub data Quotes { repairs: List<RepairResult>, all_together: Rupees, coverage: List<Coverage> }
 
 // `credited` is the timeline that counts towards milestones, with no further repairs.
 pub fn quote(
@@ -48,12 +50,18 @@ pub fn quote(
   )
 
   prove results.map(each => each.repair) == ids
-  Quotes { repairs: results, all_together: owed.now - owed.after_all }
+  Quotes { repairs: results, all_together: owed.now - owed.after_all, coverage: owed.coverage }
 }
 
 // The milestone clawback with no repairs and with all of them, and for each repair, with it alone
-// and with all but it.
-data Owed { now: Rupees, after_all: Rupees, after_one: List<Rupees>, after_others: List<Rupees> }
+// and with all but it. `coverage` is what `after_all` was worked out from.
+data Owed {
+  now: Rupees,
+  after_all: Rupees,
+  after_one: List<Rupees>,
+  after_others: List<Rupees>,
+  coverage: List<Coverage>,
+}
 
 fn owed_after_repairs(
   network: Network,
@@ -88,8 +96,8 @@ fn owed_after_repairs(
     after_one.push(owed)
   }
 
-  after_all = trial.owed_after(parts)
-  proof owed_by_the_rules(after_all, working, repaired, parts, parts, case, network)
+  coverage = trial.coverage_after(parts)
+  after_all = total_clawback(milestones, coverage)
   after_others = trial.owed_after_others(parts)
   prove every at in 0..ids.size {
     after_others[at].units == clawback_after(case, ids.without(at))
@@ -98,7 +106,7 @@ fn owed_after_repairs(
     prove ids_of(parts.without(at), network) == ids.without(at)
   }
 
-  Owed { now, after_all, after_one, after_others }
+  Owed { now, after_all, after_one, after_others, coverage }
 }
 
 // One repair settles all of a part's outstanding findings.

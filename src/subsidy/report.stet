@@ -16,6 +16,7 @@ pub data Report {
   findings: List<FindingResult>,
   villages: List<VillageResult>,
   later_payments: List<Text>,  // left out, since they were made after `as_of`
+  accounts: Accounts? = none,  // if the districts name their builders
 }
 
 pub Report is Json
@@ -27,6 +28,38 @@ pub data Totals {
   owed: Rupees,                   // the sum of those two
   owed_without_findings: Rupees,  // the part of `owed` that the map itself doesn't support
   restorable: Rupees,             // by making every outstanding repair on `as_of`
+}
+
+// One builder's refund is never set against another's debt, so both sums can be above zero.
+pub data Accounts {
+  builders: List<Account>,  // in the order of their first districts
+  to_recover: Rupees,
+  to_refund: Rupees,
+}
+
+// Its first five amounts are the sums of its districts'. At least one of the last two is zero.
+pub data Account {
+  name: Text,
+  paid: Rupees,
+  milestone_clawback: Rupees,
+  upkeep_lost: Rupees,
+  owed: Rupees,  // before recoveries and refunds
+  restorable: Rupees,
+  districts: List<Share>,
+  recovered: Rupees,
+  refunded: Rupees,
+  to_recover: Rupees,
+  to_refund: Rupees,
+}
+
+// A district's part of the totals.
+pub data Share {
+  name: Text,
+  paid: Rupees = 0,
+  milestone_clawback: Rupees = 0,
+  upkeep_lost: Rupees = 0,
+  owed: Rupees = 0,
+  restorable: Rupees = 0,  // by making every outstanding repair, in any district
 }
 
 pub data MilestoneResult {

@@ -1,5 +1,6 @@
 // A timeline on which repairs are made and taken back, to see what would be owed. Each repair
 // touches just the parts that it reconnects.
+import ./coverage { Coverage }
 import ./days { Days }
 import ./ledger { Ledger, villages_gained }
 import ./milestones { Milestone, are_milestones_of, clawbacks_agree }
@@ -93,6 +94,17 @@ pub fn Trial.owed_after(edit self, parts: [Part]) -> Rupees {
   owed = @owed()
   @take_back(parts, undo, proof_only(old @working))
   owed
+}
+
+// Each district's coverage once these parts are repaired.
+pub fn Trial.coverage_after(edit self, parts: [Part]) -> List<Coverage> {
+  proved require are_repairable(parts, @network)
+  claim @working == old @working
+
+  undo = @make(parts)
+  coverage = copy @ledger.coverage
+  @take_back(parts, undo, proof_only(old @working))
+  coverage
 }
 
 // For each repair, what would be owed after all of the others. Each half is worked out with the
