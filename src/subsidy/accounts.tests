@@ -1,5 +1,8 @@
 import ./audit { recalculate }
+import ./model
+import ./random_cases { case_with_builders, random_case }
 import ./records { Finding }
+import ./report { Report }
 import ./samples { demo_with_builders, demo_with_recoveries, on, refusal, transfer }
 
 fn accounts(case: Case) -> Accounts {
@@ -90,4 +93,110 @@ test "recoveries are refused only once they're too large to add up, with those s
 
   case.payments.recoveries = [transfer("R1", "North", "09-15", most - 6_099.99)]
   expect refusal(case) == :recoveries_too_large("South")
+}
+
+test "each district's and each builder's amounts match the model" (seed: u32) {
+  case = case_with_builders(seed)
+  builders = accounts(case).builders
+  expect builders.map(each => each.name) == model.builders(case).map(name => Text(name))
+  for account in builders {
+    districts = case.map.districts.filter(district => district.builder == account.name)
+    expect account.districts == districts.map(each => share_in_model(each.name, case, [each]))
+
+    whole = share_in_model(account.name, case, districts)
+    expect account.paid == whole.paid and account.milestone_clawback == whole.milestone_clawback
+    expect account.upkeep_lost == whole.upkeep_lost and account.owed == whole.owed
+    expect account.restorable == whole.restorable
+
+    recovered = model.total_by(case.as_of, account.name, case.payments.recoveries)
+    refunded = model.total_by(case.as_of, account.name, case.payments.refunds)
+    expect account.recovered.units == recovered and account.refunded.units == refunded
+    expect account.to_recover.units - account.to_refund.units
+      == whole.owed.units - recovered + refunded
+    expect min(account.to_recover, account.to_refund) == 0
+  }
+}
+
+fn share_in_model(name: Str, case: Case, districts: [District]) -> Share {
+  share = model.share(case, districts)
+  Share {
+    name,
+    paid: Rupees.units(share.paid),
+    milestone_clawback: Rupees.units(share.clawback),
+    upkeep_lost: Rupees.units(share.upkeep_lost),
+    owed: Rupees.units(share.clawback + share.upkeep_lost),
+    restorable: Rupees.units(share.restorable),
+  }
+}
+
+test "the shares add up to the totals, and nobody is asked for more than they were paid" (
+  seed: u32,
+) {
+  report = recalculate(case_with_builders(seed))
+  (totals, all) = (report.totals, try report.accounts)
+  expect all.builders.sum(each => each.paid) == totals.paid
+  expect all.builders.sum(each => each.milestone_clawback) == totals.milestone_clawback
+  expect all.builders.sum(each => each.upkeep_lost) == totals.upkeep_lost
+  expect all.builders.sum(each => each.owed) == totals.owed
+  expect all.builders.sum(each => each.restorable) == totals.restorable
+  expect all.builders.sum(each => each.to_recover) == all.to_recover
+  expect all.builders.sum(each => each.to_refund) == all.to_refund
+  expect all.builders.all(each => each.to_recover <= each.owed <= each.paid)
+}
+
+// The case, with all that its report says to recover and to refund entered on the report's date.
+fn settled(take case: Case) -> Case {
+  for each in accounts(case).builders {
+    id = "{each.name} {case.payments.refunds.size}"
+    entry = Transfer {
+      id: "R {id}",
+      builder: each.name,
+      paid_on: case.as_of,
+      amount: each.to_recover,
+    }
+
+    case.payments.recoveries.push(entry)
+    case.payments.refunds.push(Transfer { ..entry, id: "B {id}", amount: each.to_refund })
+  }
+
+  case
+}
+
+test "entering what the report asks for settles every account, and repairs then refund their quote" (
+  seed: u32,
+) {
+  var case = case_with_builders(seed)
+  case.payments.refunds.retain(refund => refund.paid_on <= case.as_of)
+  case = settled(case)
+  expect balances(case).all(each => each == (0, 0))
+
+  repaired = model.after_repairs(case, case.findings.map(finding => copy finding.rejects))
+  before = accounts(case).builders
+  for at, after in accounts(repaired).builders {
+    expect after.to_recover == 0
+    expect after.to_refund == before[at].restorable + before[at].upkeep_lost - after.upkeep_lost
+  }
+
+  expect balances(settled(repaired)).all(each => each == (0, 0))
+}
+
+test "builders, recoveries and refunds add to a report, and change nothing in it" (seed: u32) {
+  case = case_with_builders(seed)
+  without = recalculate(random_case(seed))
+  later =
+    (case.payments.recoveries + case.payments.refunds).filter(each => each.paid_on > case.as_of)
+  expect without.accounts is none
+  expect recalculate(case) == Report {
+    ..without,
+    later_payments: without.later_payments + later.map(each => Text(each.id)),
+    accounts: accounts(case),
+  }
+}
+
+test "the random cases reach the accounts that matter" {
+  all = List.filled_by(200, seed => accounts(case_with_builders(u32(seed))))
+  builders = all.flat_map(each => each.builders)
+  expect all.count(each => each.to_recover > 0 and each.to_refund > 0) >= 10
+  expect builders.count(each => each.districts.size > 1 and each.restorable > 0) >= 10
+  expect builders.count(each => each.refunded > 0) >= 20
 }

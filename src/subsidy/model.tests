@@ -1,7 +1,7 @@
 // A slow model of the rules, which searches the map afresh for each day. It calls none of the
 // library's logic. Its amounts are in paise.
 import time { Date }
-import ./records { Case, Finding, Id, MilestoneTerms, Transfer, UpkeepPayment }
+import ./records { Case, District, Finding, Id, MilestoneTerms, Transfer, UpkeepPayment }
 
 pub type View = on_paper | actual | for_milestones
 
@@ -130,6 +130,32 @@ pub fn after_repairs(case: Case, parts: [Text]) -> Case {
   })
 
   Case { ..case, findings }
+}
+
+pub data Share { paid: Int, clawback: Int, upkeep_lost: Int, restorable: Int }
+
+// The totals of the case, with just the milestones and the upkeep of these districts left in it.
+pub fn share(case: Case, districts: [District]) -> Share {
+  var own = copy case
+  own.terms.milestones.retain(terms => districts.any(each => each.name == terms.district))
+  own.payments.milestones.retain(
+    payment => own.terms.milestones.any(terms => terms.id == payment.milestone)
+  )
+  own.payments.upkeep.retain(payment => {
+    districts.any(district => district.villages.any(village => village.id == payment.village))
+  })
+
+  payments = own.payments.milestones.map(each => (each.paid_on, Int(each.amount.units)))
+    + own.payments.upkeep.map(each => (each.paid_on, Int(each.amount.units)))
+  days = history(own, :actual)
+  clawback = milestone_clawback(own, :for_milestones)
+  repaired = after_repairs(own, own.findings.map(finding => copy finding.rejects))
+  Share {
+    paid: payments.sum(((paid_on, amount)) => if paid_on <= case.as_of { amount } else { 0 }),
+    clawback,
+    upkeep_lost: own.payments.upkeep.sum(payment => upkeep_lost(own, payment, days)),
+    restorable: clawback - milestone_clawback(repaired, :for_milestones),
+  }
 }
 
 // The sites that were connected on a day, and the working links that they lead to.
