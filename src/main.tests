@@ -7,6 +7,7 @@ const one_village = `{"as_of": "2026-12-31", "map": {"exchanges": ["X"],`
   + `"terms": {"repair_days": 30, "milestones": []}, "payments": {}, "findings": []}`
 
 const demo_case: [u8] = embed "../demo/case.json"
+const demo_accounts: [u8] = embed "../demo/accounts.json"
 const demo_summary: [u8] = embed "../demo/summary.txt"
 
 fn with_tool(scene: fn()) {
@@ -91,7 +92,7 @@ test "a damaged case is reported on or refused, and never panics" (
   new_byte: u8?,
   is_digit: Bool,
 ) {
-  var input = copy demo_case
+  var input = copy each(demo_case, demo_accounts)
   at = Int(position) % input.size
   if new_byte is some(byte) {
     input[at] = if is_digit { '0' + byte % 10 } else { byte }
@@ -125,5 +126,65 @@ test "builders and recoveries that can't be right are refused" with scenarios {
     )
     run = run_command("", input: demo_with_builders(one_recovery).replace(good, bad))
     expect run.exit_code == 1 and run.stdout == "" and run.stderr.contains(message)
+  })
+}
+
+test "the summary tells what's still to recover and to refund from the gross amount"
+    with scenarios {
+  with_tool(() => {
+    summary = run_command("", input: demo_accounts.utf8_lossy()).stdout
+    expect summary.cut_text("\nMilestones\n").0 == """
+      As of 2026-10-10, in rupees
+      Paid                                       50,27,300.00
+      Milestone clawback                         20,00,000.00
+      Upkeep lost                                   15,200.00
+      Gross owed, before recoveries and refunds  20,15,200.00
+        even without the findings                        0.00
+        restored by making all repairs           15,00,000.00
+      Still to recover                               1,100.00
+      Still to refund                            12,00,000.00
+
+      Builders
+      Builder          Paid    Gross owed     Recovered  Refunded  Still to recover  Still to refund
+      North    32,09,100.00  20,09,100.00  32,09,100.00      0.00              0.00     12,00,000.00
+      South    18,18,200.00      6,100.00      5,000.00      0.00          1,100.00             0.00
+
+      """
+  })
+}
+
+test "the JSON report has accounts only if there are builders" with scenarios {
+  with_tool(() => {
+    expect not run_command("--json", input: demo_case.utf8_lossy()).stdout.contains("accounts")
+
+    report = json.parse(run_command("--json", input: demo_accounts.utf8_lossy()).stdout)
+    north = `"paid":3209100.00,"milestone_clawback":2000000.00,"upkeep_lost":9100.00,`
+      + `"owed":2009100.00,"restorable":1500000.00`
+    south = `"paid":1818200.00,"milestone_clawback":0.00,"upkeep_lost":6100.00,`
+      + `"owed":6100.00,"restorable":0.00`
+    expect report.at("accounts").json().words().list().join("")
+      == `{"builders":[`
+        + `{"name":"North",`
+        + north
+        + `,"districts":[{"name":"Hill",`
+        + north
+        + `}],`
+        + `"recovered":3209100.00,"refunded":0.00,"to_recover":0.00,"to_refund":1200000.00},`
+        + `{"name":"South",`
+        + south
+        + `,"districts":[{"name":"River",`
+        + south
+        + `}],`
+        + `"recovered":5000.00,"refunded":0.00,"to_recover":1100.00,"to_refund":0.00}],`
+        + `"to_recover":1100.00,"to_refund":1200000.00}`
+  })
+}
+
+test "a refund that came too soon is refused, with its builder and its day" with scenarios {
+  with_tool(() => {
+    input = demo_accounts.utf8_lossy().replace("2026-10-20", "2026-09-14")
+    expect run_command(each("", "--as-of 2026-01-01"), input: input) == refusal(
+      "builder North: by the end of 2026-09-14, more had been refunded to it than recovered from it"
+    )
   })
 }

@@ -3,9 +3,12 @@ import subsidy { Period, Report, Rupees }
 import time { Date }
 import unicode { Align }
 
+const gross_owed = "Gross owed, before recoveries and refunds"
+
 pub fn summary_of(report: Report) -> Text {
   sections = [
     totals(report),
+    builders(report),
     milestones(report),
     upkeep(report),
     repairs(report),
@@ -23,16 +26,42 @@ pub fn summary_of(report: Report) -> Text {
 }
 
 fn totals(report: Report) -> Text {
-  rows: List<List<Text>> = [
+  var rows: List<List<Text>> = [
     ["Paid", in_lakhs(report.totals.paid)],
     ["Milestone clawback", in_lakhs(report.totals.milestone_clawback)],
     ["Upkeep lost", in_lakhs(report.totals.upkeep_lost)],
-    ["Owed", in_lakhs(report.totals.owed)],
+    [if report.accounts is none { "Owed" } else { gross_owed }, in_lakhs(report.totals.owed)],
     ["  even without the findings", in_lakhs(report.totals.owed_without_findings)],
     ["  restored by making all repairs", in_lakhs(report.totals.restorable)],
   ]
 
+  if report.accounts is some(accounts) {
+    rows.push(["Still to recover", in_lakhs(accounts.to_recover)])
+    rows.push(["Still to refund", in_lakhs(accounts.to_refund)])
+  }
+
   "As of {report.as_of}, in rupees\n" + unicode.format_table(rows, [:left, :right])
+}
+
+fn builders(report: Report) -> Text {
+  accounts = report.accounts else return ""
+  section(
+    "Builders",
+    [
+      "Builder", "Paid", "Gross owed", "Recovered", "Refunded", "Still to recover",
+      "Still to refund",
+    ],
+    [:left, :right, :right, :right, :right, :right, :right],
+    accounts.builders.map(each => [
+      each.name,
+      in_lakhs(each.paid),
+      in_lakhs(each.owed),
+      in_lakhs(each.recovered),
+      in_lakhs(each.refunded),
+      in_lakhs(each.to_recover),
+      in_lakhs(each.to_refund),
+    ]),
+  )
 }
 
 fn milestones(report: Report) -> Text {
