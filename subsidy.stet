@@ -9,10 +9,16 @@ import ./src/subsidy/money
 import ./src/subsidy/problems
 import ./src/subsidy/records
 import ./src/subsidy/report
+import ./src/subsidy/statements
 
 // Returns the clawbacks, the lost upkeep, and what each outstanding repair would restore. Fails if
 // the records contradict each other.
 pub fn recalculate(case: Case) -> Report fails Problem uses nothing { audit.recalculate(case) }
+
+// Returns one builder's part of that report, or none if no district names the builder.
+pub fn statement_for(case: Case, builder: Str) -> Statement? fails Problem uses nothing {
+  statements.statement_for(case, builder)
+}
 
 pub type Problem = problems.Problem
 pub type Rupees = money.Rupees
@@ -51,3 +57,5 @@ pub type VillageResult = report.VillageResult
 pub type Period = report.Period
 pub type Outcome = milestones.Outcome
 pub type Status = faults.Status
+pub type Statement = statements.Statement
+pub type StatementFinding = statements.StatementFinding

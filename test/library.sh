@@ -12,7 +12,7 @@ rm -f src/*.tests
 cp "$project/demo/case.json" src/
 stet add "$project" program/subsidy
 cat > src/main.stet <<'END'
-import program/subsidy { Case, Problem, Report, recalculate }
+import program/subsidy { Case, Problem, Report, recalculate, statement_for }
 import time { Date }
 
 const source: [u8] = embed "case.json"
@@ -62,6 +62,15 @@ fn main() {
       Console.print("{finding} {rejects} {repaired} {accepted}")
     }
   }
+
+  var built = case_rejecting("xa")
+  built.map.districts[0].builder = "B"
+  built.payments.recoveries = [subsidy.Transfer { id: "R", builder: "B", paid_on: day, amount: 30 }]
+  if recalculate(built).accounts is some(accounts) { Console.print("{accounts.to_recover}") }
+  for builder in ["B", "C"] {
+    statement: subsidy.Statement = statement_for(built, builder) else continue
+    Console.print("{statement.account.name} {statement.recoveries[0].id} {statement.findings[0].id}")
+  }
 }
 END
 
@@ -71,4 +80,6 @@ diff - out <<'END'
 not_reached 5.00 100.00 awaiting_repair 2026-01-01
 unknown Z
 F xa 2025-12-31 2026-01-01
+75.00
+B R F
 END

@@ -132,10 +132,8 @@ pub fn after_repairs(case: Case, parts: [Text]) -> Case {
   Case { ..case, findings }
 }
 
-pub data Share { paid: Int, clawback: Int, upkeep_lost: Int, restorable: Int }
-
-// The totals of the case, with just the milestones and the upkeep of these districts left in it.
-pub fn share(case: Case, districts: [District]) -> Share {
+// The case, with just the milestones and the upkeep of these districts left in it.
+pub fn with_money_of(case: Case, districts: [District]) -> Case {
   var own = copy case
   own.terms.milestones.retain(terms => districts.any(each => each.name == terms.district))
   own.payments.milestones.retain(
@@ -145,6 +143,14 @@ pub fn share(case: Case, districts: [District]) -> Share {
     districts.any(district => district.villages.any(village => village.id == payment.village))
   })
 
+  own
+}
+
+pub data Share { paid: Int, clawback: Int, upkeep_lost: Int, restorable: Int }
+
+// The districts' share is the totals of that case.
+pub fn share(case: Case, districts: [District]) -> Share {
+  own = with_money_of(case, districts)
   payments = own.payments.milestones.map(each => (each.paid_on, Int(each.amount.units)))
     + own.payments.upkeep.map(each => (each.paid_on, Int(each.amount.units)))
   days = history(own, :actual)

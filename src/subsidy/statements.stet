@@ -1,0 +1,63 @@
+// One builder's part of a report, which can be sent to that builder.
+import json { Json }
+import time { Date }
+import ./audit { recalculate }
+import ./faults { Status }
+import ./records { Case, Transfer }
+import ./report { Account, FindingResult, MilestoneResult, Report, UpkeepResult }
+
+// It has no repairs, since their amounts span builders. Its lists are in the case's order.
+pub data Statement {
+  as_of: Date,
+  account: Account,
+  milestones: List<MilestoneResult>,
+  upkeep: List<UpkeepResult>,  // just the payments with a day that was lost
+  recoveries: List<Transfer>,  // those made by `as_of`, as with refunds
+  refunds: List<Transfer>,
+  findings: List<StatementFinding>,  // those that cut off any of its villages
+}
+
+pub Statement is Json
+
+pub data StatementFinding {
+  id: Text,
+  rejects: Text?,  // none if it's another builder's village
+  status: Status,
+  repair_by: Date,
+  cut_off: List<Text>,  // just this builder's villages
+}
+
+// Returns none if no district names that builder.
+pub fn statement_for(case: Case, builder: Str) -> Statement? uses nothing {
+  report = recalculate(case)
+  accounts = try report.accounts
+  account = try accounts.builders.first_where(each => each.name == builder)
+  districts = Set.of(account.districts.map(each => each.name))
+  is_own = Map.of(report.villages, village => (village.id, districts.has(village.district)))
+  Statement {
+    as_of: report.as_of,
+    account,
+    milestones: report.milestones.filter(each => districts.has(each.district)),
+    upkeep: report.upkeep.filter(each => is_own[each.village]),
+    recoveries: made_by(case.as_of, builder, case.payments.recoveries),
+    refunds: made_by(case.as_of, builder, case.payments.refunds),
+    findings: report.findings.filter_map(finding => own_part(finding, is_own)),
+  }
+}
+
+fn made_by(as_of: Date, builder: Str, transfers: [Transfer]) -> List<Transfer> {
+  transfers.filter(each => each.builder == builder and each.paid_on <= as_of)
+}
+
+// `is_own` has every village on the map, and no link.
+fn own_part(finding: FindingResult, is_own: Map<Text, Bool>) -> StatementFinding? {
+  cut_off = finding.cut_off.filter(village => is_own[village])
+  if cut_off.is_empty() { return none }
+  StatementFinding {
+    id: finding.id,
+    rejects: if is_own.get(finding.rejects) == false { none } else { finding.rejects },
+    status: finding.status,
+    repair_by: finding.repair_by,
+    cut_off,
+  }
+}
