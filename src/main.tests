@@ -8,6 +8,7 @@ const one_village = `{"as_of": "2026-12-31", "map": {"exchanges": ["X"],`
 
 const demo_case: [u8] = embed "../demo/case.json"
 const demo_accounts: [u8] = embed "../demo/accounts.json"
+const demo_statement: [u8] = embed "../demo/statement.txt"
 const demo_summary: [u8] = embed "../demo/summary.txt"
 
 fn with_tool(scene: fn()) {
@@ -102,6 +103,9 @@ test "a damaged case is reported on or refused, and never panics" (
 
   report = recalculate(Case.from_json(input)) catch _ { return }
   expect summary_of(report).starts_with("As of")
+  if statement_for(Case.from_json(input), "North") is some(statement) {
+    expect page_of(statement).starts_with("Statement for North")
+  }
 }
 
 // The demo, with North as Hill's builder and South as River's, and these lists of payments too.
@@ -186,5 +190,57 @@ test "a refund that came too soon is refused, with its builder and its day" with
     expect run_command(each("", "--as-of 2026-01-01"), input: input) == refusal(
       "builder North: by the end of 2026-09-14, more had been refunded to it than recovered from it"
     )
+  })
+}
+
+test "a builder's statement is printed in place of the report" with scenarios {
+  with_tool(() => {
+    write_file("demo.json", demo_accounts)
+    expect run_command("demo.json --builder North --as-of 2026-10-20")
+      == CommandResult { stdout: demo_statement.utf8_lossy() }
+
+    statement =
+      json.parse(run_command("demo.json --builder South --json --as-of 2026-10-04").stdout)
+    expect statement.at("as_of").text() == "2026-10-04"
+    expect statement.at("account").at("to_recover").json() == "6100.00"
+  })
+}
+
+test "a statement ends with a demand, a refund or a settled account" with scenarios {
+  with_tool(() => {
+    (as_of, ending) = each(
+      ("2026-09-14", "North must pay 32,09,100.00 rupees."),
+      ("2026-09-15", "The account is settled. North has nothing to pay, and no refund is due."),
+      ("2026-10-10", "North will be refunded 12,00,000.00 rupees."),
+      ("2026-10-20", "The account is settled. North has nothing to pay, and no refund is due."),
+    )
+    run = run_command("--builder North --as-of {as_of}", input: demo_accounts.utf8_lossy())
+    expect run.stdout.ends_with("\n\n{ending}\n")
+  })
+}
+
+test "a printed statement has nothing of another builder's" with scenarios {
+  with_tool(() => {
+    input = demo_with_builders(one_recovery)
+      .replace(`["Haldi", "Imli"]`, `["Barwa", "Imli"]`)
+      .replace(`"rejects": "L3"`, each(`"rejects": "L3"`, `"rejects": "Barwa"`))
+    page = run_command("--builder South", input: input).stdout
+    expect ["river-all", "U3", "F1", "F3", "F4", "18,09,100.00"].all(word => page.contains(word))
+    expect not ["North", "Hill", "hill-", "U1", "F2", "R1", "Barwa", "32,"].any(
+      word => page.contains(word)
+    )
+  })
+}
+
+test "an unknown builder is a wrong option, unless the case is refused" with scenarios {
+  with_tool(() => {
+    (name, input) = each(("East", demo_with_builders()), ("North", demo_case.utf8_lossy()))
+    expect run_command("--builder {name}", input: input) == CommandResult {
+      exit_code: 2,
+      stderr: "subsidy: --builder: there is no builder called {name}\n",
+    }
+
+    expect run_command("--builder {name}", input: input.replace(`"U2"`, `"U1"`))
+      == refusal("more than one payment is called U1")
   })
 }

@@ -1,5 +1,9 @@
-// Lays a report out for a person to read.
-import subsidy { Period, Report, Rupees }
+// Lays a report or a builder's statement out for a person to read.
+import printf
+import subsidy {
+  Account, MilestoneResult, Period, Report, Rupees, Share, Statement, StatementFinding, Status,
+  Transfer, UpkeepResult,
+}
 import time { Date }
 import unicode { Align }
 
@@ -9,8 +13,8 @@ pub fn summary_of(report: Report) -> Text {
   sections = [
     totals(report),
     builders(report),
-    milestones(report),
-    upkeep(report),
+    milestones(report.milestones),
+    upkeep(report.upkeep),
     repairs(report),
     findings(report),
     villages(report),
@@ -64,12 +68,12 @@ fn builders(report: Report) -> Text {
   )
 }
 
-fn milestones(report: Report) -> Text {
+fn milestones(results: [MilestoneResult]) -> Text {
   section(
     "Milestones",
     ["Milestone", "District", "Due", "Villages by then", "On paper", "Reached", "Paid", "Clawback"],
     [:left, :left, :left, :left, :left, :left, :right, :right],
-    report.milestones.map(each => [
+    results.map(each => [
       each.id,
       each.district,
       "{each.due}",
@@ -82,12 +86,12 @@ fn milestones(report: Report) -> Text {
   )
 }
 
-fn upkeep(report: Report) -> Text {
+fn upkeep(losses: [UpkeepResult]) -> Text {
   section(
     "Upkeep lost",
     ["Payment", "Village", "Days lost", "Paid", "Lost"],
     [:left, :left, :right, :right, :right],
-    report.upkeep.map(each => [
+    losses.map(each => [
       each.payment,
       each.village,
       "{each.days_lost}",
@@ -120,7 +124,7 @@ fn findings(report: Report) -> Text {
     report.findings.map(each => [
       each.id,
       each.rejects,
-      each.status.name.replace("_", " "),
+      in_words(each.status),
       if each.cut_off.is_empty() { "none" } else { each.cut_off.join(", ") },
     ]),
   )
@@ -140,6 +144,93 @@ fn villages(report: Report) -> Text {
   )
 }
 
+pub fn page_of(statement: Statement) -> Text {
+  sections = [
+    account_totals(statement.account, statement.as_of),
+    districts(statement.account.districts),
+    milestones(statement.milestones),
+    upkeep(statement.upkeep),
+    transfers("Recoveries", "Recovery", statement.recoveries),
+    transfers("Refunds", "Refund", statement.refunds),
+    own_findings(statement.findings),
+    conclusion(statement.account),
+  ]
+
+  sections.filter(text => not text.is_empty()).join("\n")
+}
+
+fn account_totals(account: Account, as_of: Date) -> Text {
+  rows: List<List<Text>> = [
+    ["Paid", in_lakhs(account.paid)],
+    ["Milestone clawback", in_lakhs(account.milestone_clawback)],
+    ["Upkeep lost", in_lakhs(account.upkeep_lost)],
+    [gross_owed, in_lakhs(account.owed)],
+    ["  restorable by all repairs, in any district", in_lakhs(account.restorable)],
+    ["Recovered", in_lakhs(account.recovered)],
+    ["Refunded", in_lakhs(account.refunded)],
+    ["Still to recover", in_lakhs(account.to_recover)],
+    ["Still to refund", in_lakhs(account.to_refund)],
+  ]
+
+  "Statement for {name_of(account)} as of {as_of}, in rupees\n"
+    + unicode.format_table(rows, [:left, :right])
+}
+
+fn districts(shares: [Share]) -> Text {
+  section(
+    "Districts",
+    ["District", "Paid", "Milestone clawback", "Upkeep lost", "Gross owed", "Restorable"],
+    [:left, :right, :right, :right, :right, :right],
+    shares.map(each => [
+      each.name,
+      in_lakhs(each.paid),
+      in_lakhs(each.milestone_clawback),
+      in_lakhs(each.upkeep_lost),
+      in_lakhs(each.owed),
+      in_lakhs(each.restorable),
+    ]),
+  )
+}
+
+fn transfers(title: Str, kind: Str, made: [Transfer]) -> Text {
+  section(title, [kind, "Date", "Amount"], [:left, :left, :right], made.map(each => [
+    each.id,
+    "{each.paid_on}",
+    in_lakhs(each.amount),
+  ]))
+}
+
+fn own_findings(listed: [StatementFinding]) -> Text {
+  section(
+    "Findings",
+    ["Finding", "Rejects", "Status", "Deadline", "Villages cut off"],
+    [],
+    listed.map(each => [
+      each.id,
+      each.rejects else "another builder's village",
+      in_words(each.status),
+      "{each.repair_by}",
+      each.cut_off.join(", "),
+    ]),
+  )
+}
+
+fn conclusion(account: Account) -> Text {
+  name = name_of(account)
+  if account.to_recover > 0 {
+    return "{name} must pay {in_lakhs(account.to_recover)} rupees.\n"
+  }
+
+  if account.to_refund > 0 {
+    return "{name} will be refunded {in_lakhs(account.to_refund)} rupees.\n"
+  }
+
+  "The account is settled. {name} has nothing to pay, and no refund is due.\n"
+}
+
+// A line break in a name mustn't add a line to the page. Tables see to that by themselves.
+fn name_of(account: Account) -> Text { printf.replace_control_chars(account.name) }
+
 // A section with no rows is left out.
 fn section(title: Str, headings: List<Text>, alignments: [Align], rows: List<List<Text>>) -> Text {
   if rows.is_empty() { return "" }
@@ -155,6 +246,8 @@ fn rows_of(columns: List<List<Text>>) -> List<List<Text>> {
 fn deadline(last_day: Date, as_of: Date) -> Text {
   if last_day < as_of { "{last_day} (missed)" } else { "{last_day}" }
 }
+
+fn in_words(status: Status) -> Text { status.name.replace("_", " ") }
 
 fn date_or_not_yet(date: Date?) -> Text {
   if date is some(day) { "{day}" } else { "not yet" }

@@ -1,6 +1,6 @@
 import ./subsidy/audit { recalculate }
 import ./subsidy/records { Case, Finding }
-import ./subsidy/samples { finding, on, sample_case }
+import ./subsidy/samples { demo_with_builders, finding, on, sample_case }
 
 fn outage(rejects: Str, from: Str, repaired: Str) -> Finding {
   Finding { ..finding(rejects, on(from), on(repaired)), id: "F-{rejects}-{from}" }
@@ -47,4 +47,13 @@ test "however many outages and open findings there are, each is listed and the l
   for period in listed.flat_map(each => each.cut_off + each.connected) {
     expect summary.contains("{period.from} to {period.through}")
   }
+}
+
+test "a builder's name can't add a line to its statement" {
+  var case = demo_with_builders()
+  name = "North is settled.\nNobody"
+  case.map.districts[0].builder = name
+  page = page_of(try subsidy.statement_for(case, name))
+  expect page.lines().count(line => line.contains("North")) == 2
+  expect not page.lines().any(line => line.starts_with("Nobody"))
 }
