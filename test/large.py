@@ -1,5 +1,5 @@
 #!/usr/bin/env python3
-"""Runs the built program on large maps of several shapes, and checks their totals, repairs and times.
+"""Runs the built program on large maps of several shapes, and checks their amounts, repairs and times.
 
 The first argument is the number of villages. India has about 640,000.
 """
@@ -154,12 +154,13 @@ def check_repairs(case, report):
     return set(by_amounts)
 
 
-def timed(case):
+def timed(case, *options):
     """Returns the report, and the processor time that it took, which other load barely changes."""
     source = json.dumps(case).encode()
     before = resource.getrusage(resource.RUSAGE_CHILDREN).ru_utime
     run = subprocess.run(
-        [os.environ["PROGRAM"], "--json"], input=source, stdout=subprocess.PIPE, check=True, timeout=300
+        [os.environ["PROGRAM"], "--json", *options],
+        input=source, stdout=subprocess.PIPE, check=True, timeout=300,
     )
     return json.loads(run.stdout), resource.getrusage(resource.RUSAGE_CHILDREN).ru_utime - before
 
@@ -208,6 +209,41 @@ def check_one_cut(name, case, schedule):
     assert len(report["findings"][0]["cut_off"]) == VILLAGES
     assert cut < 5 * uncut + 1
 
+
+def check_accounts(builder_count):
+    """Gives each village a district of its own, a recovery and a refund, in no order of date."""
+    case = make_case(rings, VILLAGES // 10)
+    villages = [village for district in case["map"]["districts"] for village in district["villages"]]
+    case["map"]["districts"] = [{"name": f"D{n}", "villages": [each]} for n, each in enumerate(villages)]
+    case["terms"]["milestones"] = case["payments"]["milestones"] = []
+    without, plain = timed(case)
+
+    rng = random.Random(1)
+    payments = case["payments"]
+    payments["recoveries"], payments["refunds"] = [], []
+    for n, district in enumerate(case["map"]["districts"]):
+        district["builder"] = f"B{n % builder_count}"
+        entry = {"builder": district["builder"], "paid_on": rng.choice(DAYS)}
+        payments["recoveries"].append({**entry, "id": f"R{n}", "amount": 300})
+        payments["refunds"].append({**entry, "id": f"B{n}", "amount": 200})
+    report, seconds = timed(case)
+    statement, statement_seconds = timed(case, "--builder", "B0")
+    print(f"{builder_count} builders: {seconds:.1f} s, against {plain:.1f} s with none", flush=True)
+
+    accounts = report.pop("accounts")["builders"]
+    assert report == without
+    assert [account["name"] for account in accounts] == [f"B{n}" for n in range(builder_count)]
+    lost = {loss["village"]: round(100 * loss["lost"]) for loss in report["upkeep"]}
+    for first, account in enumerate(accounts):
+        paise = sum(lost.get(f"V{n}", 0) - 100_00 for n in range(first, VILLAGES, builder_count))
+        assert round(100 * account["to_recover"]) == max(paise, 0)
+        assert round(100 * account["to_refund"]) == max(-paise, 0)
+    assert statement["account"] == accounts[0]
+    assert max(seconds, statement_seconds) < 5 * plain + 1
+
+
+check_accounts(1)
+check_accounts(VILLAGES)
 
 amounts = check(rings, VILLAGES // 10)
 amounts |= check(star, VILLAGES // 10)
