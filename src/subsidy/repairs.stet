@@ -4,7 +4,7 @@ import time { Date }
 import ./coverage { Coverage }
 import ./days { Days }
 import ./faults { Fault, against_milestones, are_faults_of, are_seen_in, working_days }
-import ./milestones { Milestone, are_milestones_of, total_clawback }
+import ./milestones { Milestone, are_milestones_of, clawbacks_agree, total_clawback }
 import ./money { Rupees }
 import ./network { Network }
 import ./promises
@@ -12,7 +12,7 @@ import ./records { Case, Finding }
 import ./report { RepairResult }
 import ./routes { Part, includes }
 import ./rules { clawback_after, needs_repair, works }
-import ./timeline { Timeline, work_as_in }
+import ./timeline { Timeline, count_as_in, work_as_in }
 import ./trial { Trial, are_repairable, is_among, is_owed, with_repairs }
 
 // `coverage` is each district's once all of the repairs are made.
@@ -30,6 +30,7 @@ pub fn quote(
   proved require are_milestones_of(milestones, case)
     and credited.shows(:for_milestones, case, network)
   claim promises.are_repairs_right(result.repairs, result.all_together, case)
+  claim count_as_in(result.coverage, :after_repairs(result.repairs.map(each => each.repair)), case)
 
   by_part = outstanding_by_part(faults)
   parts = by_part.keys()
@@ -77,6 +78,7 @@ fn owed_after_repairs(
   proved require work_as_in(repaired, :after_repairs(ids), case, network)
   claim result.now.units == rules.total_clawback(case, :for_milestones)
   claim result.after_all.units == clawback_after(case, ids)
+  claim count_as_in(result.coverage, :after_repairs(ids), case)
   claim result.after_one.size == parts.size and result.after_others.size == parts.size
   claim every at, id in ids { result.after_one[at].units == clawback_after(case, [id]) }
   claim every at in 0..ids.size {
@@ -97,7 +99,10 @@ fn owed_after_repairs(
   }
 
   coverage = trial.coverage_after(parts)
+  proof trial_has_the_days(working, repaired, parts, parts, case, network)
+  prove count_as_in(coverage, :after_repairs(ids), case)
   after_all = total_clawback(milestones, coverage)
+  proof clawbacks_agree(milestones, coverage, :after_repairs(ids), case)
   after_others = trial.owed_after_others(parts)
   prove every at in 0..ids.size {
     after_others[at].units == clawback_after(case, ids.without(at))
@@ -241,8 +246,6 @@ proof fn repairs_add_days(
   }
 }
 
-// A repair changes the days of its own part alone, so it doesn't matter that `repaired` was worked
-// out with all of them made.
 proof fn owed_by_the_rules(
   amount: Rupees,
   working: [Days],
@@ -261,7 +264,27 @@ proof fn owed_by_the_rules(
 
   claim amount.units == clawback_after(case, ids)
 
+  trial_has_the_days(working, repaired, made, all, case, network)
+}
+
+// A repair changes the days of its own part alone, so it doesn't matter that `repaired` was worked
+// out with all of them made.
+proof fn trial_has_the_days(
+  working: [Days],
+  repaired: [Days],
+  made: [Part],
+  all: [Part],
+  case: Case,
+  network: Network,
+) {
+  spec ids = ids_of(made, network)
+
+  require are_repairable(all, network) and every part in made { all.has(part) }
+  require work_as_in(working, :for_milestones, case, network)
+  require work_as_in(repaired, :after_repairs(ids_of(all, network)), case, network)
+
+  claim work_as_in(with_repairs(working, repaired, made), :after_repairs(ids), case, network)
+
   prove every id: Text { is_among(made, network.number_of(id)) == ids.has(id) }
   prove every id in ids { ids_of(all, network).has(id) }
-  prove work_as_in(with_repairs(working, repaired, made), :after_repairs(ids), case, network)
 }

@@ -9,7 +9,7 @@ import ./network { Network }
 import ./records { Case }
 import ./routes { Gain, Part, are_added, are_exact, has_route, includes, is_on, times_gained }
 import ./rules { View, total_clawback }
-import ./timeline { Timeline, are_counts_of, routes_agree, work_as_in }
+import ./timeline { Timeline, are_counts_of, count_as_in, routes_agree, work_as_in }
 
 // `repaired` has the days on which each part would work once it's repaired.
 pub type Trial {
@@ -51,6 +51,19 @@ pub spec fn is_owed(amount: Rupees, working: [Days], case: Case, network: Networ
   opaque
   every view: View {
     if work_as_in(working, view, case, network) { amount.units == total_clawback(case, view) }
+  }
+}
+
+// The same for each district's coverage.
+pub spec fn is_coverage(
+  coverage: [Coverage],
+  working: [Days],
+  case: Case,
+  network: Network,
+) -> Bool {
+  opaque
+  every view: View {
+    if work_as_in(working, view, case, network) { count_as_in(coverage, view, case) }
   }
 }
 
@@ -99,10 +112,18 @@ pub fn Trial.owed_after(edit self, parts: [Part]) -> Rupees {
 // Each district's coverage once these parts are repaired.
 pub fn Trial.coverage_after(edit self, parts: [Part]) -> List<Coverage> {
   proved require are_repairable(parts, @network)
+  claim is_coverage(result, with_repairs(@working, @repaired, parts), @case, @network)
   claim @working == old @working
 
   undo = @make(parts)
   coverage = copy @ledger.coverage
+  prove every view: View {
+    if work_as_in(@working, view, @case, @network) { count_as_in(coverage, view, @case) }
+  } by {
+    routes_agree(@case, view, @network, @working)
+  }
+
+  prove is_coverage(coverage, @working, @case, @network)
   @take_back(parts, undo, proof_only(old @working))
   coverage
 }
