@@ -27,6 +27,7 @@ pub fn recalculate(case: Case) -> Report uses nothing {
   claim if succeeds { 0 <= result.totals.owed <= result.totals.paid }
   claim if succeeds { promises.are_entered_once(case.payments) }
   claim if succeeds { promises.has_no_misdated_repair(case.findings, case.map) }
+  claim if succeeds { promises.are_builders_in_order(case) }
   claim if succeeds {
     promises.are_villages_right(result.villages, case.map.districts, case)
   }

@@ -215,3 +215,24 @@ pub spec fn are_open_findings_right(repair: RepairResult, case: Case) -> Bool {
     and (any each in open { repair.repair_by.day_number() == rules.deadline(case, each) })
     and every each in open { repair.repair_by.day_number() <= rules.deadline(case, each) }
 }
+
+// Every district names a builder or none does, every recovery and refund names one of them, and
+// nobody has ever been refunded more than was recovered.
+pub spec fn are_builders_in_order(case: Case) -> Bool {
+  districts = case.map.districts
+  are_all_or_none_named(districts)
+    and (every each in case.payments.recoveries { rules.is_builder(districts, each.builder) })
+    and (every each in case.payments.refunds { rules.is_builder(districts, each.builder) })
+    and every builder: Text, day: Int { not rules.is_overdrawn(case.payments, builder, day) }
+}
+
+pub spec fn are_all_or_none_named(districts: [District]) -> Bool {
+  (every each in districts { each.builder is none })
+    or every each in districts { each.builder is not none }
+}
+
+pub spec fn is_first_overdrawn(payments: records.Payments, builder: Str, first: Date) -> Bool {
+  rules.is_overdrawn(payments, builder, first.day_number()) and every day: Int {
+    if rules.is_overdrawn(payments, builder, day) { first.day_number() <= day }
+  }
+}

@@ -238,3 +238,20 @@ pub spec fn open_findings(findings: [Finding], id: Str, case: Case) -> [Finding]
 pub spec fn clawback_after(case: Case, repaired: [Text]) -> Int {
   total_clawback(case, :after_repairs(repaired))
 }
+
+pub spec fn is_builder(districts: [District], name: Str) -> Bool {
+  any district in districts { district.builder == name }
+}
+
+// The total of a builder's recoveries or refunds at the end of a day.
+pub spec fn transferred(transfers: [records.Transfer], builder: Str, day: Int) -> Int {
+  transfers.sum(each => if each.builder == builder and each.paid_on.day_number() <= day {
+    each.amount.units
+  } else {
+    0
+  })
+}
+
+pub spec fn is_overdrawn(payments: records.Payments, builder: Str, day: Int) -> Bool {
+  transferred(payments.refunds, builder, day) > transferred(payments.recoveries, builder, day)
+}
