@@ -57,7 +57,8 @@ pub fn recalculate(case: Case) -> Report uses nothing {
   refuse_misdated_repairs(case.findings, network, proof_only(case.map))
   Timelines { on_paper, actual, credited } = Timelines.of(network, faults, proof_only(case))
 
-  results = milestone_results(milestones, on_paper.coverage, credited.coverage, proof_only(case))
+  coverage = copy credited.coverage  // The quotes use the timeline up.
+  results = milestone_results(milestones, on_paper.coverage, coverage, proof_only(case))
   quotes = repairs.quote(network, faults, milestones, credited, case)
   losses = upkeep_losses(upkeep, actual.connected, case, proof_only(network), proof_only(:actual))
   milestone_clawback = results.sum(each => each.clawback)
@@ -75,7 +76,19 @@ pub fn recalculate(case: Case) -> Report uses nothing {
   }
 
   accounts: Accounts? = if case.map.districts.any(district => district.builder is not none) {
-    accounts_of(case, shares_of(network, milestones, results, quotes.coverage, upkeep, losses))
+    accounts_of(
+      case,
+      shares_of(
+        network,
+        milestones,
+        coverage,
+        quotes.coverage,
+        upkeep,
+        losses,
+        proof_only(quotes.repairs.map(each => each.repair)),
+        proof_only(case),
+      ),
+    )
   } else {
     none
   }

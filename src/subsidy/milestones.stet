@@ -182,8 +182,7 @@ pub proof fn clawbacks_agree(
 ) {
   require are_milestones_of(milestones, case) and count_as_in(coverage, view, case)
   claim total_owed_with(milestones, coverage) == rules.total_clawback(case, view)
-
-  prove every at, each in milestones {
+  claim every at, each in milestones {
     each.owed_with(coverage[each.district]) == rules.clawback(case, view, case.terms.milestones[at])
   }
 }

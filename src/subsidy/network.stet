@@ -153,6 +153,8 @@ pub fn Network.village_called(self, id: Str) -> Part? {
 }
 
 pub fn Network.district_of(self, village: Str) -> Size {
+  claim is_village_of(@kinds, @number_of(village), result)
+
   part = @part_called(village) else panic("it's on the map")
   :village(district) = @kinds[part] else panic("it's a village")
   district

@@ -4,7 +4,7 @@ import time { Date }
 import ./money { Rupees }
 import ./records { Case, District, Finding, MilestoneTerms, NetworkMap, UpkeepPayment }
 import ./report {
-  FindingResult, MilestoneResult, Period, RepairResult, Totals, UpkeepResult, VillageResult,
+  FindingResult, MilestoneResult, Period, RepairResult, Share, Totals, UpkeepResult, VillageResult,
 }
 import ./rules {
   View, clawback_after, connected_count, is_connected, is_cut_off, is_enough, is_met,
@@ -235,4 +235,26 @@ pub spec fn is_first_overdrawn(payments: records.Payments, builder: Str, first: 
   rules.is_overdrawn(payments, builder, first.day_number()) and every day: Int {
     if rules.is_overdrawn(payments, builder, day) { first.day_number() <= day }
   }
+}
+
+// `repairs` are the links and villages that await one.
+pub spec fn is_share_right(share: Share, district: District, repairs: [Text], case: Case) -> Bool {
+  share.name == district.name
+    and share.paid.units
+      == rules.milestones_paid_in(district, case) + rules.upkeep_paid_in(district, case)
+    and share.milestone_clawback.units == rules.clawback_in(district, case, :for_milestones)
+    and share.upkeep_lost.units == rules.upkeep_lost_in(district, case)
+    and share.owed.units == share.milestone_clawback.units + share.upkeep_lost.units
+    and share.restorable.units
+      == share.milestone_clawback.units - rules.clawback_in(district, case, :after_repairs(repairs))
+}
+
+pub spec fn are_shares_right(
+  shares: [Share],
+  districts: [District],
+  repairs: [Text],
+  case: Case,
+) -> Bool {
+  shares.size == districts.size
+    and every at, district in districts { is_share_right(shares[at], district, repairs, case) }
 }

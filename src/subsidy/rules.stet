@@ -255,3 +255,42 @@ pub spec fn transferred(transfers: [records.Transfer], builder: Str, day: Int) -
 pub spec fn is_overdrawn(payments: records.Payments, builder: Str, day: Int) -> Bool {
   transferred(payments.refunds, builder, day) > transferred(payments.recoveries, builder, day)
 }
+
+pub spec fn has_village(district: District, id: Str) -> Bool {
+  any village in district.villages { village.id == id }
+}
+
+// A district answers for its milestones and for its villages' upkeep, wherever the fault lay.
+pub spec fn milestones_paid_in(district: District, case: Case) -> Int {
+  case.terms.milestones.sum(terms => if terms.district == district.name {
+    paid_for(case.payments.milestones, case.as_of, terms.id)
+  } else {
+    0
+  })
+}
+
+pub spec fn clawback_in(district: District, case: Case, view: View) -> Int {
+  case.terms.milestones.sum(terms => if terms.district == district.name {
+    clawback(case, view, terms)
+  } else {
+    0
+  })
+}
+
+pub spec fn upkeep_paid_in(district: District, case: Case) -> Int {
+  case.payments.upkeep.sum(
+    each => if has_village(district, each.village) and each.paid_on <= case.as_of {
+      each.amount.units
+    } else {
+      0
+    }
+  )
+}
+
+pub spec fn upkeep_lost_in(district: District, case: Case) -> Int {
+  case.payments.upkeep.sum(each => if has_village(district, each.village) {
+    upkeep_lost(case, :actual, each)
+  } else {
+    0
+  })
+}
