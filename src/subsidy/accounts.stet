@@ -2,17 +2,37 @@
 import time { Date }
 import ./money { Rupees }
 import ./problems { Problem }
+import ./promises { are_shares_right, do_shares_add_up }
 import ./records { Case, District, Id, Transfer }
-import ./report { Account, Accounts, Share }
+import ./report { Account, Accounts, Share, Totals }
+import ./rules { builder_names, districts_of }
 
 // `shares` has an item for each district.
-pub fn accounts_of(case: Case, shares: [Share]) -> Accounts {
+pub fn accounts_of(
+  case: Case,
+  shares: [Share],
+  repairs: ProofOnly<List<Text>>,
+  totals: ProofOnly<Totals>,
+) -> Accounts {
+  proved require case.map.districts.size > 0
+    and every each in case.map.districts { each.builder is not none }
+  proved require are_shares_right(shares, case.map.districts, repairs, case)
+  proved require do_shares_add_up(shares, totals)
+  claim if succeeds { promises.are_accounts_right(result, repairs, case) }
+  claim if succeeds { promises.do_accounts_add_up(result.builders, totals) }
+
   recovered = totals_by_builder(case.payments.recoveries, case.as_of)
   refunded = totals_by_builder(case.payments.refunds, case.as_of)
-  builders = shares_by_builder(case.map.districts, shares).map((name, districts) => {
+  by_builder = shares_by_builder(case.map.districts, shares)
+  builders = by_builder.map((name, districts) => {
     account_of(name, districts, recovered.get(name) else 0, refunded.get(name) else 0)
   })
 
+  prove every each in builders { promises.is_account_right(each, repairs, case) } by {
+    own_shares_are_right(each.name, case.map.districts, shares, repairs, case)
+  }
+
+  proof sums_carry_over(builders, by_builder.values(), shares, totals)
   refuse_too_large(builders)
   Accounts {
     builders,
@@ -22,8 +42,20 @@ pub fn accounts_of(case: Case, shares: [Share]) -> Accounts {
 }
 
 fn shares_by_builder(districts: [District], shares: [Share]) -> Map<Id, List<Share>> {
+  proved require shares.size == districts.size
+    and every each in districts { each.builder is not none }
+  claim result.keys() == builder_names(districts)
+  claim every name, group in result { group == own_shares(name, districts, shares) }
+  claim have_the_same_sums(result.values(), shares)
+
   var by_builder = Map<Id, List<Share>>()
   for at, district in districts {
+    invariant have_the_same_sums(by_builder.values(), shares[..at])
+    invariant by_builder.keys() == builder_names(districts[..at])
+    invariant every name: Id {
+      (by_builder.get(name) else []) == own_shares(name, districts[..at], shares)
+    }
+
     if district.builder is some(name) { by_builder.get_or_insert(name, []).push(shares[at]) }
   }
 
@@ -31,6 +63,12 @@ fn shares_by_builder(districts: [District], shares: [Share]) -> Map<Id, List<Sha
 }
 
 fn totals_by_builder(transfers: [Transfer], as_of: Date) -> Map<Id, Rupees> {
+  claim if succeeds {
+    every name: Id {
+      (result.get(name) else 0).units == rules.transferred(transfers, name, as_of.day_number())
+    }
+  }
+
   var totals = Map<Id, Rupees>()
   for each in transfers {
     if each.paid_on > as_of { continue }
@@ -42,6 +80,13 @@ fn totals_by_builder(transfers: [Transfer], as_of: Date) -> Map<Id, Rupees> {
 }
 
 fn account_of(name: Str, districts: [Share], recovered: Rupees, refunded: Rupees) -> Account {
+  spec net = result.owed.units - recovered.units + refunded.units
+  claim result.name == name
+    and result.districts == districts
+    and promises.is_sum_of_its_districts(result)
+  claim result.recovered == recovered and result.refunded == refunded
+  claim result.to_recover.units == max(net, 0) and result.to_refund.units == max(-net, 0)
+
   owed = districts.sum(each => each.owed)
   balance = owed - (recovered - refunded)
   Account {
@@ -70,4 +115,77 @@ fn refuse_too_large(accounts: [Account]) {
 
 fn add(total: Rupees, amount: Rupees, builder: Str) -> Rupees {
   total.checked_add(amount) else fail Problem.recoveries_too_large(builder)
+}
+
+// The rest is the proof.
+
+spec fn own_shares(builder: Str, districts: [District], shares: [Share]) -> [Share] {
+  last = districts.last() else return []
+  earlier = own_shares(builder, districts[..districts.size - 1], shares)
+  if last.builder == builder and shares.get(districts.size - 1) is some(share) {
+    earlier + [share]
+  } else {
+    earlier
+  }
+}
+
+proof fn own_shares_are_right(
+  builder: Str,
+  districts: [District],
+  shares: [Share],
+  repairs: [Text],
+  case: Case,
+) {
+  require districts.size <= shares.size
+  require every at, district in districts {
+    promises.is_share_right(shares[at], district, repairs, case)
+  }
+
+  claim are_shares_right(
+    own_shares(builder, districts, shares),
+    districts_of(builder, districts),
+    repairs,
+    case,
+  )
+
+  if districts.size > 0 {
+    own_shares_are_right(builder, districts[..districts.size - 1], shares, repairs, case)
+  }
+}
+
+spec fn have_the_same_sums(groups: [List<Share>], shares: [Share]) -> Bool {
+  groups.sum(group => group.sum(each => each.paid.units)) == shares.sum(each => each.paid.units)
+    and groups.sum(group => group.sum(each => each.milestone_clawback.units))
+      == shares.sum(each => each.milestone_clawback.units)
+    and groups.sum(group => group.sum(each => each.upkeep_lost.units))
+      == shares.sum(each => each.upkeep_lost.units)
+    and groups.sum(group => group.sum(each => each.owed.units))
+      == shares.sum(each => each.owed.units)
+    and groups.sum(group => group.sum(each => each.restorable.units))
+      == shares.sum(each => each.restorable.units)
+}
+
+proof fn sums_carry_over(
+  accounts: [Account],
+  groups: [List<Share>],
+  shares: [Share],
+  totals: Totals,
+) {
+  require have_the_same_sums(groups, shares) and do_shares_add_up(shares, totals)
+  require accounts.size == groups.size and every at, account in accounts {
+    account.districts == groups[at] and promises.is_sum_of_its_districts(account)
+  }
+
+  claim promises.do_accounts_add_up(accounts, totals)
+
+  prove accounts.sum(each => each.paid.units)
+    == groups.sum(group => group.sum(each => each.paid.units))
+  prove accounts.sum(each => each.milestone_clawback.units)
+    == groups.sum(group => group.sum(each => each.milestone_clawback.units))
+  prove accounts.sum(each => each.upkeep_lost.units)
+    == groups.sum(group => group.sum(each => each.upkeep_lost.units))
+  prove accounts.sum(each => each.owed.units)
+    == groups.sum(group => group.sum(each => each.owed.units))
+  prove accounts.sum(each => each.restorable.units)
+    == groups.sum(group => group.sum(each => each.restorable.units))
 }

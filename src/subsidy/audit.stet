@@ -48,6 +48,14 @@ pub fn recalculate(case: Case) -> Report uses nothing {
       and result.as_of == case.as_of
   }
 
+  claim if succeeds {
+    promises.are_accounts_right(result.accounts, result.repairs.map(each => each.repair), case)
+  }
+
+  claim if succeeds and result.accounts is some(accounts) {
+    promises.do_accounts_add_up(accounts.builders, result.totals)
+  }
+
   payments.validate(case.payments)
   network = Network.of(case.map, case.as_of)
   faults = faults_of(case, network)
@@ -76,19 +84,18 @@ pub fn recalculate(case: Case) -> Report uses nothing {
   }
 
   accounts: Accounts? = if case.map.districts.any(district => district.builder is not none) {
-    accounts_of(
-      case,
-      shares_of(
-        network,
-        milestones,
-        coverage,
-        quotes.coverage,
-        upkeep,
-        losses,
-        proof_only(quotes.repairs.map(each => each.repair)),
-        proof_only(case),
-      ),
+    spec ids = quotes.repairs.map(each => each.repair)
+    shares = shares_of(
+      network,
+      milestones,
+      coverage,
+      quotes.coverage,
+      upkeep,
+      losses,
+      proof_only(ids),
+      proof_only(case),
     )
+    accounts_of(case, shares, proof_only(ids), proof_only(totals))
   } else {
     none
   }

@@ -4,7 +4,8 @@ import time { Date }
 import ./money { Rupees }
 import ./records { Case, District, Finding, MilestoneTerms, NetworkMap, UpkeepPayment }
 import ./report {
-  FindingResult, MilestoneResult, Period, RepairResult, Share, Totals, UpkeepResult, VillageResult,
+  Account, Accounts, FindingResult, MilestoneResult, Period, RepairResult, Share, Totals,
+  UpkeepResult, VillageResult,
 }
 import ./rules {
   View, clawback_after, connected_count, is_connected, is_cut_off, is_enough, is_met,
@@ -257,4 +258,55 @@ pub spec fn are_shares_right(
 ) -> Bool {
   shares.size == districts.size
     and every at, district in districts { is_share_right(shares[at], district, repairs, case) }
+}
+
+// A case with builders has an account for each, and one without has none.
+pub spec fn are_accounts_right(accounts: Accounts?, repairs: [Text], case: Case) -> Bool {
+  all = accounts else return every each in case.map.districts { each.builder is none }
+  all.builders.size > 0
+    and all.builders.map(each => each.name) == rules.builder_names(case.map.districts)
+    and (every each in all.builders { is_account_right(each, repairs, case) })
+    and all.to_recover.units == all.builders.sum(each => each.to_recover.units)
+    and all.to_refund.units == all.builders.sum(each => each.to_refund.units)
+}
+
+pub spec fn is_account_right(account: Account, repairs: [Text], case: Case) -> Bool {
+  today = case.as_of.day_number()
+  balance = account.owed.units - account.recovered.units + account.refunded.units
+  are_shares_right(
+    account.districts,
+    rules.districts_of(account.name, case.map.districts),
+    repairs,
+    case,
+  )
+    and is_sum_of_its_districts(account)
+    and account.recovered.units == rules.transferred(case.payments.recoveries, account.name, today)
+    and account.refunded.units == rules.transferred(case.payments.refunds, account.name, today)
+    and account.to_recover.units == max(balance, 0)
+    and account.to_refund.units == max(-balance, 0)
+}
+
+pub spec fn is_sum_of_its_districts(account: Account) -> Bool {
+  shares = account.districts
+  account.paid.units == shares.sum(each => each.paid.units)
+    and account.milestone_clawback.units == shares.sum(each => each.milestone_clawback.units)
+    and account.upkeep_lost.units == shares.sum(each => each.upkeep_lost.units)
+    and account.owed.units == shares.sum(each => each.owed.units)
+    and account.restorable.units == shares.sum(each => each.restorable.units)
+}
+
+pub spec fn do_accounts_add_up(builders: [Account], totals: Totals) -> Bool {
+  totals.paid.units == builders.sum(each => each.paid.units)
+    and totals.milestone_clawback.units == builders.sum(each => each.milestone_clawback.units)
+    and totals.upkeep_lost.units == builders.sum(each => each.upkeep_lost.units)
+    and totals.owed.units == builders.sum(each => each.owed.units)
+    and totals.restorable.units == builders.sum(each => each.restorable.units)
+}
+
+pub spec fn do_shares_add_up(shares: [Share], totals: Totals) -> Bool {
+  totals.paid.units == shares.sum(each => each.paid.units)
+    and totals.milestone_clawback.units == shares.sum(each => each.milestone_clawback.units)
+    and totals.upkeep_lost.units == shares.sum(each => each.upkeep_lost.units)
+    and totals.owed.units == shares.sum(each => each.owed.units)
+    and totals.restorable.units == shares.sum(each => each.restorable.units)
 }

@@ -294,3 +294,20 @@ pub spec fn upkeep_lost_in(district: District, case: Case) -> Int {
     0
   })
 }
+
+// In the order of their first districts.
+pub spec fn builder_names(districts: [District]) -> [Text] {
+  claim every name: Text { result.has(name) == is_builder(districts, name) }
+
+  last = districts.last() else return []
+  earlier = builder_names(districts[..districts.size - 1])
+  if last.builder is some(name) and not earlier.has(name) {
+    earlier + [Text(name)]
+  } else {
+    earlier
+  }
+}
+
+pub spec fn districts_of(builder: Str, districts: [District]) -> [District] {
+  districts.filter(district => district.builder == builder)
+}

@@ -34,6 +34,8 @@ pub fn shares_of(
   claim result.sum(each => each.milestone_clawback.units)
     == rules.total_clawback(case, :for_milestones)
   claim result.sum(each => each.upkeep_lost.units) == losses.sum(each => each.lost.units)
+  claim result.sum(each => each.owed.units)
+    == rules.total_clawback(case, :for_milestones) + losses.sum(each => each.lost.units)
   claim result.sum(each => each.restorable.units)
     == rules.total_clawback(case, :for_milestones) - rules.clawback_after(case, repairs)
 
