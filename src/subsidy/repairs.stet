@@ -100,7 +100,6 @@ fn owed_after_repairs(
 
   coverage = trial.coverage_after(parts)
   proof trial_has_the_days(working, repaired, parts, parts, case, network)
-  prove count_as_in(coverage, :after_repairs(ids), case)
   after_all = total_clawback(milestones, coverage)
   proof clawbacks_agree(milestones, coverage, :after_repairs(ids), case)
   after_others = trial.owed_after_others(parts)

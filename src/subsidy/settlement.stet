@@ -14,7 +14,6 @@ pub proof fn nobody_is_asked_for_more_than_they_were_paid(case: Case) {
   if recalculate(case) returns report and report.accounts is some(accounts) {
     prove every each in accounts.builders { 0 <= each.to_recover <= each.owed <= each.paid } by {
       owes_at_most_what_was_paid(each, report.repairs.map(repair => repair.repair), case)
-      prove not rules.is_overdrawn(case.payments, each.name, case.as_of.day_number())
     }
   }
 }
@@ -143,16 +142,6 @@ proof fn loses_at_most_what_was_paid(district: District, case: Case) {
     <= rules.clawback_in(district, case, :for_milestones)
     <= rules.milestones_paid_in(district, case)
   claim 0 <= rules.upkeep_lost_in(district, case) <= rules.upkeep_paid_in(district, case)
-
-  prove every terms in case.terms.milestones {
-    0
-      <= rules.clawback(case, :for_milestones, terms)
-      <= rules.paid_for(case.payments.milestones, case.as_of, terms.id)
-  }
-
-  prove every each in case.payments.upkeep {
-    0 <= rules.upkeep_lost(case, :actual, each) <= each.amount.units
-  }
 }
 
 proof fn stays_covered(account: Account, case: Case, later: Case) {
@@ -166,15 +155,6 @@ proof fn stays_covered(account: Account, case: Case, later: Case) {
   require every day: Int { not rules.is_overdrawn(case.payments, account.name, day) }
 
   claim every day: Int { not rules.is_overdrawn(later.payments, account.name, day) }
-
-  prove every day: Int {
-    if day >= today {
-      transferred(case.payments.refunds, account.name, day)
-          == transferred(case.payments.refunds, account.name, today)
-        and transferred(case.payments.recoveries, account.name, day)
-          >= transferred(case.payments.recoveries, account.name, today)
-    }
-  }
 }
 
 proof fn owes_the_same(

@@ -139,16 +139,9 @@ fn upkeep_lost(network: Network, losses: [UpkeepResult], case: ProofOnly<Case>) 
     amount: each.lost,
   })
 
-  spec with_losses = case.payments.upkeep.filter(each => rules.days_lost(case, :actual, each) > 0)
   prove every at, district in case.map.districts {
     total_in(at, items) == rules.upkeep_lost_in(district, case)
   } by {
-    prove total_in(at, items) == with_losses.sum(each => if has_village(district, each.village) {
-      rules.upkeep_lost(case, :actual, each)
-    } else {
-      0
-    })
-
     only_lost_days_cost(case.payments.upkeep, district, case)
   }
 

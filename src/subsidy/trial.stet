@@ -123,7 +123,6 @@ pub fn Trial.coverage_after(edit self, parts: [Part]) -> List<Coverage> {
     routes_agree(@case, view, @network, @working)
   }
 
-  prove is_coverage(coverage, @working, @case, @network)
   @take_back(parts, undo, proof_only(old @working))
   coverage
 }
