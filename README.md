@@ -3,7 +3,8 @@
 A library that recalculates paid broadband milestones after an audit rejects fiber links or village
 connections, and a small command that drives it. It finds when each village truly had a route to an
 exchange, retests each district's targets, and reports clawbacks, lost upkeep, the villages that
-each fault cut off, and what each outstanding repair would restore.
+each fault cut off, and what each outstanding repair would restore. If the districts name their
+builders, it also keeps an account for each, from one audit to the next.
 
 [NOTES.md](NOTES.md) lists the rules that change what a builder owes. Read those first.
 
@@ -13,13 +14,18 @@ each fault cut off, and what each outstanding repair would restore.
     tmp/main demo/case.json                       # prints demo/summary.txt
     tmp/main demo/case.json --json                # the whole report, with every village
     tmp/main demo/case.json --as-of 2026-10-20    # once L3's repair period has run out
+    tmp/main demo/accounts.json                   # with builders, recoveries and a refund
+    tmp/main demo/accounts.json --builder North   # that builder's statement
 
 With no file, it reads standard input. It exits with 1 for a case that it refuses, 2 for a wrong
-option or an unreadable file, and 3 if output was lost. A closed pipe ends it with SIGPIPE.
+option, an unknown `--builder` or an unreadable file, and 3 if output was lost. A closed pipe ends
+it with SIGPIPE.
 
 To use it in a Stet program, run `stet add DIR program/subsidy` with this folder as DIR, and call
 `recalculate`. It takes a [Case](src/subsidy/records.stet) and returns a
 [Report](src/subsidy/report.stet), or fails with a [Problem](src/subsidy/problems.stet).
+`statement_for(case, builder)` returns a [Statement](src/subsidy/statements.stet) instead, or none
+for an unknown builder.
 
 ```stet
 import program/subsidy { Case, recalculate }
@@ -39,12 +45,13 @@ rupees with up to two decimal places. A field with `?` can be left out.
 |-|-|
 | `as_of` | The report's date. Anything dated later hasn't happened yet, but is still checked. |
 | `map.exchanges`, `map.junctions?` | Ids. These sites always work. |
-| `map.districts` | `name`, and `villages`, each with an `id` and the date it was `accepted?`. |
+| `map.districts` | `name`, its `builder?`, and `villages`, each with an `id` and the date it was `accepted?`. |
 | `map.links` | `id`, the two sites at its `ends`, and the date it was `accepted?`. Links work both ways. |
 | `terms.repair_days` | How long after a finding a repair is in time. |
 | `terms.milestones` | `id`, `district`, `target` (`{"villages": 3}` or `{"percent": 80}`), `due`, `amount`, and the `late_amount?` that it earns after the due date. |
 | `payments.milestones?` | `id`, `milestone`, `paid_on`, `amount`. A milestone can have several. |
 | `payments.upkeep?` | `id`, `village`, `paid_on`, `amount`, and its period, `from` and `through`. |
+| `payments.recoveries?`, `payments.refunds?` | `id`, `builder`, `paid_on`, `amount`. A recovery is taken back from a builder, and a refund is returned to one. |
 | `findings` | `id`, the link or village that it `rejects`, the date it was `found`, and the dates `failed_from?` and `repaired?`. Without `failed_from`, it never worked. |
 
 A case is refused if a link or a village was accepted on or before the day of a finding on it, and
@@ -67,6 +74,34 @@ milestone that isn't reached has no `reached`.
 A case with 640,000 villages, as many upkeep payments and 64,000 findings takes about 10 seconds and
 1.3 GB. Each finding lists its villages, so thousands on one very long chain make a huge report.
 
+## Builders' accounts
+
+Name a `builder` on every district, or on none. The JSON report then has `accounts`, with each
+builder's share of the totals, district by district, and what has been `recovered` and `refunded`.
+**`owed` is gross, so demand `to_recover` and pay out `to_refund`.** They come from `owed`, less
+`recovered`, plus `refunded`. One builder's refund is never set against another's debt.
+
+Keep every recovery and refund in the case from one audit to the next.
+[demo/accounts.json](demo/accounts.json) has a demand, a recovery, a repair and a refund in turn. To
+see each, run `tmp/main demo/accounts.json --builder North --as-of DATE`.
+
+| Date | What's entered | Gross owed | The statement ends |
+|-|-|-:|-|
+| 2026-09-14 | The audit's findings | 32,09,100.00 | North must pay 32,09,100.00 rupees. |
+| 2026-09-15 | Recovery R1, of 32,09,100 | 32,09,100.00 | The account is settled. |
+| 2026-10-10 | F1's repair, which is in time | 20,09,100.00 | North will be refunded 12,00,000.00 rupees. |
+| 2026-10-20 | Refund B1, of 12,00,000 | 20,09,100.00 | The account is settled. |
+
+**If money is withheld from a later bill, enter that bill as paid in full, plus a recovery** of what
+was withheld. Entering only the smaller payment would demand that money again.
+
+Recovering too much shows as money to refund. But a case is refused if, at the end of any day, a
+builder's refunds so far exceed its recoveries so far.
+
+`--builder NAME` prints a page that can be sent to that builder as it is, such as
+[demo/statement.txt](demo/statement.txt), or with `--json` the same as data. It has only that
+builder's money and villages. It has no table of repairs, since those amounts span builders.
+
 ## What's proved
 
 These hold for every report that `recalculate` returns. They're stated against the case's own map,
@@ -84,11 +119,18 @@ terms, payments and findings, in [rules.stet](src/subsidy/rules.stet) and
 - An upkeep payment loses exactly its share for the days without a route, rounded down.
 - The totals are the sums of the case's payments and of those losses, with the findings and without.
   The total owed is never more than the total paid, and later payments are listed and left out.
-- No two payments have the same id. One that's entered under two ids counts as two payments.
+- No two payments have the same id, counting recoveries and refunds. One that's entered under two
+  ids counts as two payments.
 - No repair is dated before an acceptance that came on or before its finding. The check for that
   refuses no other case, and names the first such finding, with its link or village and both dates.
 - Each link or village with an open finding is listed once as a repair, with those findings, the
   earliest of their deadlines, and exactly what it would restore.
+- Every district names a builder or none does, every recovery and refund names one of them, and no
+  builder's refunds ever exceed its recoveries. The check for those refuses no other case, and gives
+  an overdrawn builder's first such day.
+- There are accounts just if there are builders: one for each, in the order of their first districts.
+  Every amount in them is exact, for each district and each builder, and the builders' shares add up
+  to the totals.
 
 [fairness.stet](src/subsidy/fairness.stet) proves these of the reports themselves.
 
@@ -101,6 +143,14 @@ terms, payments and findings, in [rules.stet](src/subsidy/rules.stet) and
   acceptance dates.
 - No quote is negative, or more than the findings cost.
 
+[settlement.stet](src/subsidy/settlement.stet) proves these.
+
+- Nobody is asked for more than they owe, or owes more than they were paid.
+- Entering every `to_recover` and `to_refund` on `as_of` settles every account. If no refund is
+  dated later, it leaves no builder's refunds above its recoveries on any day.
+- Builders, recoveries and refunds change none of `totals`, nor the day on which a milestone is
+  reached, nor its clawback.
+
 The proofs start at a `Case` and end at a `Report`. They don't say that a case is accepted, or that
 the calculation finishes without a panic. Indexes and overflow are checked at run time.
 
@@ -109,11 +159,16 @@ the calculation finishes without a panic. Indexes and overflow are checked at ru
 - Reading JSON, and which other cases are refused. Refusals are compared with a model, for ids of
   every kind in every field, and for a finding's dates in every order.
 - That no other check refuses a case once an outstanding repair is entered on `as_of`.
+- That no other check refuses a case once its accounts are settled, and that builders, recoveries
+  and refunds change nothing else in the report but `accounts` and the later payments.
+- A builder's statement: what it lists, that it has nothing of another builder's, and that another's
+  money never changes it.
 - The villages that are listed under each finding, on which no amount depends.
 - The command, its printed summary and its JSON report.
 
-Dates, amounts, repairs and each finding's villages are compared with a separate day-by-day model on
-random cases, which cross the ends of months and years, and leap days. `test/large.py` runs large
-rings, a star, a mesh and a chain through the built program, and checks the milestone clawback and a
-sample of the single repairs against a plain search. It also limits the time for tracing one cut.
+Dates, amounts, repairs, accounts and each finding's villages are compared with a separate day-by-day
+model on random cases, which cross the ends of months and years, and leap days. `test/large.py` runs
+large rings, a star, a mesh and a chain through the built program, and checks the milestone clawback
+and a sample of the single repairs against a plain search. It also limits the time for tracing one
+cut, and for one huge account or very many small ones.
 `test/library.sh` calls the library from another project.

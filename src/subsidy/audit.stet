@@ -22,7 +22,7 @@ import ./tracing { trace_faults }
 import ./upkeep { Upkeep, is_upkeep_of, loss_on, upkeep_of }
 
 // Fails with a Problem if the records contradict each other. The claims tie each part of the report
-// to the case, and fairness.stet compares reports.
+// to the case, and fairness.stet and settlement.stet compare reports.
 pub fn recalculate(case: Case) -> Report uses nothing {
   claim if succeeds { 0 <= result.totals.owed <= result.totals.paid }
   claim if succeeds { promises.are_entered_once(case.payments) }
