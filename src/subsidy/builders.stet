@@ -84,6 +84,8 @@ fn first_overdrawn_day(recoveries: [Transfer], refunds: [Transfer]) -> Date? {
   prove every day: Int {
     held_on(changes, day) == total_by(recoveries, day) - total_by(refunds, day)
   } by {
+    // That's so before the sort, which changes no sum.
+    prove held_on(unsorted, day) == total_by(recoveries, day) - total_by(refunds, day)
     permutation_sum(changes, unsorted, each => if each.day.day_number() <= day {
       each.amount.units
     } else {
