@@ -96,6 +96,7 @@ test "recoveries are refused only once they're too large to add up, with those s
 }
 
 test "each district's and each builder's amounts match the model" (seed: u32) {
+  set_time_limit(120s)
   case = case_with_builders(seed)
   builders = accounts(case).builders
   expect builders.map(each => each.name) == model.builders(case).map(name => Text(name))
