@@ -1,8 +1,11 @@
 # Notes
 
 ## Open questions about the spec
-1. May a statement name another builder's village, if that's what a finding rejects? It's to list
-   "only its own villages", so it doesn't, and says "another builder's village". It names any link.
+1. Is a duplicated day on which the village had no route duplicated or lost? Charging both would
+   break rule 2. The later payment owes it only as duplicated, since that's owed even without the
+   findings, and the first payment still loses it. So such a case's `upkeep_lost` is lower than it was.
+2. Is a payment of zero listed as a duplicate, if an earlier one covers its period? It "covers no
+   days", so it has none to duplicate, and isn't listed. No amount depends on this.
 
 ## Rules that must always hold
 1. A village counts as connected on exactly the days when it has an accepted, working route to an
@@ -23,6 +26,8 @@
     and another's recoveries and refunds never change it.
 11. Builders, recoveries and refunds change no date or amount outside `accounts`. A case without
     them has no `accounts`, and its summary says nothing of them.
+12. The first payment for a village's day is never treated as a duplicate for that day.
+13. The rule on duplicates changes no date or amount in a case with no duplicated day.
 
 ## Other rules
 - A link or a village counts from the day that it's accepted, and works again on the day of its
@@ -47,8 +52,14 @@
   different defects.
 - An outstanding repair is listed once for a link or a village, and its amounts suppose that all of
   its open findings are closed. They cover milestones only, and no upkeep.
-- Upkeep is spread evenly over its period, and days after `as_of` aren't lost yet. Two payments for
-  the same village and days are each judged alone.
+- Upkeep is spread evenly over its period, and days after `as_of` aren't lost yet.
+- A day of an upkeep payment is *duplicated* if an earlier payment for the same village covers it,
+  even if that day hasn't come yet. Earlier is by `paid_on`, and then by order in the case. A payment
+  of zero covers no days, and one made after `as_of` is left out.
+- A payment's share for its duplicated days is owed, even without the findings. It can lose only its
+  other days. Each of the two shares is rounded down, so together they can leave the builder a paisa.
+- A payment with a duplicated day is listed even if its share rounds down to nothing. A summary or a
+  statement mentions duplicates only if it has one to list.
 - A finding lists a village if, on a day of the fault, fiber that was cut off that day ran from the
   rejected part to the village without going upstream. So a village can be listed under several
   findings.
@@ -78,3 +89,5 @@
   up, at over 9 × 10^16 rupees. That's checked last, even after misdated repairs.
 - A statement lists recoveries and then refunds, each in the case's order. If the case is refused,
   that's reported before an unknown `--builder`.
+- If a finding rejects another builder's village, a statement says "another builder's village" and
+  doesn't name it. It names any link.
