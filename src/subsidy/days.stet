@@ -87,6 +87,18 @@ pub fn Days.count_missing(self, start: Day, end: Day) -> Int {
   missing
 }
 
+// Adds a run that comes after all of the set's days. Unlike `union`, it doesn't pass over those.
+pub fn Days.append(edit self, start: Day, end: Day) {
+  proved require start < end and every day: Int {
+    if @has(day) { day < start }
+  }
+
+  claim every day: Int { @has(day) == ((old self).has(day) or start <= day < end) }
+
+  if @edges.last() == start { _ = @edges.pop() } else { @edges.push(start) }
+  @edges.push(end)
+}
+
 pub fn Days.union(self, other: Days) -> Days {
   claim every day: Int { result.has(day) == (@has(day) or other.has(day)) }
 
