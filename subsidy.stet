@@ -11,8 +11,8 @@ import ./src/subsidy/records
 import ./src/subsidy/report
 import ./src/subsidy/statements
 
-// Returns the clawbacks, the lost upkeep, and what each outstanding repair would restore. Fails if
-// the records contradict each other.
+// Returns the clawbacks, the lost and duplicated upkeep, and what each outstanding repair would
+// restore. Fails if the records contradict each other.
 pub fn recalculate(case: Case) -> Report fails Problem uses nothing { audit.recalculate(case) }
 
 // Returns one builder's part of that report, or none if no district names the builder.
@@ -51,6 +51,7 @@ pub type Account = report.Account
 pub type Share = report.Share
 pub type MilestoneResult = report.MilestoneResult
 pub type UpkeepResult = report.UpkeepResult
+pub type DuplicateResult = report.DuplicateResult
 pub type RepairResult = report.RepairResult
 pub type FindingResult = report.FindingResult
 pub type VillageResult = report.VillageResult

@@ -19,7 +19,7 @@ import ./rules { View }
 import ./shares { shares_of }
 import ./timeline { Timelines, are_connected_as_in, count_as_in }
 import ./tracing { trace_faults }
-import ./upkeep { Upkeep, is_upkeep_of, loss_on, upkeep_of }
+import ./upkeep { Upkeep, duplicate_results, is_upkeep_of, loss_on, upkeep_of }
 
 // Fails with a Problem if the records contradict each other. The claims tie each part of the report
 // to the case, and fairness.stet and settlement.stet compare reports.
@@ -69,6 +69,7 @@ pub fn recalculate(case: Case) -> Report uses nothing {
   results = milestone_results(milestones, on_paper.coverage, coverage, proof_only(case))
   quotes = repairs.quote(network, faults, milestones, credited, case)
   losses = upkeep_losses(upkeep, actual.connected, case, proof_only(network), proof_only(:actual))
+  duplicates = duplicate_results(upkeep)
   milestone_clawback = results.sum(each => each.clawback)
   upkeep_lost = losses.sum(each => each.lost)
   proof clawbacks_agree(milestones, on_paper.coverage, :on_paper, case)
@@ -106,6 +107,7 @@ pub fn recalculate(case: Case) -> Report uses nothing {
     totals,
     milestones: results,
     upkeep: losses,
+    duplicates,
     repairs: quotes.repairs,
     findings: finding_results(network, faults, cut_off, proof_only(case)),
     villages: village_results(network, actual.connected, cut_off, proof_only(case)),

@@ -1,7 +1,9 @@
 // A slow model of the rules, which searches the map afresh for each day. It calls none of the
 // library's logic. Its amounts are in paise.
 import time { Date }
+import ./money { Rupees }
 import ./records { Case, District, Finding, Id, MilestoneTerms, Transfer, UpkeepPayment }
+import ./report { DuplicateResult }
 
 pub type View = on_paper | actual | for_milestones
 
@@ -113,6 +115,35 @@ pub fn retest(case: Case, terms: MilestoneTerms, days: History) -> Retest {
 pub fn milestone_clawback(case: Case, view: View) -> Int {
   days = history(case, view)
   case.terms.milestones.sum(terms => retest(case, terms, days).clawback)
+}
+
+// The payments that have been made for a village's day, earliest first.
+fn payers_of(case: Case, village: Str, day: Date) -> List<Id> {
+  case.payments.upkeep
+    .filter(each => each.village == village and each.from <= day <= each.through)
+    .filter(each => each.amount > 0 and each.paid_on <= case.as_of)
+    .sorted_by(each => each.paid_on)
+    .map(each => each.id)
+}
+
+fn duplicated_days(case: Case, payment: UpkeepPayment) -> List<Date> {
+  payment.from.through(payment.through).filter(day => {
+    payers_of(case, payment.village, day).find(payment.id) is some(place) and place > 0
+  })
+}
+
+pub fn duplicate(case: Case, payment: UpkeepPayment) -> DuplicateResult? {
+  days = duplicated_days(case, payment)
+  first_day = try days.first()
+  period = payment.from.through(payment.through)
+  DuplicateResult {
+    payment: payment.id,
+    village: payment.village,
+    paid: payment.amount,
+    days_duplicated: days.size,
+    duplicated: Rupees.units(payment.amount.units * days.size / period.size),
+    first_paid_by: payers_of(case, payment.village, first_day)[0],
+  }
 }
 
 pub fn upkeep_lost(case: Case, payment: UpkeepPayment, days: History) -> Int {

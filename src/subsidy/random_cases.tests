@@ -111,15 +111,17 @@ fn random_payments(
     amount: Rupees(300 + 100 * rng.below(4)),
   })
 
-  upkeep = List.filled_by(rng.below(6), n => {
+  // About half are for one village, so that their periods overlap in many ways.
+  favorite = pick(edit rng, villages)
+  upkeep = List.filled_by(rng.below(10), n => {
     from = between(edit rng, 1, 20)
     UpkeepPayment {
       id: "U{n}",
-      village: pick(edit rng, villages),
+      village: if rng.below(2) == 0 { favorite } else { pick(edit rng, villages) },
       paid_on: calendar.date(between(edit rng, 1, 16)),
       from: calendar.date(from),
       through: calendar.date(between(edit rng, from, 25)),
-      amount: Rupees.units(rng.below(10_000)),
+      amount: Rupees.units(if rng.below(10) == 0 { 0 } else { rng.below(10_000) }),
     }
   })
 

@@ -12,6 +12,7 @@ pub data Report {
   totals: Totals,
   milestones: List<MilestoneResult>,
   upkeep: List<UpkeepResult>,  // just the payments with a day that was lost
+  duplicates: List<DuplicateResult>,
   repairs: List<RepairResult>,
   findings: List<FindingResult>,
   villages: List<VillageResult>,
@@ -77,6 +78,16 @@ pub data MilestoneResult {
 }
 
 pub data UpkeepResult { payment: Text, village: Text, paid: Rupees, days_lost: Int, lost: Rupees }
+
+// An upkeep payment with a day that an earlier one for its village covers.
+pub data DuplicateResult {
+  payment: Text,
+  village: Text,
+  paid: Rupees,
+  days_duplicated: Int,
+  duplicated: Rupees,
+  first_paid_by: Text,  // the earliest payment that covers its first duplicated day
+}
 
 // What an outstanding repair would restore if it were made on `as_of`. Repairs can depend on each
 // other, or restore the same money, so these amounts don't add up to `Totals.restorable`.

@@ -11,7 +11,7 @@ import ./money { Amount }
 import ./problems { Problem }
 import ./records {
   Case, District, Finding, Link, MilestonePayment, MilestoneTerms, NetworkMap, Payments, Target,
-  Terms, Transfer, Village,
+  Terms, Transfer, UpkeepPayment, Village,
 }
 import ./report { Report }
 
@@ -84,11 +84,34 @@ pub fn transfer(id: Str, builder: Str, paid_on: Str, amount: Amount) -> Transfer
   Transfer { id, builder, paid_on: on(paid_on), amount }
 }
 
+pub fn upkeep_for(
+  village: Str,
+  id: Str,
+  amount: Amount,
+  from: Str,
+  through: Str,
+  paid_on: Str,
+) -> UpkeepPayment {
+  UpkeepPayment { id, village, paid_on: on(paid_on), from: on(from), through: on(through), amount }
+}
+
 const demo_source: [u8] = embed "../../demo/case.json"
 
-// The demo, as of 30 September, with North as Hill's builder and South as River's.
-pub fn demo_with_builders() -> Case {
+// The demo, as of 30 September, with these payments at the end of its upkeep.
+pub fn demo_with_upkeep(payments: [UpkeepPayment]) -> Case {
   var case = Case.from_json(demo_source) catch _ { panic("the demo is valid") }
+  case.payments.upkeep.extend(payments)
+  case
+}
+
+// The demo's U2 paid for this quarter on 10 July.
+pub fn copy_of_u2(id: Str, paid_on: Str) -> UpkeepPayment {
+  upkeep_for("Ghatpur", id, 9_100, "04-01", "06-30", paid_on)
+}
+
+// The demo, with North as Hill's builder and South as River's.
+pub fn demo_with_builders() -> Case {
+  var case = demo_with_upkeep([])
   case.map.districts[0].builder = "North"
   case.map.districts[1].builder = "South"
   case

@@ -1,15 +1,17 @@
 // Upkeep is earned a day at a time, and only while the village truly has a route.
 import time { Date }
 import ./days { Days }
+import ./duplicates { Duplicate, duplicates_in, period_of }
 import ./money { Amount, Rupees }
 import ./network { Network }
 import ./problems { Problem }
 import ./records { Case, UpkeepPayment }
+import ./report { DuplicateResult }
 import ./routes { Part }
 import ./rules
 
-// A payment that has been made, and the village that it was for.
-pub data Upkeep { payment: UpkeepPayment, village: Part }
+// A payment that has been made, the village that it was for, and any days that it paid for again.
+pub data Upkeep { payment: UpkeepPayment, village: Part, duplicate: Duplicate? }
 
 pub data Loss { days: Int, amount: Rupees }
 
@@ -19,6 +21,7 @@ pub fn upkeep_of(payments: [UpkeepPayment], network: Network, as_of: Date) -> Li
     result.sum(each => each.payment.amount.units) == rules.paid_for_upkeep(payments, as_of)
   }
 
+  duplicates = duplicates_in(payments)
   var made = List<Upkeep>()
   for at, payment in payments {
     invariant is_upkeep_of(made, payments[..at], network, as_of)
@@ -27,7 +30,9 @@ pub fn upkeep_of(payments: [UpkeepPayment], network: Network, as_of: Date) -> Li
 
     village = network.village_called(payment.village)
       else fail Problem.unknown("payment {payment.id}", "village", payment.village)
-    if payment.paid_on <= as_of { made.push(Upkeep { payment, village }) }
+    if payment.paid_on <= as_of {
+      made.push(Upkeep { payment, village, duplicate: duplicates[at] })
+    }
   }
 
   made
@@ -43,8 +48,7 @@ pub spec fn is_upkeep_of(
     and every each in upkeep { each.village == network.number_of(each.payment.village) }
 }
 
-// Days that were paid for in advance aren't judged until they've come. The loss is rounded down to
-// the paisa, in the builder's favor.
+// Days that were paid for in advance aren't judged until they've come.
 pub fn loss_on(payment: UpkeepPayment, connected: Days, as_of: Date) -> Loss {
   spec first = payment.from.day_number()
   spec last = payment.through.day_number()
@@ -55,10 +59,36 @@ pub fn loss_on(payment: UpkeepPayment, connected: Days, as_of: Date) -> Loss {
   claim 0 <= result.amount <= payment.amount
   claim if every day in judged { connected.has(day) } { result.amount == 0 }
 
-  start: Int = payment.from.day_number()
-  end: Int = payment.through.day_number() + 1
-  days = connected.count_missing(start, min(end, as_of.day_number() + 1))
-  amount = Rupees(payment.amount).mul_div(days, end - start, :down)
+  period = period_of(payment)
+  days = connected.count_missing(period.start, min(period.end, as_of.day_number() + 1))
+  Loss { days, amount: share_for(days, payment) }
+}
+
+pub fn duplicate_results(upkeep: [Upkeep]) -> List<DuplicateResult> {
+  var results = List<DuplicateResult>()
+  for each in upkeep {
+    if each.duplicate is some(duplicate) { results.push(duplicate_result(each.payment, duplicate)) }
+  }
+
+  results
+}
+
+fn duplicate_result(payment: UpkeepPayment, duplicate: Duplicate) -> DuplicateResult {
+  period = period_of(payment)
+  days = period.end - period.start - duplicate.days.count_missing(period.start, period.end)
+  DuplicateResult {
+    payment: payment.id,
+    village: payment.village,
+    paid: payment.amount,
+    days_duplicated: days,
+    duplicated: share_for(days, payment),
+    first_paid_by: duplicate.first_paid_by,
+  }
+}
+
+// A share is rounded down to the paisa, in the builder's favor.
+fn share_for(days: Int, payment: UpkeepPayment) -> Rupees {
+  period = period_of(payment)
+  Rupees(payment.amount).mul_div(days, period.end - period.start, :down)
     else panic("a share of an amount is no more than the amount")
-  Loss { days, amount }
 }
