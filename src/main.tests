@@ -163,9 +163,9 @@ test "the JSON report has accounts only if there are builders" with scenarios {
 
     report = json.parse(run_command("--json", input: demo_accounts.utf8_lossy()).stdout)
     north = `"paid":3209100.00,"milestone_clawback":2000000.00,"upkeep_lost":9100.00,`
-      + `"owed":2009100.00,"restorable":1500000.00`
+      + `"upkeep_duplicated":0.00,"owed":2009100.00,"restorable":1500000.00`
     south = `"paid":1818200.00,"milestone_clawback":0.00,"upkeep_lost":6100.00,`
-      + `"owed":6100.00,"restorable":0.00`
+      + `"upkeep_duplicated":0.00,"owed":6100.00,"restorable":0.00`
     expect report.at("accounts").json().words().list().join("")
       == `{"builders":[`
         + `{"name":"North",`

@@ -94,6 +94,7 @@ fn account_of(name: Str, districts: [Share], recovered: Rupees, refunded: Rupees
     paid: districts.sum(each => each.paid),
     milestone_clawback: districts.sum(each => each.milestone_clawback),
     upkeep_lost: districts.sum(each => each.upkeep_lost),
+    upkeep_duplicated: districts.sum(each => each.upkeep_duplicated),
     owed,
     restorable: districts.sum(each => each.restorable),
     districts,

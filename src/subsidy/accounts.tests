@@ -107,6 +107,7 @@ test "each district's and each builder's amounts match the model" (seed: u32) {
     whole = share_in_model(account.name, case, districts)
     expect account.paid == whole.paid and account.milestone_clawback == whole.milestone_clawback
     expect account.upkeep_lost == whole.upkeep_lost and account.owed == whole.owed
+    expect account.upkeep_duplicated == whole.upkeep_duplicated
     expect account.restorable == whole.restorable
 
     recovered = model.total_by(case.as_of, account.name, case.payments.recoveries)
@@ -125,7 +126,8 @@ fn share_in_model(name: Str, case: Case, districts: [District]) -> Share {
     paid: Rupees.units(share.paid),
     milestone_clawback: Rupees.units(share.clawback),
     upkeep_lost: Rupees.units(share.upkeep_lost),
-    owed: Rupees.units(share.clawback + share.upkeep_lost),
+    upkeep_duplicated: Rupees.units(share.duplicated),
+    owed: Rupees.units(share.clawback + share.upkeep_lost + share.duplicated),
     restorable: Rupees.units(share.restorable),
   }
 }
@@ -138,6 +140,7 @@ test "the shares add up to the totals, and nobody is asked for more than they we
   expect all.builders.sum(each => each.paid) == totals.paid
   expect all.builders.sum(each => each.milestone_clawback) == totals.milestone_clawback
   expect all.builders.sum(each => each.upkeep_lost) == totals.upkeep_lost
+  expect all.builders.sum(each => each.upkeep_duplicated) == totals.upkeep_duplicated
   expect all.builders.sum(each => each.owed) == totals.owed
   expect all.builders.sum(each => each.restorable) == totals.restorable
   expect all.builders.sum(each => each.to_recover) == all.to_recover

@@ -72,15 +72,18 @@ pub fn recalculate(case: Case) -> Report uses nothing {
   duplicates = duplicate_results(upkeep)
   milestone_clawback = results.sum(each => each.clawback)
   upkeep_lost = losses.sum(each => each.lost)
+  upkeep_duplicated = duplicates.sum(each => each.duplicated)
   proof clawbacks_agree(milestones, on_paper.coverage, :on_paper, case)
   totals = Totals {
     paid: results.sum(each => each.paid) + upkeep.sum(each => each.payment.amount),
     milestone_clawback,
     upkeep_lost,
-    owed: milestone_clawback + upkeep_lost,
+    upkeep_duplicated,
+    owed: milestone_clawback + upkeep_lost + upkeep_duplicated,
     owed_without_findings: total_clawback(milestones, on_paper.coverage)
       + upkeep_losses(upkeep, on_paper.connected, case, proof_only(network), proof_only(:on_paper))
-        .sum(each => each.lost),
+        .sum(each => each.lost)
+      + upkeep_duplicated,
     restorable: quotes.all_together,
   }
 
@@ -93,6 +96,7 @@ pub fn recalculate(case: Case) -> Report uses nothing {
       quotes.coverage,
       upkeep,
       losses,
+      duplicates,
       proof_only(ids),
       proof_only(case),
     )
@@ -185,7 +189,7 @@ fn upkeep_losses(
     invariant results.sum(done => done.lost.units)
       == made[..at].sum(done => rules.upkeep_lost(case, view, done))
 
-    loss = loss_on(each.payment, connected[each.village], case.as_of)
+    loss = loss_on(each.payment, each.duplicate, connected[each.village], case.as_of)
     prove made[at] == each.payment and each.payment.paid_on <= case.as_of
     prove loss.days == rules.days_lost(case, view, each.payment)
     prove loss.amount.units == rules.upkeep_lost(case, view, each.payment)

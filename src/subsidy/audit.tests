@@ -40,12 +40,16 @@ test "connections, milestones and upkeep match the model" (seed: u32) {
     expect lost.units == model.upkeep_lost(case, payment, actual)
   }
 
+  duplicated = model.upkeep_duplicated(case)
+  expect report.totals.upkeep_duplicated.units == duplicated
   expect report.totals.owed.units
     == model.milestone_clawback(case, :for_milestones)
       + case.payments.upkeep.sum(payment => model.upkeep_lost(case, payment, actual))
+      + duplicated
   expect report.totals.owed_without_findings.units
     == model.milestone_clawback(case, :on_paper)
       + case.payments.upkeep.sum(payment => model.upkeep_lost(case, payment, on_paper))
+      + duplicated
 }
 
 test "a finding's deadline and status match the model" (seed: u32) {

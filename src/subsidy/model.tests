@@ -146,10 +146,20 @@ pub fn duplicate(case: Case, payment: UpkeepPayment) -> DuplicateResult? {
   }
 }
 
+pub fn upkeep_duplicated(case: Case) -> Int {
+  case.payments.upkeep
+    .filter_map(payment => duplicate(case, payment))
+    .sum(each => each.duplicated.units)
+}
+
 pub fn upkeep_lost(case: Case, payment: UpkeepPayment, days: History) -> Int {
   if payment.paid_on > case.as_of { return 0 }
   period = payment.from.through(payment.through)
-  dark_days = days.count(((day, sites)) => period.has(day) and not sites.has(payment.village))
+  duplicated = duplicated_days(case, payment)
+  dark_days = days.count(((day, sites)) => {
+    period.has(day) and not duplicated.has(day) and not sites.has(payment.village)
+  })
+
   payment.amount.units * dark_days / period.size
 }
 
@@ -177,7 +187,7 @@ pub fn with_money_of(case: Case, districts: [District]) -> Case {
   own
 }
 
-pub data Share { paid: Int, clawback: Int, upkeep_lost: Int, restorable: Int }
+pub data Share { paid: Int, clawback: Int, upkeep_lost: Int, duplicated: Int, restorable: Int }
 
 // The districts' share is the totals of that case.
 pub fn share(case: Case, districts: [District]) -> Share {
@@ -191,6 +201,7 @@ pub fn share(case: Case, districts: [District]) -> Share {
     paid: payments.sum(((paid_on, amount)) => if paid_on <= case.as_of { amount } else { 0 }),
     clawback,
     upkeep_lost: own.payments.upkeep.sum(payment => upkeep_lost(own, payment, days)),
+    duplicated: upkeep_duplicated(own),
     restorable: clawback - milestone_clawback(repaired, :for_milestones),
   }
 }

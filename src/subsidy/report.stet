@@ -26,8 +26,9 @@ pub data Totals {
   paid: Rupees,
   milestone_clawback: Rupees,
   upkeep_lost: Rupees,
-  owed: Rupees,                   // the sum of those two
-  owed_without_findings: Rupees,  // the part of `owed` that the map itself doesn't support
+  upkeep_duplicated: Rupees,
+  owed: Rupees,                   // the sum of those three
+  owed_without_findings: Rupees,  // what's duplicated, or the map itself doesn't support
   restorable: Rupees,             // by making every outstanding repair on `as_of`
 }
 
@@ -38,12 +39,13 @@ pub data Accounts {
   to_refund: Rupees,
 }
 
-// Its first five amounts are the sums of its districts'. At least one of the last two is zero.
+// Its first six amounts are the sums of its districts'. At least one of the last two is zero.
 pub data Account {
   name: Text,
   paid: Rupees,
   milestone_clawback: Rupees,
   upkeep_lost: Rupees,
+  upkeep_duplicated: Rupees,
   owed: Rupees,  // before recoveries and refunds
   restorable: Rupees,
   districts: List<Share>,
@@ -59,6 +61,7 @@ pub data Share {
   paid: Rupees = 0,
   milestone_clawback: Rupees = 0,
   upkeep_lost: Rupees = 0,
+  upkeep_duplicated: Rupees = 0,
   owed: Rupees = 0,
   restorable: Rupees = 0,  // by making every outstanding repair, in any district
 }

@@ -6,7 +6,7 @@ import ./money { Rupees }
 import ./network { Network, is_village_of }
 import ./promises
 import ./records { Case, District, UpkeepPayment }
-import ./report { Share, UpkeepResult }
+import ./report { DuplicateResult, Share, UpkeepResult }
 import ./rules { View, has_village }
 import ./timeline { count_as_in }
 import ./upkeep { Upkeep, is_upkeep_of }
@@ -20,6 +20,7 @@ pub fn shares_of(
   repaired: [Coverage],
   upkeep: [Upkeep],
   losses: [UpkeepResult],
+  duplicates: [DuplicateResult],
   repairs: ProofOnly<List<Text>>,
   case: ProofOnly<Case>,
 ) -> List<Share> {
@@ -44,12 +45,14 @@ pub fn shares_of(
   clawback = clawbacks(milestones, credited, case, proof_only(:for_milestones))
   once_repaired = clawbacks(milestones, repaired, case, proof_only(:after_repairs(repairs)))
   lost = upkeep_lost(network, losses, case)
+  duplicated = upkeep_duplicated(network, duplicates, case)
   List.filled_by(network.districts.size, at => Share {
     name: network.districts[at].name,
     paid: for_milestones[at] + for_upkeep[at],
     milestone_clawback: clawback[at],
     upkeep_lost: lost[at],
-    owed: clawback[at] + lost[at],
+    upkeep_duplicated: duplicated[at],
+    owed: clawback[at] + lost[at] + duplicated[at],
     restorable: clawback[at] - once_repaired[at],
   })
 }
@@ -144,6 +147,19 @@ fn upkeep_lost(network: Network, losses: [UpkeepResult], case: ProofOnly<Case>) 
   } by {
     only_lost_days_cost(case.payments.upkeep, district, case)
   }
+
+  by_district(network.districts.size, items)
+}
+
+fn upkeep_duplicated(
+  network: Network,
+  duplicates: [DuplicateResult],
+  case: ProofOnly<Case>,
+) -> List<Rupees> {
+  items = duplicates.map(each => Item {
+    district: district_of(each.village, network, case),
+    amount: each.duplicated,
+  })
 
   by_district(network.districts.size, items)
 }

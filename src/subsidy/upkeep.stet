@@ -48,8 +48,14 @@ pub spec fn is_upkeep_of(
     and every each in upkeep { each.village == network.number_of(each.payment.village) }
 }
 
-// Days that were paid for in advance aren't judged until they've come.
-pub fn loss_on(payment: UpkeepPayment, connected: Days, as_of: Date) -> Loss {
+// Days that were paid for in advance aren't judged until they've come. A duplicated day is owed
+// already, so losing it too would claw the same money back twice.
+pub fn loss_on(
+  payment: UpkeepPayment,
+  duplicate: Duplicate?,
+  connected: Days,
+  as_of: Date,
+) -> Loss {
   spec first = payment.from.day_number()
   spec last = payment.through.day_number()
   spec judged = range_list(first, min(last, as_of.day_number()) + 1)
@@ -60,7 +66,12 @@ pub fn loss_on(payment: UpkeepPayment, connected: Days, as_of: Date) -> Loss {
   claim if every day in judged { connected.has(day) } { result.amount == 0 }
 
   period = period_of(payment)
-  days = connected.count_missing(period.start, min(period.end, as_of.day_number() + 1))
+  end = min(period.end, as_of.day_number() + 1)
+  days = match duplicate {
+    none => connected.count_missing(period.start, end)
+    some(paid_twice) => connected.union(paid_twice.days).count_missing(period.start, end)
+  }
+
   Loss { days, amount: share_for(days, payment) }
 }
 
