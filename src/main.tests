@@ -244,3 +244,82 @@ test "an unknown builder is a wrong option, unless the case is refused" with sce
       == refusal("more than one payment is called U1")
   })
 }
+
+// Adds U4, a copy of U2 that was paid on 1 August, to the end of a demo's upkeep.
+fn with_duplicate(demo: [u8]) -> Text {
+  again = `, {"id": "U4", "village": "Ghatpur", "paid_on": "2026-08-01",`
+    + `"from": "2026-04-01", "through": "2026-06-30", "amount": 9100}`
+  demo.utf8_lossy().replace("9100}\n", "9100}" + again)
+}
+
+test "the JSON report always has its duplicates and their amount" with scenarios {
+  with_tool(() => {
+    without = json.parse(run_command("--json", input: demo_case.utf8_lossy()).stdout)
+    expect without.at("duplicates").json() == "[]"
+    expect without.at("totals").at("upkeep_duplicated").json() == "0.00"
+
+    report = json.parse(run_command("--json", input: with_duplicate(demo_case)).stdout)
+    expect report.at("duplicates").json().words().list().join("")
+      == `[{"payment":"U4","village":"Ghatpur","paid":9100.00,`
+        + `"days_duplicated":91,"duplicated":9100.00,"first_paid_by":"U2"}]`
+    expect report.at("totals").at("upkeep_duplicated").json() == "9100.00"
+  })
+}
+
+const table_of_duplicates = """
+
+  Upkeep duplicated
+  Payment  Village  Days duplicated      Paid  Duplicated  First paid by
+  U4       Ghatpur               91  9,100.00    9,100.00  U2
+
+
+  """
+
+test "the summary shows what's duplicated, and lists the payments" with scenarios {
+  with_tool(() => {
+    summary = run_command("", input: with_duplicate(demo_case)).stdout
+    expect summary.contains(table_of_duplicates)
+    expect summary.cut_text("\nMilestones\n").0 == """
+      As of 2026-09-30, in rupees
+      Paid                              50,36,400.00
+      Milestone clawback                32,00,000.00
+      Upkeep lost                          15,200.00
+      Upkeep duplicated                     9,100.00
+      Owed                              32,24,300.00
+        even without the findings           9,100.00
+        restored by making all repairs  27,00,000.00
+
+      """
+  })
+}
+
+test "a duplicate shows on its own builder's statement, and changes no other" with scenarios {
+  with_tool(() => {
+    input = with_duplicate(demo_accounts)
+    page = run_command("--builder South", input: input).stdout
+    expect page.contains(table_of_duplicates)
+    expect page.ends_with("\n\nSouth must pay 10,200.00 rupees.\n")
+    expect page.cut_text("\nMilestones\n").0 == """
+      Statement for South as of 2026-10-10, in rupees
+      Paid                                          18,27,300.00
+      Milestone clawback                                    0.00
+      Upkeep lost                                       6,100.00
+      Upkeep duplicated                                 9,100.00
+      Gross owed, before recoveries and refunds        15,200.00
+        restorable by all repairs, in any district          0.00
+      Recovered                                         5,000.00
+      Refunded                                              0.00
+      Still to recover                                 10,200.00
+      Still to refund                                       0.00
+
+      Districts
+      District          Paid  Milestone clawback  Upkeep lost  Upkeep duplicated  Gross owed  Restorable
+      River     18,27,300.00                0.00     6,100.00           9,100.00   15,200.00        0.00
+
+      """
+
+    options = each("--builder North", "--builder North --json")
+    expect run_command(options, input: input)
+      == run_command(options, input: demo_accounts.utf8_lossy())
+  })
+}

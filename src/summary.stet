@@ -1,12 +1,13 @@
 // Lays a report or a builder's statement out for a person to read.
 import printf
 import subsidy {
-  Account, MilestoneResult, Period, Report, Rupees, Share, Statement, StatementFinding, Status,
-  Transfer, UpkeepResult,
+  Account, DuplicateResult, MilestoneResult, Period, Report, Rupees, Share, Statement,
+  StatementFinding, Status, Transfer, UpkeepResult,
 }
 import time { Date }
 import unicode { Align }
 
+const upkeep_duplicated = "Upkeep duplicated"
 const gross_owed = "Gross owed, before recoveries and refunds"
 
 pub fn summary_of(report: Report) -> Text {
@@ -15,6 +16,7 @@ pub fn summary_of(report: Report) -> Text {
     builders(report),
     milestones(report.milestones),
     upkeep(report.upkeep),
+    duplicates(report.duplicates),
     repairs(report),
     findings(report),
     villages(report),
@@ -38,6 +40,10 @@ fn totals(report: Report) -> Text {
     ["  even without the findings", in_lakhs(report.totals.owed_without_findings)],
     ["  restored by making all repairs", in_lakhs(report.totals.restorable)],
   ]
+
+  if not report.duplicates.is_empty() {
+    rows.insert(3, [upkeep_duplicated, in_lakhs(report.totals.upkeep_duplicated)])
+  }
 
   if report.accounts is some(accounts) {
     rows.push(["Still to recover", in_lakhs(accounts.to_recover)])
@@ -101,6 +107,22 @@ fn upkeep(losses: [UpkeepResult]) -> Text {
   )
 }
 
+fn duplicates(listed: [DuplicateResult]) -> Text {
+  section(
+    upkeep_duplicated,
+    ["Payment", "Village", "Days duplicated", "Paid", "Duplicated", "First paid by"],
+    [:left, :left, :right, :right, :right, :left],
+    listed.map(each => [
+      each.payment,
+      each.village,
+      "{each.days_duplicated}",
+      in_lakhs(each.paid),
+      in_lakhs(each.duplicated),
+      each.first_paid_by,
+    ]),
+  )
+}
+
 fn repairs(report: Report) -> Text {
   section(
     "Outstanding repairs, if made on {report.as_of} (the amounts overlap)",
@@ -145,11 +167,13 @@ fn villages(report: Report) -> Text {
 }
 
 pub fn page_of(statement: Statement) -> Text {
+  has_duplicates = not statement.duplicates.is_empty()
   sections = [
-    account_totals(statement.account, statement.as_of),
-    districts(statement.account.districts),
+    account_totals(statement.account, statement.as_of, has_duplicates),
+    districts(statement.account.districts, has_duplicates),
     milestones(statement.milestones),
     upkeep(statement.upkeep),
+    duplicates(statement.duplicates),
     transfers("Recoveries", "Recovery", statement.recoveries),
     transfers("Refunds", "Refund", statement.refunds),
     own_findings(statement.findings),
@@ -159,8 +183,8 @@ pub fn page_of(statement: Statement) -> Text {
   sections.filter(text => not text.is_empty()).join("\n")
 }
 
-fn account_totals(account: Account, as_of: Date) -> Text {
-  rows: List<List<Text>> = [
+fn account_totals(account: Account, as_of: Date, has_duplicates: Bool) -> Text {
+  var rows: List<List<Text>> = [
     ["Paid", in_lakhs(account.paid)],
     ["Milestone clawback", in_lakhs(account.milestone_clawback)],
     ["Upkeep lost", in_lakhs(account.upkeep_lost)],
@@ -172,24 +196,35 @@ fn account_totals(account: Account, as_of: Date) -> Text {
     ["Still to refund", in_lakhs(account.to_refund)],
   ]
 
+  if has_duplicates {
+    rows.insert(3, [upkeep_duplicated, in_lakhs(account.upkeep_duplicated)])
+  }
+
   "Statement for {name_of(account)} as of {as_of}, in rupees\n"
     + unicode.format_table(rows, [:left, :right])
 }
 
-fn districts(shares: [Share]) -> Text {
-  section(
-    "Districts",
-    ["District", "Paid", "Milestone clawback", "Upkeep lost", "Gross owed", "Restorable"],
-    [:left, :right, :right, :right, :right, :right],
-    shares.map(each => [
-      each.name,
-      in_lakhs(each.paid),
-      in_lakhs(each.milestone_clawback),
-      in_lakhs(each.upkeep_lost),
-      in_lakhs(each.owed),
-      in_lakhs(each.restorable),
-    ]),
-  )
+fn districts(shares: [Share], has_duplicates: Bool) -> Text {
+  var headings: List<Text> = [
+    "District", "Paid", "Milestone clawback", "Upkeep lost", "Gross owed", "Restorable",
+  ]
+  var alignments: List<Align> = [:left, :right, :right, :right, :right, :right]
+  var rows: List<List<Text>> = shares.map(each => [
+    each.name,
+    in_lakhs(each.paid),
+    in_lakhs(each.milestone_clawback),
+    in_lakhs(each.upkeep_lost),
+    in_lakhs(each.owed),
+    in_lakhs(each.restorable),
+  ])
+
+  if has_duplicates {
+    headings.insert(4, upkeep_duplicated)
+    alignments.insert(4, :right)
+    for at, each in shares { rows[at].insert(4, in_lakhs(each.upkeep_duplicated)) }
+  }
+
+  section("Districts", headings, alignments, rows)
 }
 
 fn transfers(title: Str, kind: Str, made: [Transfer]) -> Text {

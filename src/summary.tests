@@ -1,6 +1,6 @@
 import ./subsidy/audit { recalculate }
 import ./subsidy/records { Case, Finding }
-import ./subsidy/samples { demo_with_builders, finding, on, sample_case }
+import ./subsidy/samples { demo_with_builders, finding, on, sample_case, upkeep_for }
 
 fn outage(rejects: Str, from: Str, repaired: Str) -> Finding {
   Finding { ..finding(rejects, on(from), on(repaired)), id: "F-{rejects}-{from}" }
@@ -56,4 +56,11 @@ test "a builder's name can't add a line to its statement" {
   page = page_of(try subsidy.statement_for(case, name))
   expect page.lines().count(line => line.contains("North")) == 2
   expect not page.lines().any(line => line.starts_with("Nobody"))
+}
+
+test "a duplicate that rounds down to nothing still has its amount and its table" {
+  var case = demo_with_builders()
+  case.payments.upkeep.push(upkeep_for("Ghatpur", "U4", 0.01, "06-30", "07-01", "08-01"))
+  expect summary_of(recalculate(case)).count("\nUpkeep duplicated") == 2
+  expect page_of(try subsidy.statement_for(case, "South")).count("\nUpkeep duplicated") == 2
 }

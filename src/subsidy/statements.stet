@@ -4,7 +4,7 @@ import time { Date }
 import ./audit { recalculate }
 import ./faults { Status }
 import ./records { Case, Transfer }
-import ./report { Account, FindingResult, MilestoneResult, Report, UpkeepResult }
+import ./report { Account, DuplicateResult, FindingResult, MilestoneResult, Report, UpkeepResult }
 
 // It has no repairs, since their amounts span builders. Its lists are in the case's order.
 pub data Statement {
@@ -12,6 +12,7 @@ pub data Statement {
   account: Account,
   milestones: List<MilestoneResult>,
   upkeep: List<UpkeepResult>,  // just the payments with a day that was lost
+  duplicates: List<DuplicateResult>,
   recoveries: List<Transfer>,  // those made by `as_of`, as with refunds
   refunds: List<Transfer>,
   findings: List<StatementFinding>,  // those that cut off any of its villages
@@ -39,6 +40,7 @@ pub fn statement_for(case: Case, builder: Str) -> Statement? uses nothing {
     account,
     milestones: report.milestones.filter(each => districts.has(each.district)),
     upkeep: report.upkeep.filter(each => is_own[each.village]),
+    duplicates: report.duplicates.filter(each => is_own[each.village]),
     recoveries: made_by(case.as_of, builder, case.payments.recoveries),
     refunds: made_by(case.as_of, builder, case.payments.refunds),
     findings: report.findings.filter_map(finding => own_part(finding, is_own)),

@@ -59,11 +59,13 @@ test "a statement's lists add up to its account, and have just its own villages"
     expect page.as_of == case.as_of and page.account == account
     expect page.milestones.sum(each => each.clawback) == account.milestone_clawback
     expect page.upkeep.sum(each => each.lost) == account.upkeep_lost
+    expect page.duplicates.sum(each => each.duplicated) == account.upkeep_duplicated
     expect page.recoveries.sum(each => each.amount) == account.recovered
     expect page.refunds.sum(each => each.amount) == account.refunded
 
     own = case.map.districts.filter(district => district.builder == account.name)
     villages = own.flat_map(district => district.villages.map(village => Text(village.id)))
+    expect page.duplicates == report.duplicates.filter(each => villages.has(each.village))
     expect page.findings.map(each => (each.id, each.status, each.repair_by, each.cut_off))
       == report.findings
         .map(
