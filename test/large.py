@@ -242,6 +242,29 @@ def check_accounts(builder_count):
     assert max(seconds, statement_seconds) < 5 * plain + 1
 
 
+def check_duplicates():
+    """Pays one village for many separate days in no order, and then again and again for them all."""
+    case = make_case(star, 0)
+    _, plain = timed(case)
+
+    count = VILLAGES
+    days = [str(datetime.date(2023, 1, 1) + datetime.timedelta(n)) for n in range(2 * count)]
+    entry = {"village": "V0", "paid_on": DAYS[0], "amount": 1}
+    single = [{**entry, "id": f"S{n}", "from": day, "through": day} for n, day in enumerate(days[1::2])]
+    random.Random(1).shuffle(single)
+    entry.update({"paid_on": DAYS[1], "from": days[0], "through": days[-1], "amount": len(days)})
+    case["payments"]["upkeep"] = [{**entry, "id": f"W{n}"} for n in range(count)] + single
+    report, seconds = timed(case)
+    print(f"{2 * count} payments for one village: {seconds:.1f} s, against {plain:.1f} s", flush=True)
+
+    assert [
+        (each["payment"], each["days_duplicated"], each["first_paid_by"]) for each in report["duplicates"]
+    ] == [("W0", count, "S0")] + [(f"W{n}", len(days), "W0") for n in range(1, count)]
+    assert report["totals"]["upkeep_duplicated"] == count + (count - 1) * len(days)
+    assert seconds < 5 * plain + 1
+
+
+check_duplicates()
 check_accounts(1)
 check_accounts(VILLAGES)
 
