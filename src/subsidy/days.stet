@@ -95,6 +95,7 @@ pub fn Days.append(edit self, start: Day, end: Day) {
 
   claim every day: Int { @has(day) == ((old self).has(day) or start <= day < end) }
 
+  prove if @edges.last() is some(last) { @has(last - 1) and last <= start }
   if @edges.last() == start { _ = @edges.pop() } else { @edges.push(start) }
   @edges.push(end)
 }
