@@ -1,5 +1,6 @@
 // Checks that apply to payments of every kind.
 import time { Date }
+import ./duplicates { have_their_own_ids }
 import ./money { Rupees }
 import ./problems { Problem, refuse_repeats }
 import ./promises
@@ -16,6 +17,7 @@ fn entries_of(payments: Payments) -> List<Entry> {
 // was paid or is owed is part of the total that's checked here, so none of them can overflow.
 pub fn validate(payments: Payments) {
   claim if succeeds { promises.are_entered_once(payments) }
+  claim if succeeds { have_their_own_ids(payments.upkeep) }
 
   entries = entries_of(payments)
   refuse_repeats(

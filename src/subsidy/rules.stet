@@ -201,6 +201,50 @@ pub spec fn total_clawback(case: Case, view: View) -> Int {
   case.terms.milestones.sum(terms => clawback(case, view, terms))
 }
 
+pub spec fn pays_for(payment: UpkeepPayment, village: Str, day: Int) -> Bool {
+  payment.village == village
+    and payment.amount > 0
+    and payment.from.day_number() <= day <= payment.through.day_number()
+}
+
+// No two payments have the same id.
+pub spec fn position_of(payment: UpkeepPayment, payments: [UpkeepPayment]) -> Int {
+  payments.find_where(each => each.id == payment.id) else payments.size
+}
+
+pub spec fn is_earlier(
+  one: UpkeepPayment,
+  other: UpkeepPayment,
+  payments: [UpkeepPayment],
+) -> Bool {
+  if one.paid_on.day_number() == other.paid_on.day_number() {
+    position_of(one, payments) < position_of(other, payments)
+  } else {
+    one.paid_on.day_number() < other.paid_on.day_number()
+  }
+}
+
+pub spec fn is_duplicated(payment: UpkeepPayment, day: Int, payments: [UpkeepPayment]) -> Bool {
+  pays_for(payment, payment.village, day) and any other in payments {
+    pays_for(other, payment.village, day) and is_earlier(other, payment, payments)
+  }
+}
+
+// Whether this is the id of the earliest payment that covers the payment's first duplicated day.
+pub spec fn was_first_paid_by(payment: UpkeepPayment, id: Str, payments: [UpkeepPayment]) -> Bool {
+  any day: Int {
+    is_duplicated(payment, day, payments)
+      and (every other: Int {
+        if is_duplicated(payment, other, payments) { day <= other }
+      })
+      and any first in payments {
+        first.id == id
+          and pays_for(first, payment.village, day)
+          and not is_duplicated(first, day, payments)
+      }
+  }
+}
+
 // The days of its period, so far, on which the village had no route. A later payment has none.
 pub spec fn days_lost(case: Case, view: View, payment: UpkeepPayment) -> Int {
   if payment.paid_on > case.as_of { return 0 }

@@ -1,7 +1,7 @@
 // Upkeep is earned a day at a time, and only while the village truly has a route.
 import time { Date }
 import ./days { Days }
-import ./duplicates { Duplicate, duplicates_in, period_of }
+import ./duplicates { Duplicate, duplicates_in, have_their_own_ids, period_of }
 import ./money { Amount, Rupees }
 import ./network { Network }
 import ./problems { Problem }
@@ -16,6 +16,7 @@ pub data Upkeep { payment: UpkeepPayment, village: Part, duplicate: Duplicate? }
 pub data Loss { days: Int, amount: Rupees }
 
 pub fn upkeep_of(payments: [UpkeepPayment], network: Network, as_of: Date) -> List<Upkeep> {
+  proved require have_their_own_ids(payments)
   claim if succeeds { is_upkeep_of(result, payments, network, as_of) }
   claim if succeeds {
     result.sum(each => each.payment.amount.units) == rules.paid_for_upkeep(payments, as_of)
