@@ -56,7 +56,14 @@ fn shares_by_builder(districts: [District], shares: [Share]) -> Map<Id, List<Sha
       (by_builder.get(name) else []) == own_shares(name, districts[..at], shares)
     }
 
+    spec before = by_builder.values()
     if district.builder is some(name) { by_builder.get_or_insert(name, []).push(shares[at]) }
+    prove gains(before, by_builder.values(), shares[at], each => each.paid.units)
+    prove gains(before, by_builder.values(), shares[at], each => each.milestone_clawback.units)
+    prove gains(before, by_builder.values(), shares[at], each => each.upkeep_lost.units)
+    prove gains(before, by_builder.values(), shares[at], each => each.upkeep_duplicated.units)
+    prove gains(before, by_builder.values(), shares[at], each => each.owed.units)
+    prove gains(before, by_builder.values(), shares[at], each => each.restorable.units)
   }
 
   by_builder
@@ -160,10 +167,22 @@ spec fn have_the_same_sums(groups: [List<Share>], shares: [Share]) -> Bool {
       == shares.sum(each => each.milestone_clawback.units)
     and groups.sum(group => group.sum(each => each.upkeep_lost.units))
       == shares.sum(each => each.upkeep_lost.units)
+    and groups.sum(group => group.sum(each => each.upkeep_duplicated.units))
+      == shares.sum(each => each.upkeep_duplicated.units)
     and groups.sum(group => group.sum(each => each.owed.units))
       == shares.sum(each => each.owed.units)
     and groups.sum(group => group.sum(each => each.restorable.units))
       == shares.sum(each => each.restorable.units)
+}
+
+// Whether the groups' total of one amount has grown by just this share's.
+spec fn gains(
+  before: [List<Share>],
+  after: [List<Share>],
+  share: Share,
+  amount: fn(Share) -> Int,
+) -> Bool {
+  after.sum(group => group.sum(amount)) == before.sum(group => group.sum(amount)) + amount(share)
 }
 
 proof fn sums_carry_over(
@@ -185,6 +204,8 @@ proof fn sums_carry_over(
     == groups.sum(group => group.sum(each => each.milestone_clawback.units))
   prove accounts.sum(each => each.upkeep_lost.units)
     == groups.sum(group => group.sum(each => each.upkeep_lost.units))
+  prove accounts.sum(each => each.upkeep_duplicated.units)
+    == groups.sum(group => group.sum(each => each.upkeep_duplicated.units))
   prove accounts.sum(each => each.owed.units)
     == groups.sum(group => group.sum(each => each.owed.units))
   prove accounts.sum(each => each.restorable.units)

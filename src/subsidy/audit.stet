@@ -19,7 +19,10 @@ import ./rules { View }
 import ./shares { shares_of }
 import ./timeline { Timelines, are_connected_as_in, count_as_in }
 import ./tracing { trace_faults }
-import ./upkeep { Upkeep, duplicate_results, is_upkeep_of, loss_on, upkeep_of }
+import ./upkeep {
+  Upkeep, duplicate_results, has_duplicates_of, is_upkeep_of, loss_on,
+  no_payment_owes_more_than_it_paid, upkeep_of,
+}
 
 // Fails with a Problem if the records contradict each other. The claims tie each part of the report
 // to the case, and fairness.stet and settlement.stet compare reports.
@@ -36,6 +39,10 @@ pub fn recalculate(case: Case) -> Report uses nothing {
   claim if succeeds { promises.are_milestones_right(result.milestones, case) }
   claim if succeeds {
     promises.is_upkeep_right(result.upkeep, case.payments.upkeep, :actual, case)
+  }
+
+  claim if succeeds {
+    promises.are_duplicates_right(result.duplicates, case.payments.upkeep, case)
   }
 
   claim if succeeds { promises.are_totals_right(result.totals, case) }
@@ -69,11 +76,14 @@ pub fn recalculate(case: Case) -> Report uses nothing {
   results = milestone_results(milestones, on_paper.coverage, coverage, proof_only(case))
   quotes = repairs.quote(network, faults, milestones, credited, case)
   losses = upkeep_losses(upkeep, actual.connected, case, proof_only(network), proof_only(:actual))
-  duplicates = duplicate_results(upkeep)
+  duplicates = duplicate_results(upkeep, proof_only(case))
   milestone_clawback = results.sum(each => each.clawback)
   upkeep_lost = losses.sum(each => each.lost)
   upkeep_duplicated = duplicates.sum(each => each.duplicated)
   proof clawbacks_agree(milestones, on_paper.coverage, :on_paper, case)
+  proof upkeep_owed_was_paid(case.payments.upkeep, case)
+  prove 0 <= milestone_clawback.units <= results.sum(each => each.paid.units)
+  prove upkeep_lost.units + upkeep_duplicated.units <= upkeep.sum(each => each.payment.amount.units)
   totals = Totals {
     paid: results.sum(each => each.paid) + upkeep.sum(each => each.payment.amount),
     milestone_clawback,
@@ -87,6 +97,7 @@ pub fn recalculate(case: Case) -> Report uses nothing {
     restorable: quotes.all_together,
   }
 
+  prove 0 <= totals.owed <= totals.paid
   accounts: Accounts? = if case.map.districts.any(district => district.builder is not none) {
     spec ids = quotes.repairs.map(each => each.repair)
     shares = shares_of(
@@ -176,6 +187,7 @@ fn upkeep_losses(
   view: ProofOnly<View>,
 ) -> List<UpkeepResult> {
   proved require is_upkeep_of(upkeep, case.payments.upkeep, network, case.as_of)
+  proved require has_duplicates_of(upkeep, case.payments.upkeep)
   proved require are_connected_as_in(connected, view, case, network)
   claim 0 <= result.sum(each => each.lost) <= upkeep.sum(each => each.payment.amount)
   claim promises.is_upkeep_right(result, case.payments.upkeep, view, case)
@@ -213,6 +225,18 @@ proof fn later_payments_lose_nothing(payments: [records.UpkeepPayment], view: Vi
     == payments.filter(each => rules.days_lost(case, view, each) > 0)
   claim made.sum(each => rules.upkeep_lost(case, view, each))
     == payments.sum(each => rules.upkeep_lost(case, view, each))
+}
+
+proof fn upkeep_owed_was_paid(payments: [records.UpkeepPayment], case: Case) {
+  claim 0
+    <= payments.sum(each => rules.upkeep_duplicated(case, each))
+    <= rules.paid_for_upkeep(payments, case.as_of)
+      - payments.sum(each => rules.upkeep_lost(case, :actual, each))
+
+  if payments.last() is some(last) {
+    upkeep_owed_was_paid(payments[..payments.size - 1], case)
+    no_payment_owes_more_than_it_paid(case, :actual, last)
+  }
 }
 
 fn cut_off_days(on_paper: [Days], actual: [Days]) -> List<Days> {

@@ -2,8 +2,9 @@
 // mistake in rules.stet.
 import ./audit { recalculate }
 import ./promises
-import ./records { Case, Finding }
+import ./records { Case, Finding, UpkeepPayment }
 import ./rules { View, is_connected, is_met, total_clawback, total_upkeep_lost, works }
+import ./upkeep { no_payment_owes_more_than_it_paid }
 
 // However many times the same faults are reported, and in whatever order, the same amount is owed.
 pub proof fn a_fault_is_charged_once(case: Case, other: Case) {
@@ -86,6 +87,26 @@ pub proof fn a_repair_restores_its_quote(case: Case, later: Case, ids: [Text]) {
   more_days_never_cost(case, :for_milestones, case, :after_repairs(ids))
   prove works_no_less(case, :actual, later, :actual)
   more_days_never_cost(case, :actual, later, :actual)
+  if recalculate(case) returns before and recalculate(later) returns after {
+    all = before.repairs.map(each => each.repair)
+    prove before.totals.milestone_clawback.units == total_clawback(case, :for_milestones)
+    prove after.totals.milestone_clawback.units == rules.clawback_after(case, ids)
+    prove promises.are_repairs_right(before.repairs, before.totals.restorable, case)
+    same_repairs_cost_the_same(case, ids, all)
+    prove every at, each in before.repairs {
+      (if ids == [each.repair] {
+        each.restores_alone.units
+          == total_clawback(case, :for_milestones) - rules.clawback_after(case, ids)
+      })
+        and if ids == all.without(at) {
+          each.restores_if_last.units
+            == rules.clawback_after(case, ids) - rules.clawback_after(case, all)
+        }
+    } by {
+      same_repairs_cost_the_same(case, ids, [each.repair])
+      same_repairs_cost_the_same(case, ids, all.without(at))
+    }
+  }
 }
 
 // Whether `later` is the case with its date entered as the repair of these links' and villages'
@@ -141,7 +162,136 @@ pub proof fn quotes_are_within_the_clawback(case: Case) {
   }
 }
 
+// No rupee of a payment is clawed back both as lost and as duplicated.
+pub proof fn a_payment_is_clawed_back_once(case: Case) {
+  claim if recalculate(case) returns report {
+    every duplicate in report.duplicates {
+      every loss in report.upkeep {
+        if loss.payment == duplicate.payment {
+          loss.lost.units + duplicate.duplicated.units <= duplicate.paid.units
+        }
+      }
+    }
+  }
+
+  if recalculate(case) returns report {
+    ids_tell_upkeep_apart(case.payments)
+    paid_again = case.payments.upkeep.filter(each => rules.days_duplicated(case, each) > 0)
+    with_losses = case.payments.upkeep.filter(each => rules.days_lost(case, :actual, each) > 0)
+    prove every at, duplicate in report.duplicates {
+      every other, loss in report.upkeep {
+        if loss.payment == duplicate.payment {
+          with_losses[other] == paid_again[at]
+            and loss.lost.units + duplicate.duplicated.units <= duplicate.paid.units
+        }
+      }
+    } by {
+      no_payment_owes_more_than_it_paid(case, :actual, paid_again[at])
+    }
+  }
+}
+
+// The days for which a payment came first are never counted among its duplicated ones.
+pub proof fn the_first_payment_for_a_day_is_no_duplicate(case: Case, at: Size) {
+  require at < case.payments.upkeep.size
+
+  spec payment = case.payments.upkeep[at]
+  spec period = range_list(payment.from.day_number(), payment.through.day_number() + 1)
+  claim if recalculate(case) returns report {
+    every each in report.duplicates {
+      if each.payment == payment.id {
+        each.days_duplicated
+          <= period.count(day => not comes_first(case.payments.upkeep, at, payment, day))
+      }
+    }
+  }
+
+  if recalculate(case) succeeds {
+    ids_tell_upkeep_apart(case.payments)
+    prove every day: Int {
+      if comes_first(case.payments.upkeep, at, payment, day) {
+        not rules.is_duplicated(payment, day, case.payments.upkeep)
+      }
+    }
+
+    prove rules.days_duplicated(case, payment)
+      <= period.count(day => not comes_first(case.payments.upkeep, at, payment, day))
+  }
+}
+
+// Whether nothing else for its village and that day was paid sooner, or that same date and entered
+// above it.
+spec fn comes_first(payments: [UpkeepPayment], at: Int, payment: UpkeepPayment, day: Int) -> Bool {
+  every other_at, other in payments {
+    if other.village == payment.village
+        and other.amount > 0
+        and other.from.day_number() <= day <= other.through.day_number() {
+      payment.paid_on < other.paid_on or (payment.paid_on == other.paid_on and at <= other_at)
+    }
+  }
+}
+
+// If no day has been paid for twice, nothing is duplicated, and each payment loses all of its days
+// without a route.
+pub proof fn upkeep_that_is_paid_once_is_only_lost(case: Case) {
+  spec payments = case.payments.upkeep
+
+  require every at, one in payments {
+    every other_at, other in payments { at == other_at or not share_a_day(one, other, case) }
+  }
+
+  claim if recalculate(case) returns report {
+    report.duplicates.is_empty()
+      and report.totals.owed.units
+        == report.totals.milestone_clawback.units + report.totals.upkeep_lost.units
+  }
+
+  claim every payment in payments {
+    if payment.paid_on <= case.as_of {
+      rules.days_lost(case, :actual, payment) == days_without_a_route(case, :actual, payment)
+        and rules.days_lost(case, :on_paper, payment)
+          == days_without_a_route(case, :on_paper, payment)
+    }
+  }
+
+  prove every payment in payments {
+    every day: Int {
+      payment.paid_on > case.as_of or not rules.is_duplicated(payment, day, payments)
+    }
+  }
+
+  prove every payment in payments { rules.days_duplicated(case, payment) == 0 }
+  prove rules.total_upkeep_duplicated(case) == 0
+}
+
+spec fn share_a_day(one: UpkeepPayment, other: UpkeepPayment, case: Case) -> Bool {
+  one.village == other.village
+    and one.from <= other.through
+    and other.from <= one.through
+    and one.amount > 0
+    and other.amount > 0
+    and one.paid_on <= case.as_of
+    and other.paid_on <= case.as_of
+}
+
+spec fn days_without_a_route(case: Case, view: View, payment: UpkeepPayment) -> Int {
+  last = min(payment.through.day_number(), case.as_of.day_number())
+  range_list(payment.from.day_number(), last + 1)
+    .count(day => not is_connected(case, view, payment.village, day))
+}
+
 // The rest is the proof.
+
+proof fn ids_tell_upkeep_apart(payments: records.Payments) {
+  require promises.are_entered_once(payments)
+  claim every at, one in payments.upkeep {
+    every other_at, other in payments.upkeep {
+      if one.id == other.id { at == other_at }
+    }
+  }
+
+  claim every at, each in payments.upkeep { rules.position_of(each, payments.upkeep) == at }
+}
 
 spec fn differ_only_in_findings(case: Case, other: Case) -> Bool {
   other.as_of == case.as_of
@@ -170,6 +320,17 @@ proof fn more_repairs_never_cost(case: Case, fewer: [Text], more: [Text]) {
   more_days_never_cost(case, :for_milestones, case, :after_repairs(fewer))
   more_days_never_cost(case, :after_repairs(fewer), case, :after_repairs(more))
   more_days_never_cost(case, :after_repairs(more), case, :on_paper)
+}
+
+proof fn same_repairs_cost_the_same(case: Case, ids: [Text], others: [Text]) {
+  claim if ids == others {
+    rules.clawback_after(case, ids) == rules.clawback_after(case, others)
+  }
+
+  if ids == others {
+    more_repairs_never_cost(case, ids, others)
+    more_repairs_never_cost(case, others, ids)
+  }
 }
 
 proof fn same_days_cost_the_same(case: Case, view: View, other: Case, other_view: View) {

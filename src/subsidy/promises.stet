@@ -4,8 +4,8 @@ import time { Date }
 import ./money { Rupees }
 import ./records { Case, District, Finding, MilestoneTerms, NetworkMap, UpkeepPayment }
 import ./report {
-  Account, Accounts, FindingResult, MilestoneResult, Period, RepairResult, Share, Totals,
-  UpkeepResult, VillageResult,
+  Account, Accounts, DuplicateResult, FindingResult, MilestoneResult, Period, RepairResult, Share,
+  Totals, UpkeepResult, VillageResult,
 }
 import ./rules {
   View, clawback_after, connected_count, is_connected, is_cut_off, is_enough, is_met,
@@ -138,15 +138,43 @@ pub spec fn is_loss_right(
     and loss.lost.units == rules.upkeep_lost(case, view, payment)
 }
 
+// Just the payments with a duplicated day are listed, in order.
+pub spec fn are_duplicates_right(
+  results: [DuplicateResult],
+  payments: [UpkeepPayment],
+  case: Case,
+) -> Bool {
+  paid_again = payments.filter(payment => rules.days_duplicated(case, payment) > 0)
+  results.size == paid_again.size
+    and every at, payment in paid_again { is_duplicate_right(results[at], payment, case) }
+}
+
+pub spec fn is_duplicate_right(
+  duplicate: DuplicateResult,
+  payment: UpkeepPayment,
+  case: Case,
+) -> Bool {
+  duplicate.payment == payment.id
+    and duplicate.village == payment.village
+    and duplicate.paid == payment.amount
+    and duplicate.days_duplicated == rules.days_duplicated(case, payment)
+    and duplicate.duplicated.units == rules.upkeep_duplicated(case, payment)
+    and rules.was_first_paid_by(payment, duplicate.first_paid_by, case.payments.upkeep)
+}
+
 pub spec fn are_totals_right(totals: Totals, case: Case) -> Bool {
   totals.paid.units
       == rules.paid_for_milestones(case.payments.milestones, case.as_of)
         + rules.paid_for_upkeep(case.payments.upkeep, case.as_of)
     and totals.milestone_clawback.units == rules.total_clawback(case, :for_milestones)
     and totals.upkeep_lost.units == rules.total_upkeep_lost(case, :actual)
-    and totals.owed.units == totals.milestone_clawback.units + totals.upkeep_lost.units
+    and totals.upkeep_duplicated.units == rules.total_upkeep_duplicated(case)
+    and totals.owed.units
+      == totals.milestone_clawback.units + totals.upkeep_lost.units + totals.upkeep_duplicated.units
     and totals.owed_without_findings.units
-      == rules.total_clawback(case, :on_paper) + rules.total_upkeep_lost(case, :on_paper)
+      == rules.total_clawback(case, :on_paper)
+        + rules.total_upkeep_lost(case, :on_paper)
+        + totals.upkeep_duplicated.units
 }
 
 // A payment that was entered twice would be clawed back twice, with every sum still right.
@@ -245,7 +273,9 @@ pub spec fn is_share_right(share: Share, district: District, repairs: [Text], ca
       == rules.milestones_paid_in(district, case) + rules.upkeep_paid_in(district, case)
     and share.milestone_clawback.units == rules.clawback_in(district, case, :for_milestones)
     and share.upkeep_lost.units == rules.upkeep_lost_in(district, case)
-    and share.owed.units == share.milestone_clawback.units + share.upkeep_lost.units
+    and share.upkeep_duplicated.units == rules.upkeep_duplicated_in(district, case)
+    and share.owed.units
+      == share.milestone_clawback.units + share.upkeep_lost.units + share.upkeep_duplicated.units
     and share.restorable.units
       == share.milestone_clawback.units - rules.clawback_in(district, case, :after_repairs(repairs))
 }
@@ -291,6 +321,7 @@ pub spec fn is_sum_of_its_districts(account: Account) -> Bool {
   account.paid.units == shares.sum(each => each.paid.units)
     and account.milestone_clawback.units == shares.sum(each => each.milestone_clawback.units)
     and account.upkeep_lost.units == shares.sum(each => each.upkeep_lost.units)
+    and account.upkeep_duplicated.units == shares.sum(each => each.upkeep_duplicated.units)
     and account.owed.units == shares.sum(each => each.owed.units)
     and account.restorable.units == shares.sum(each => each.restorable.units)
 }
@@ -299,6 +330,7 @@ pub spec fn do_accounts_add_up(builders: [Account], totals: Totals) -> Bool {
   totals.paid.units == builders.sum(each => each.paid.units)
     and totals.milestone_clawback.units == builders.sum(each => each.milestone_clawback.units)
     and totals.upkeep_lost.units == builders.sum(each => each.upkeep_lost.units)
+    and totals.upkeep_duplicated.units == builders.sum(each => each.upkeep_duplicated.units)
     and totals.owed.units == builders.sum(each => each.owed.units)
     and totals.restorable.units == builders.sum(each => each.restorable.units)
 }
@@ -307,6 +339,7 @@ pub spec fn do_shares_add_up(shares: [Share], totals: Totals) -> Bool {
   totals.paid.units == shares.sum(each => each.paid.units)
     and totals.milestone_clawback.units == shares.sum(each => each.milestone_clawback.units)
     and totals.upkeep_lost.units == shares.sum(each => each.upkeep_lost.units)
+    and totals.upkeep_duplicated.units == shares.sum(each => each.upkeep_duplicated.units)
     and totals.owed.units == shares.sum(each => each.owed.units)
     and totals.restorable.units == shares.sum(each => each.restorable.units)
 }

@@ -245,13 +245,34 @@ pub spec fn was_first_paid_by(payment: UpkeepPayment, id: Str, payments: [Upkeep
   }
 }
 
-// The days of its period, so far, on which the village had no route. A later payment has none.
+// Days that haven't come yet count too. A later payment has none.
+pub spec fn days_duplicated(case: Case, payment: UpkeepPayment) -> Int {
+  if payment.paid_on > case.as_of { return 0 }
+  range_list(payment.from.day_number(), payment.through.day_number() + 1)
+    .count(day => is_duplicated(payment, day, case.payments.upkeep))
+}
+
+pub spec fn upkeep_duplicated(case: Case, payment: UpkeepPayment) -> Int {
+  payment.amount.units * days_duplicated(case, payment)
+    / (payment.through.day_number() - payment.from.day_number() + 1)
+}
+
+pub spec fn total_upkeep_duplicated(case: Case) -> Int {
+  case.payments.upkeep.sum(payment => upkeep_duplicated(case, payment))
+}
+
+// The days of its period, so far, on which the village had no route, apart from those that it owes
+// as duplicated. A later payment has none.
 pub spec fn days_lost(case: Case, view: View, payment: UpkeepPayment) -> Int {
   if payment.paid_on > case.as_of { return 0 }
   range_list(
     payment.from.day_number(),
     min(payment.through.day_number(), case.as_of.day_number()) + 1,
-  ).count(day => not is_connected(case, view, payment.village, day))
+  )
+    .count(
+      day => not is_connected(case, view, payment.village, day)
+        and not is_duplicated(payment, day, case.payments.upkeep)
+    )
 }
 
 pub spec fn upkeep_lost(case: Case, view: View, payment: UpkeepPayment) -> Int {
@@ -334,6 +355,14 @@ pub spec fn upkeep_paid_in(district: District, case: Case) -> Int {
 pub spec fn upkeep_lost_in(district: District, case: Case) -> Int {
   case.payments.upkeep.sum(each => if has_village(district, each.village) {
     upkeep_lost(case, :actual, each)
+  } else {
+    0
+  })
+}
+
+pub spec fn upkeep_duplicated_in(district: District, case: Case) -> Int {
+  case.payments.upkeep.sum(each => if has_village(district, each.village) {
+    upkeep_duplicated(case, each)
   } else {
     0
   })

@@ -5,6 +5,7 @@ import ./promises
 import ./records { Case, District, Transfer }
 import ./report { Account, Share }
 import ./rules { View, is_connected, is_met, transferred, works }
+import ./upkeep { no_payment_owes_more_than_it_paid }
 
 pub proof fn nobody_is_asked_for_more_than_they_were_paid(case: Case) {
   claim if recalculate(case) returns report and report.accounts is some(accounts) {
@@ -142,6 +143,19 @@ proof fn loses_at_most_what_was_paid(district: District, case: Case) {
     <= rules.clawback_in(district, case, :for_milestones)
     <= rules.milestones_paid_in(district, case)
   claim 0 <= rules.upkeep_lost_in(district, case) <= rules.upkeep_paid_in(district, case)
+  claim 0
+    <= rules.upkeep_duplicated_in(district, case)
+    <= rules.upkeep_paid_in(district, case) - rules.upkeep_lost_in(district, case)
+
+  prove every each in case.payments.upkeep {
+    paid = if each.paid_on <= case.as_of { each.amount.units } else { 0 }
+    0
+      <= rules.upkeep_duplicated(case, each)
+      <= paid - rules.upkeep_lost(case, :actual, each)
+      <= paid
+  } by {
+    no_payment_owes_more_than_it_paid(case, :actual, each)
+  }
 }
 
 proof fn stays_covered(account: Account, case: Case, later: Case) {
@@ -181,6 +195,7 @@ proof fn owes_the_same(
     prove rules.clawback_in(district, other, :for_milestones)
       == rules.clawback_in(district, case, :for_milestones)
     prove rules.upkeep_lost_in(district, other) == rules.upkeep_lost_in(district, case)
+    prove rules.upkeep_duplicated_in(district, other) == rules.upkeep_duplicated_in(district, case)
   }
 }
 

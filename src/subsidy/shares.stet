@@ -29,14 +29,19 @@ pub fn shares_of(
   proved require count_as_in(repaired, :after_repairs(repairs), case)
   proved require is_upkeep_of(upkeep, case.payments.upkeep, network, case.as_of)
   proved require promises.is_upkeep_right(losses, case.payments.upkeep, :actual, case)
+  proved require promises.are_duplicates_right(duplicates, case.payments.upkeep, case)
   claim promises.are_shares_right(result, case.map.districts, repairs, case)
   claim result.sum(each => each.paid.units)
     == milestones.sum(each => each.paid.units) + upkeep.sum(each => each.payment.amount.units)
   claim result.sum(each => each.milestone_clawback.units)
     == rules.total_clawback(case, :for_milestones)
   claim result.sum(each => each.upkeep_lost.units) == losses.sum(each => each.lost.units)
+  claim result.sum(each => each.upkeep_duplicated.units)
+    == duplicates.sum(each => each.duplicated.units)
   claim result.sum(each => each.owed.units)
-    == rules.total_clawback(case, :for_milestones) + losses.sum(each => each.lost.units)
+    == rules.total_clawback(case, :for_milestones)
+      + losses.sum(each => each.lost.units)
+      + duplicates.sum(each => each.duplicated.units)
   claim result.sum(each => each.restorable.units)
     == rules.total_clawback(case, :for_milestones) - rules.clawback_after(case, repairs)
 
@@ -156,10 +161,24 @@ fn upkeep_duplicated(
   duplicates: [DuplicateResult],
   case: ProofOnly<Case>,
 ) -> List<Rupees> {
+  proved require network.has_districts(case.map.districts)
+  proved require promises.are_duplicates_right(duplicates, case.payments.upkeep, case)
+  claim result.size == case.map.districts.size and every at, district in case.map.districts {
+    result[at].units == rules.upkeep_duplicated_in(district, case)
+  }
+
+  claim result.sum(each => each.units) == duplicates.sum(each => each.duplicated.units)
+
   items = duplicates.map(each => Item {
     district: district_of(each.village, network, case),
     amount: each.duplicated,
   })
+
+  prove every at, district in case.map.districts {
+    total_in(at, items) == rules.upkeep_duplicated_in(district, case)
+  } by {
+    only_duplicated_days_cost(case.payments.upkeep, district, case)
+  }
 
   by_district(network.districts.size, items)
 }
@@ -198,6 +217,20 @@ proof fn only_lost_days_cost(payments: [UpkeepPayment], district: District, case
   })
     == payments.sum(each => if has_village(district, each.village) {
       rules.upkeep_lost(case, :actual, each)
+    } else {
+      0
+    })
+}
+
+proof fn only_duplicated_days_cost(payments: [UpkeepPayment], district: District, case: Case) {
+  spec paid_again = payments.filter(each => rules.days_duplicated(case, each) > 0)
+  claim paid_again.sum(each => if has_village(district, each.village) {
+    rules.upkeep_duplicated(case, each)
+  } else {
+    0
+  })
+    == payments.sum(each => if has_village(district, each.village) {
+      rules.upkeep_duplicated(case, each)
     } else {
       0
     })
