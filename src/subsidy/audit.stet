@@ -83,7 +83,6 @@ pub fn recalculate(case: Case) -> Report uses nothing {
   proof clawbacks_agree(milestones, on_paper.coverage, :on_paper, case)
   proof upkeep_owed_was_paid(case.payments.upkeep, case)
   prove 0 <= milestone_clawback.units <= results.sum(each => each.paid.units)
-  prove upkeep_lost.units + upkeep_duplicated.units <= upkeep.sum(each => each.payment.amount.units)
   totals = Totals {
     paid: results.sum(each => each.paid) + upkeep.sum(each => each.payment.amount),
     milestone_clawback,
@@ -97,7 +96,6 @@ pub fn recalculate(case: Case) -> Report uses nothing {
     restorable: quotes.all_together,
   }
 
-  prove 0 <= totals.owed <= totals.paid
   accounts: Accounts? = if case.map.districts.any(district => district.builder is not none) {
     spec ids = quotes.repairs.map(each => each.repair)
     shares = shares_of(

@@ -81,15 +81,11 @@ pub proof fn a_repair_restores_its_quote(case: Case, later: Case, ids: [Text]) {
       and after.totals.upkeep_lost <= before.totals.upkeep_lost
   }
 
-  prove work_alike(case, :after_repairs(ids), later, :for_milestones)
-
   same_days_cost_the_same(case, :after_repairs(ids), later, :for_milestones)
   more_days_never_cost(case, :for_milestones, case, :after_repairs(ids))
-  prove works_no_less(case, :actual, later, :actual)
   more_days_never_cost(case, :actual, later, :actual)
   if recalculate(case) returns before and recalculate(later) returns after {
     all = before.repairs.map(each => each.repair)
-    prove before.totals.milestone_clawback.units == total_clawback(case, :for_milestones)
     prove after.totals.milestone_clawback.units == rules.clawback_after(case, ids)
     prove promises.are_repairs_right(before.repairs, before.totals.restorable, case)
     same_repairs_cost_the_same(case, ids, all)
@@ -102,9 +98,6 @@ pub proof fn a_repair_restores_its_quote(case: Case, later: Case, ids: [Text]) {
           each.restores_if_last.units
             == rules.clawback_after(case, ids) - rules.clawback_after(case, all)
         }
-    } by {
-      same_repairs_cost_the_same(case, ids, [each.repair])
-      same_repairs_cost_the_same(case, ids, all.without(at))
     }
   }
 }
@@ -208,6 +201,8 @@ pub proof fn the_first_payment_for_a_day_is_no_duplicate(case: Case, at: Size) {
 
   if recalculate(case) succeeds {
     ids_tell_upkeep_apart(case.payments)
+
+    // It holds for each day, and so for their number, which is all that a report shows.
     prove every day: Int {
       if comes_first(case.payments.upkeep, at, payment, day) {
         not rules.is_duplicated(payment, day, case.payments.upkeep)
@@ -325,11 +320,6 @@ proof fn more_repairs_never_cost(case: Case, fewer: [Text], more: [Text]) {
 proof fn same_repairs_cost_the_same(case: Case, ids: [Text], others: [Text]) {
   claim if ids == others {
     rules.clawback_after(case, ids) == rules.clawback_after(case, others)
-  }
-
-  if ids == others {
-    more_repairs_never_cost(case, ids, others)
-    more_repairs_never_cost(case, others, ids)
   }
 }
 

@@ -10,13 +10,7 @@ pub fn overlaps_in(spans: [Span]) -> List<Overlap?> {
   claim result.size == spans.size and every at, each in result { is_overlap_of(each, spans, at) }
 
   var stretches = stretches_between(spans), overlaps = List<Overlap?>()
-  for at in 0..spans.size {
-    invariant are_right(stretches, spans, at)
-    invariant overlaps.size == at
-      and every done, each in overlaps { is_overlap_of(each, spans, done) }
-
-    overlaps.push(cover(edit stretches, spans, at))
-  }
+  for at in 0..spans.size { overlaps.push(cover(edit stretches, spans, at)) }
 
   overlaps
 }

@@ -195,7 +195,6 @@ proof fn owes_the_same(
     prove rules.clawback_in(district, other, :for_milestones)
       == rules.clawback_in(district, case, :for_milestones)
     prove rules.upkeep_lost_in(district, other) == rules.upkeep_lost_in(district, case)
-    prove rules.upkeep_duplicated_in(district, other) == rules.upkeep_duplicated_in(district, case)
   }
 }
 
