@@ -64,7 +64,7 @@ spec fn was_mended_in_time(finding: Finding, case: Case) -> Bool {
 }
 
 // Once the officers enter a repair, the clawback falls by just what the report said, and the
-// builder loses no more upkeep.
+// builder owes no more upkeep.
 pub proof fn a_repair_restores_its_quote(case: Case, later: Case, ids: [Text]) {
   require has_repairs_entered(later, case, ids)
   claim if recalculate(case) returns before and recalculate(later) returns after {
@@ -79,6 +79,7 @@ pub proof fn a_repair_restores_its_quote(case: Case, later: Case, ids: [Text]) {
       and (if ids == all { restored == before.totals.restorable.units })
       and restored >= 0
       and after.totals.upkeep_lost <= before.totals.upkeep_lost
+      and after.totals.upkeep_duplicated == before.totals.upkeep_duplicated
   }
 
   same_days_cost_the_same(case, :after_repairs(ids), later, :for_milestones)
