@@ -2,9 +2,9 @@
 
 A library that recalculates paid broadband milestones after an audit rejects fiber links or village
 connections, and a small command that drives it. It finds when each village truly had a route to an
-exchange, retests each district's targets, and reports clawbacks, lost upkeep, the villages that
-each fault cut off, and what each outstanding repair would restore. If the districts name their
-builders, it also keeps an account for each, from one audit to the next.
+exchange, retests each district's targets, and reports clawbacks, lost and duplicated upkeep, the
+villages that each fault cut off, and what each outstanding repair would restore. If the districts
+name their builders, it also keeps an account for each, from one audit to the next.
 
 [NOTES.md](NOTES.md) lists the rules that change what a builder owes. Read those first.
 
@@ -74,6 +74,22 @@ milestone that isn't reached has no `reached`.
 A case with 640,000 villages, as many upkeep payments and 64,000 findings takes about 10 seconds and
 1.3 GB. Each finding lists its villages, so thousands on one very long chain make a huge report.
 
+## Upkeep that was paid twice
+
+A day of an upkeep payment is *duplicated* if an earlier payment for the same village covers it, even
+if that day hasn't come yet. Earlier means by `paid_on`, and then by order in the case. A payment of
+zero covers no days. The builder owes the later payment's share for those days, rounded down to the
+paisa, even without the findings. The sum is `upkeep_duplicated`, which is part of `owed`.
+
+**Enter two instalments for one period as one payment,** since they can't be told from a duplicate.
+
+A duplicated day on which the village had no route is taken back once from each payment: as lost from
+the first, and as duplicated from any later one.
+
+The JSON report's `duplicates` lists each payment with a duplicated day, in the case's order. Its
+`first_paid_by` is the earliest payment that covers its first duplicated day. A statement lists its
+builder's own. The printed summary and statement mention duplicates only if they have one to list.
+
 ## Builders' accounts
 
 Name a `builder` on every district, or on none. The JSON report then has `accounts`, with each
@@ -116,8 +132,11 @@ terms, payments and findings, in [rules.stet](src/subsidy/rules.stet) and
   once, leaving out the faults that were repaired in time. It's on time just if that's by the due
   date. Its original date and its counts of villages are exact too.
 - On each milestone, the builder keeps what was paid by `as_of` or what was earned, whichever is less.
-- An upkeep payment loses exactly its share for the days without a route, rounded down.
-- The totals are the sums of the case's payments and of those losses, with the findings and without.
+- Just the upkeep payments with a duplicated day are listed as duplicates, each with its number of
+  such days, its share for them rounded down, and the payment that first paid for the first of them.
+- An upkeep payment loses exactly its share for the days without a route that aren't duplicated,
+  rounded down.
+- The totals are the sums of the case's payments and of those amounts, with the findings and without.
   The total owed is never more than the total paid, and later payments are listed and left out.
 - No two payments have the same id, counting recoveries and refunds. One that's entered under two
   ids counts as two payments.
@@ -138,10 +157,15 @@ terms, payments and findings, in [rules.stet](src/subsidy/rules.stet) and
 - With the findings that were repaired in time, every milestone has the same date and clawback as
   without them. If there are no others, that's its original date.
 - Entering a repair on `as_of` lowers the clawback by just what was quoted, whether it's made alone,
-  last or with all the others. It never raises the clawback or the upkeep that's lost.
+  last or with all the others. It never raises the clawback or the upkeep that's lost, and doesn't
+  change the amount that's duplicated.
 - An outstanding repair that's entered on `as_of`, on any of its findings, passes the check against
   acceptance dates.
 - No quote is negative, or more than the findings cost.
+- What a payment loses and what it owes as duplicated never add up to more than it paid.
+- The days for which a payment came first are never counted among its duplicated ones.
+- If no day has been paid for twice, there are no duplicates, only the clawback and the lost upkeep
+  are owed, and each payment loses all of its days so far without a route.
 
 [settlement.stet](src/subsidy/settlement.stet) proves these.
 
@@ -166,9 +190,10 @@ the calculation finishes without a panic. Indexes and overflow are checked at ru
 - The villages that are listed under each finding, on which no amount depends.
 - The command, its printed summary and its JSON report.
 
-Dates, amounts, repairs, accounts and each finding's villages are compared with a separate day-by-day
-model on random cases, which cross the ends of months and years, and leap days. `test/large.py` runs
-large rings, a star, a mesh and a chain through the built program, and checks the milestone clawback
-and a sample of the single repairs against a plain search. It also limits the time for tracing one
-cut, and for one huge account or very many small ones.
+Dates, amounts, duplicates, repairs, accounts and each finding's villages are compared with a separate
+day-by-day model on random cases, which cross the ends of months and years, and leap days.
+`test/large.py` runs large rings, a star, a mesh and a chain through the built program, and checks the
+milestone clawback and a sample of the single repairs against a plain search. It also limits the time
+for tracing one cut, for one huge account or very many small ones, and for very many overlapping
+payments for one village.
 `test/library.sh` calls the library from another project.
