@@ -124,59 +124,63 @@ These hold for every report that `recalculate` returns. They're stated against t
 terms, payments and findings, in [rules.stet](src/subsidy/rules.stet) and
 [promises.stet](src/subsidy/promises.stet), which call none of the library's logic.
 
-- Every village on the map is listed, as connected on exactly the days when some route from an
-  exchange was accepted and working, and as cut off on exactly those when it only had one on paper.
-  Those periods are in order, and don't touch or overlap.
+- Every village on the map is listed. Up to `as_of`, it's connected on exactly the days when some
+  route from an exchange was accepted and working. It's cut off on exactly the days when it had an
+  accepted route, but none that worked. Its periods are in order, and don't touch or overlap.
 - Each finding has the right deadline and status.
 - A milestone is reached on the first day when enough of its district's villages were connected at
-  once, leaving out the faults that were repaired in time. It's on time just if that's by the due
-  date. Its original date and its counts of villages are exact too.
+  once, leaving out the faults that were repaired in time. It's on time if that's by the due date,
+  and otherwise it isn't. Its date without the findings and its counts of villages are exact too.
 - On each milestone, the builder keeps what was paid by `as_of` or what was earned, whichever is less.
-- Just the upkeep payments with a duplicated day are listed as duplicates, each with its number of
-  such days, its share for them rounded down, and the payment that first paid for the first of them.
-- An upkeep payment loses exactly its share for the days without a route that aren't duplicated,
-  rounded down.
-- The totals are the sums of the case's payments and of those amounts, with the findings and without.
-  The total owed is never more than the total paid, and later payments are listed and left out.
+- The duplicates are exactly the upkeep payments with a duplicated day. Each has the right number of
+  such days, the right share for them, rounded down, and the right `first_paid_by`.
+- An upkeep payment loses exactly its share for the days up to `as_of` on which its village had no
+  route, rounded down. Its duplicated days aren't counted as lost too.
+- The totals add up those amounts and the payments made by `as_of`, and what's owed without the
+  findings is exact too. Later payments are listed and left out. The total owed is never more than
+  the total paid.
 - No two payments have the same id, counting recoveries and refunds. One that's entered under two
   ids counts as two payments.
-- No repair is dated before an acceptance that came on or before its finding. The check for that
-  refuses no other case, and names the first such finding, with its link or village and both dates.
+- If work was accepted by the day of a finding on it, that finding's repair isn't dated before the
+  acceptance. The check for this refuses no other case. It names the first finding that breaks the
+  rule, with its link or village and both dates.
 - Each link or village with an open finding is listed once as a repair, with those findings, the
-  earliest of their deadlines, and exactly what it would restore.
-- Every district names a builder or none does, every recovery and refund names one of them, and no
-  builder's refunds ever exceed its recoveries. The check for those refuses no other case, and gives
-  an overdrawn builder's first such day.
-- There are accounts just if there are builders: one for each, in the order of their first districts.
-  Every amount in them is exact, for each district and each builder, and the builders' shares add up
-  to the totals.
+  earliest of their deadlines, and exactly how much milestone clawback it would restore.
+- Every district names a builder or none does, and every recovery and refund names one of those
+  builders. At the end of each day, no builder has had more refunded than recovered. The checks for
+  these refuse no other case, and for too large a refund they give that builder's first such day.
+- Each builder has one account, in the order of their first districts, and a case without builders
+  has none. Every amount in them is exact, for each district and each builder, and the builders'
+  shares add up to the totals.
 
-[fairness.stet](src/subsidy/fairness.stet) proves these of the reports themselves.
+[fairness.stet](src/subsidy/fairness.stet) proves these.
 
-- Reporting the same faults again, or in another order, doesn't change what's owed.
-- With the findings that were repaired in time, every milestone has the same date and clawback as
-  without them. If there are no others, that's its original date.
-- Entering a repair on `as_of` lowers the clawback by just what was quoted, whether it's made alone,
-  last or with all the others. It never raises the clawback or the upkeep that's lost, and doesn't
-  change the amount that's duplicated.
-- An outstanding repair that's entered on `as_of`, on any of its findings, passes the check against
-  acceptance dates.
-- No quote is negative, or more than the findings cost.
-- What a payment loses and what it owes as duplicated never add up to more than it paid.
-- The days for which a payment came first are never counted among its duplicated ones.
-- If no day has been paid for twice, there are no duplicates, only the clawback and the lost upkeep
-  are owed, and each payment loses all of its days so far without a route.
+- Reordering the findings, or copying one under a new id with all of its dates, doesn't change the
+  total owed. **A second report of a fault with other dates, or without its repair, can raise it.**
+- Findings that were repaired in time change no milestone's date or clawback. If all of them were,
+  every milestone keeps its original date.
+- Entering `as_of` as the repair date on all of a link's or a village's open findings lowers the
+  milestone clawback by exactly what the report said. That holds whether the repair is made alone,
+  last or with all the others. It never raises the clawback or the lost upkeep, and doesn't change
+  the duplicated upkeep.
+- Entering `as_of` as the repair date on any open finding passes the check against acceptance dates.
+- What a repair is said to restore is never negative, or more than the findings cost.
+- An upkeep payment's lost and duplicated shares never add up to more than the payment.
+- The first payment for a village's day is never counted as a duplicate for that day.
+- If no day has been paid for twice, there are no duplicates, and only the clawback and the lost
+  upkeep are owed. Each payment then loses all of its days so far without a route.
 
 [settlement.stet](src/subsidy/settlement.stet) proves these.
 
-- Nobody is asked for more than they owe, or owes more than they were paid.
-- Entering every `to_recover` and `to_refund` on `as_of` settles every account. If no refund is
-  dated later, it leaves no builder's refunds above its recoveries on any day.
-- Builders, recoveries and refunds change none of `totals`, nor the day on which a milestone is
-  reached, nor its clawback.
+- No builder is asked for more than it owes, or owes more than it was paid. A refund has no such
+  limit: it returns whatever was entered as recovered beyond what's owed.
+- Entering every `to_recover` and `to_refund` on `as_of` settles every account. If the case has no
+  refund dated after `as_of`, those entries never put a builder's refunds above its recoveries.
+- Builders, recoveries and refunds don't change the `totals`, or any milestone's date or clawback.
 
-The proofs start at a `Case` and end at a `Report`. They don't say that a case is accepted, or that
-the calculation finishes without a panic. Indexes and overflow are checked at run time.
+The proofs start at a `Case` and end at a `Report`. They don't say that a case is accepted, so a rule
+about changing a case holds only if the changed one is accepted too. Nor do they say how long the
+calculation takes, or that it finishes without a panic. Indexes and overflow are checked at run time.
 
 ## What's only tested
 
