@@ -80,3 +80,100 @@ demo/case.json owes 32,15,200, and demo/accounts.json refunds North 12,00,000 an
    that name on South's statement, which hides Devli everywhere else.
 10. **A stray space makes a second builder.** With districts built by "North" and "North ", the
     summary has two rows that look alike, and one is refunded while the other is asked to pay.
+
+## 2027-01-08, a second review, at 8276ac2
+
+Two more bugs were found, and both are about time. Again, no wrong amount or date was found.
+
+**Tried,** where the first review didn't look:
+- A caller in another project: README.md's example, the years 0 and 9999, the largest amount, and
+  writing a case, a report and a statement as JSON and reading them back.
+- 3,000 random maps of 15 to 70 villages, with many tied dates. Each finding's villages matched a
+  plain search, and shuffling the links changed nothing. The printed totals, milestones and upkeep
+  matched the JSON. Repairing just the findings on a statement restored what it promised. Six audits
+  in a row, each settled on its day, were all still settled when run again with `--as-of`.
+- A byte-order mark, UTF-16, two targets in one, quoted numbers, exponents, nulls, placeholder dates,
+  deep nesting, a symbolic link, a folder, and closed input or output.
+- Large cases with years of short outages, monthly upkeep, or very many milestones.
+
+This script, saved as gen.py, writes the input for both bugs. Its map is a plain tree, with a trunk
+to each district and a spur to each village. An audit rejects a tenth of the spurs. Each district has
+a milestone for every `STEP` villages, and each trunk has had `OUTAGES` outages of one day.
+
+```python
+import datetime, json, random, sys
+N, SIZE, STEP, OUTAGES = map(int, sys.argv[1:])
+r = random.Random(1)
+day = lambda n: str(datetime.date(2022, 1, 1) + datetime.timedelta(n))
+part = lambda id: {"id": id, "accepted": day(r.randrange(900))}
+starts = range(0, N, SIZE)
+districts = [{"name": f"D{d}", "builder": f"B{d}",
+              "villages": [part(f"V{v}") for v in range(d, d + SIZE)]} for d in starts]
+trunks = [{**part(f"T{d}"), "ends": ["X", f"J{d}"]} for d in starts]
+spurs = [{**part(f"L{v}"), "ends": [f"J{v - v % SIZE}", f"V{v}"]} for v in range(N)]
+terms = [{"id": f"M{d + n}", "district": f"D{d}", "target": {"villages": n}, "due": day(1000),
+          "amount": 50_000} for d in starts for n in range(STEP, SIZE + 1, STEP)]
+paid = [{"id": "P" + m["id"], "milestone": m["id"], "paid_on": day(1010), "amount": 50_000} for m in terms]
+findings = [{"id": "F" + link["id"], "rejects": link["id"], "found": day(2180)}
+            for link in r.sample(spurs, N // 10)]
+findings += [{"id": f"F{link['id']}-{n}", "rejects": link["id"], "failed_from": day(n), "found": day(n),
+              "repaired": day(n + 1)} for link in trunks for n in r.sample(range(900, 2180), OUTAGES)]
+print(json.dumps({"as_of": day(2190), "terms": {"repair_days": 60, "milestones": terms},
+                  "map": {"exchanges": ["X"], "junctions": [f"J{d}" for d in starts],
+                          "districts": districts, "links": trunks + spurs},
+                  "payments": {"milestones": paid}, "findings": findings}))
+```
+
+### Bug: paying for each village as it's connected takes minutes, once there are open findings
+
+**Input.** A `STEP` of 1, so that each district has milestones for 1, 2, 3 and more villages. That's
+how a case has to say that a builder earns 50,000 for each village.
+
+**Right answer.** Seconds. The first case below has README.md's own numbers of villages and findings,
+for which it gives 10 s. Each finding cuts off one village, so no list is long.
+
+**What it did,** for the summary. The audit is on 2027-12-21, so `--as-of 2027-12-01` comes before it.
+
+| `gen.py` | Case | Time | Before the audit | With 4 milestones a district |
+|-|-|-:|-:|-:|
+| `640000 1000 1 0` | 206 MB, 640 districts | 126 s | 9 s | 7 s |
+| `40000 40000 1 0` | 12 MB, one district | 107 s | 0.6 s | 0.5 s |
+
+### Bug: short outages on trunks make one builder's statement take minutes
+
+**Input.** `gen.py 40000 1000 250 400`, which is 7 MB. Each of 40 trunks failed about twice a week for
+three and a half years, and was mended the next day.
+
+**Right answer.** `--builder B0` should take seconds. It prints 2.4 MB, about one district. The map
+has no mesh, ring or long chain, so neither README.md's warning nor the first review's bug covers it.
+
+**What it did.** Twice the outages take over three times as long.
+
+| Outages on each trunk | 0 | 100 | 200 | 400 |
+|-|-:|-:|-:|-:|
+| Time | 0.4 s | 19 s | 58 s | 199 s |
+| Memory | 0.1 GB | 0.8 GB | 1.5 GB | 2.8 GB |
+
+The first review's bug is also wider than it says. A like grid with one acceptance date and only 500
+findings took 51 s for a statement, when its one link to the exchange was rejected too.
+
+### More for the owner to decide
+
+These also follow README.md or NOTES.md, and give no warning.
+
+11. **A district that changes hands takes its debts along.** A payment names no builder. In
+    accounts.json, give Hill to East, and leave North an empty district. East is asked for 20,09,100
+    of the money that went to North, and North is to get back all 32,09,100. If North has no district
+    left, the case is refused.
+12. **A repair that never held keeps a milestone.** In case.json, repair F1 on 2026-09-01, and add a
+    finding of 09-02 that L3 failed from 09-01. As of 2028-01-01, hill-half still keeps its 12,00,000
+    for two villages, though in Hill only Amli has ever had a day of service.
+13. **A missed deadline hides one that still matters.** In case.json, add a finding on L3 that failed
+    and was found on 2026-06-01. The summary prints "2026-07-31 (missed)" beside F1. F1's own deadline,
+    2026-10-19, is nowhere on the page, and missing it costs 3,00,000. The JSON and a statement have it.
+14. **Accepting a link again after its repair loses the original date.** A link has one `accepted`.
+    In accounts.json, set L3's to 2026-10-10, the day of its repair in time. North's refund falls from
+    12,00,000 to 9,00,000, and F1 disappears from its statement.
+15. **A statement omits a rejected link while another route works.** In accounts.json, keep no
+    recoveries, refunds or findings but F3, and have it reject L8. South's statement doesn't mention
+    the finding or its deadline, though the repair period is running.
