@@ -1,11 +1,7 @@
 # Notes
 
 ## Open questions about the spec
-1. Is a duplicated day on which the village had no route duplicated or lost? Charging both would
-   break rule 2. The later payment owes it only as duplicated, since that's owed even without the
-   findings, and the first payment still loses it. So such a case's `upkeep_lost` is lower than it was.
-2. Is a payment of zero listed as a duplicate, if an earlier one covers its period? It "covers no
-   days", so it has none to duplicate, and isn't listed. No amount depends on this.
+None.
 
 ## Rules that must always hold
 1. A village counts as connected on exactly the days when it has an accepted, working route to an
@@ -50,6 +46,8 @@
 - Each finding has its own repair period, so a second finding on a link doesn't extend the first's.
 - A repair closes only the finding that it's entered on, since two findings on one link may be two
   different defects.
+- A repair in time keeps the milestone even if the part fails again that day.
+- A link or a village has one acceptance date, so accepting it again replaces the original.
 - An outstanding repair is listed once for a link or a village, and its amounts suppose that all of
   its open findings are closed. They cover milestones only, and no upkeep.
 - Upkeep is spread evenly over its period, and days after `as_of` aren't lost yet.
@@ -58,6 +56,9 @@
   of zero covers no days, and one made after `as_of` is left out.
 - A payment's share for its duplicated days is owed, even without the findings. It can lose only its
   other days. Each of the two shares is rounded down, so together they can leave the builder a paisa.
+- A duplicated day on which the village had no route is owed by the later payment only as
+  duplicated. The first payment still loses it.
+- A payment of zero is never listed as a duplicate, even if an earlier one covers its period.
 - A payment with a duplicated day is listed even if its share rounds down to nothing. A summary or a
   statement mentions duplicates only if it has one to list.
 - A finding lists a village if, on a day of the fault, fiber that was cut off that day ran from the
@@ -78,6 +79,8 @@
   four kinds of payment.
 - A builder answers for its districts' milestones and its villages' upkeep, wherever the fault lay.
   Its `restorable` supposes that every outstanding repair is made, in anyone's district.
+- A district that changes builder takes its payments and debts along. Recoveries and refunds stay
+  with the builder that they name.
 - One builder's refund is never set against another's debt.
 - Recovering too much isn't refused, even if it's more than was paid. It shows as money to refund.
 - Whatever the report's date, a case is refused if only some districts name a builder, if a recovery
@@ -89,5 +92,6 @@
   up, at over 9 × 10^16 rupees. That's checked last, even after misdated repairs.
 - A statement lists recoveries and then refunds, each in the case's order. If the case is refused,
   that's reported before an unknown `--builder`.
+- A statement lists only the findings that cut off one of the builder's villages.
 - If a finding rejects another builder's village, a statement says "another builder's village" and
   doesn't name it. It names any link.
