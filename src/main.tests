@@ -323,3 +323,77 @@ test "a duplicate shows on its own builder's statement, and changes no other" wi
       == run_command(options, input: demo_accounts.utf8_lossy())
   })
 }
+
+fn entry(id: Str, builder: Str, paid_on: Str, amount: Str) -> Text {
+  "\{\"id\": \"{id}\", \"builder\": \"{builder}\", \"paid_on\": \"{paid_on}\", \"amount\": {amount}}"
+}
+
+fn like_r1(id: Str) -> Text { entry(id, "North", "2026-09-15", "3209100") }
+fn like_b1(id: Str) -> Text { entry(id, "North", "2026-10-20", "1200000") }
+
+// demo/accounts.json, with these entries at the end of its recoveries.
+fn with_recoveries(entries: List<Text>) -> Text {
+  last = entry("R2", "South", "2026-10-05", "5000")
+  demo_accounts.utf8_lossy().replace(last, "{last}, {entries.join(", ")}")
+}
+
+fn warning(payment: Str, same_as: Str) -> Text {
+  "Warning: {payment} is a possible repeat of {same_as}; both were counted and should be checked.\n"
+}
+
+test "a recovery that's entered again is counted, with a warning under the totals" with scenarios {
+  with_tool(() => {
+    input = with_recoveries([like_r1("R3"), like_r1("R4")])
+    options = each("", "--builder North")
+    sections = run_command(options, input: input).stdout.split_text("\n\n").map(each => "{each}\n")
+    expect sections[0].ends_with(" 76,18,200.00\n")
+    expect sections[1] == warning("R3", "R1") + warning("R4", "R1")
+
+    printed = json.parse(run_command("--json {options}", input: input).stdout)
+    expect printed.at("possible_repeats").json().words().list().join("")
+      == `[{"payment":"R3","same_as":"R1"},{"payment":"R4","same_as":"R1"}]`
+
+    before = run_command("--as-of 2026-09-14 {options} {each("", "--json")}", input: input)
+    expect before.exit_code == 0 and not before.stdout.contains("repeat")
+  })
+}
+
+test "a possible repeat is still refunded, and changes no other builder's statement"
+    with scenarios {
+  with_tool(() => {
+    input = with_recoveries([like_r1("R3"), like_r1("R4")])
+    expect run_command("--builder North", input: input).stdout
+      .ends_with("\n\nNorth will be refunded 76,18,200.00 rupees.\n")
+
+    options = each("--builder South", "--builder South --json")
+    expect run_command(options, input: input)
+      == run_command(options, input: demo_accounts.utf8_lossy())
+  })
+}
+
+test "a refund that's entered again gets a warning from its own date" with scenarios {
+  with_tool(() => {
+    input = demo_accounts.utf8_lossy().replace(like_b1("B1"), "{like_b1("B1")}, {like_b1("B2")}")
+    expect not run_command(each("", "--builder North"), input: input).stdout.contains("Warning")
+
+    page = run_command("--builder North --as-of 2026-10-20", input: input).stdout
+    expect page.contains(warning("B2", "B1"))
+    expect page.ends_with("\n\nNorth must pay 12,00,000.00 rupees.\n")
+  })
+}
+
+test "another date, amount, builder or kind is no repeat, and nor is zero" with scenarios {
+  with_tool(() => {
+    input = each(
+      with_recoveries([entry("R3", "North", "2026-09-16", "3209100")]),
+      with_recoveries([entry("R3", "North", "2026-09-15", "3209099.99")]),
+      with_recoveries([entry("R3", "South", "2026-09-15", "3209100")]),
+      with_recoveries(["R3", "R4"].map(id => entry(id, "North", "2026-09-15", "0"))),
+      demo_accounts.utf8_lossy().replace(like_b1("B1"), like_r1("B1")),
+    )
+    expect input != demo_accounts.utf8_lossy()
+
+    run = run_command("{each("", "--builder North")} {each("", "--json")}", input: input)
+    expect run.exit_code == 0 and not run.stdout.contains("repeat")
+  })
+}
