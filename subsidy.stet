@@ -48,6 +48,7 @@ pub type Report = report.Report
 pub type Totals = report.Totals
 pub type Accounts = report.Accounts
 pub type Account = report.Account
+pub type PossibleRepeat = report.PossibleRepeat
 pub type Share = report.Share
 pub type MilestoneResult = report.MilestoneResult
 pub type UpkeepResult = report.UpkeepResult

@@ -1,4 +1,6 @@
 import ./subsidy/audit { recalculate }
+import ./subsidy/model
+import ./subsidy/random_cases { case_with_repeats }
 import ./subsidy/records { Case, Finding }
 import ./subsidy/samples { demo_with_builders, finding, on, sample_case, upkeep_for }
 
@@ -63,4 +65,40 @@ test "a duplicate that rounds down to nothing still has its amount and its table
   case.payments.upkeep.push(upkeep_for("Ghatpur", "U4", 0.01, "06-30", "07-01", "08-01"))
   expect summary_of(recalculate(case)).count("\nUpkeep duplicated") == 2
   expect page_of(try subsidy.statement_for(case, "South")).count("\nUpkeep duplicated") == 2
+}
+
+fn expect_warnings(
+  expected: [subsidy.PossibleRepeat],
+  listed: List<subsidy.PossibleRepeat>?,
+  page: Str,
+) {
+  expect (listed is none) == expected.is_empty() and (listed else []) == expected
+
+  printed = page.lines().filter(line => line.starts_with("Warning"))
+  expect printed.size == expected.size
+  for at, each in expected {
+    expect printed[at].contains(" {each.payment} is a possible repeat of {each.same_as};")
+  }
+}
+
+test "just the possible repeats get a warning, in the summary and on their own statement" (
+  seed: u32,
+) {
+  case = case_with_repeats(seed)
+  repeats = model.possible_repeats(case)
+  report = recalculate(case)
+  expect_warnings(repeats.map(each => each.1), report.possible_repeats, summary_of(report))
+  for builder in model.builders(case) {
+    own = repeats.filter(each => each.0 == builder).map(each => each.1)
+    statement = try subsidy.statement_for(case, builder)
+    expect_warnings(own, statement.possible_repeats, page_of(statement))
+  }
+}
+
+test "the random cases have repeats of both kinds, of several builders and of one entry" {
+  all = List.filled_by(100, seed => model.possible_repeats(case_with_repeats(u32(seed))))
+  expect all.count(repeats => repeats.is_empty()) >= 5
+  expect all.count(repeats => Set.of(repeats.map(each => each.1.payment[0])).size == 2) >= 5
+  expect all.count(repeats => Set.of(repeats.map(each => each.0)).size > 1) >= 5
+  expect all.count(repeats => Set.of(repeats.map(each => each.1.same_as)).size < repeats.size) >= 5
 }

@@ -63,6 +63,12 @@ pub fn recalculate(case: Case) -> Report uses nothing {
     promises.do_accounts_add_up(accounts.builders, result.totals)
   }
 
+  claim if succeeds {
+    promises.are_possible_repeats_right(
+      result.possible_repeats, case.payments.recoveries, case.payments.refunds, case.as_of,
+    )
+  }
+
   payments.validate(case.payments)
   network = Network.of(case.map, case.as_of)
   faults = faults_of(case, network)

@@ -3,7 +3,7 @@
 import time { Date }
 import ./money { Rupees }
 import ./records { Case, District, Finding, Id, MilestoneTerms, Transfer, UpkeepPayment }
-import ./report { DuplicateResult }
+import ./report { DuplicateResult, PossibleRepeat }
 
 pub type View = on_paper | actual | for_milestones
 
@@ -306,6 +306,21 @@ pub fn total_by(day: Date, builder: Str, transfers: [Transfer]) -> Int {
   transfers
     .filter(each => each.builder == builder and each.paid_on <= day)
     .sum(each => Int(each.amount.units))
+}
+
+// Each possible repeat, with its builder.
+pub fn possible_repeats(case: Case) -> List<(Id, PossibleRepeat)> {
+  var repeats = List<(Id, PossibleRepeat)>()
+  for transfers in [case.payments.recoveries, case.payments.refunds] {
+    for entry in transfers.filter(each => each.amount > 0 and each.paid_on <= case.as_of) {
+      alike = transfers.filter(other => other == Transfer { ..entry, id: other.id })
+      if alike[0] != entry {
+        repeats.push((entry.builder, PossibleRepeat { payment: entry.id, same_as: alike[0].id }))
+      }
+    }
+  }
+
+  repeats
 }
 
 // The first builder that was ever refunded more than had been recovered, and its first such day.

@@ -2,10 +2,10 @@
 // claims all of these.
 import time { Date }
 import ./money { Rupees }
-import ./records { Case, District, Finding, MilestoneTerms, NetworkMap, UpkeepPayment }
+import ./records { Case, District, Finding, MilestoneTerms, NetworkMap, Transfer, UpkeepPayment }
 import ./report {
-  Account, Accounts, DuplicateResult, FindingResult, MilestoneResult, Period, RepairResult, Share,
-  Totals, UpkeepResult, VillageResult,
+  Account, Accounts, DuplicateResult, FindingResult, MilestoneResult, Period, PossibleRepeat,
+  RepairResult, Share, Totals, UpkeepResult, VillageResult,
 }
 import ./rules {
   View, clawback_after, connected_count, is_connected, is_cut_off, is_enough, is_met,
@@ -264,6 +264,40 @@ pub spec fn is_first_overdrawn(payments: records.Payments, builder: Str, first: 
   rules.is_overdrawn(payments, builder, first.day_number()) and every day: Int {
     if rules.is_overdrawn(payments, builder, day) { first.day_number() <= day }
   }
+}
+
+// Those among the recoveries come first, and then those among the refunds. There's no empty list.
+pub spec fn are_possible_repeats_right(
+  repeats: List<PossibleRepeat>?,
+  recoveries: [Transfer],
+  refunds: [Transfer],
+  as_of: Date,
+) -> Bool {
+  all = repeats
+    else return are_repeats_among([], recoveries, as_of) and are_repeats_among([], refunds, as_of)
+  all.size > 0 and any middle in 0..=all.size {
+    are_repeats_among(all[..middle], recoveries, as_of)
+      and are_repeats_among(all[middle..], refunds, as_of)
+  }
+}
+
+// Just the possible repeats are listed, in order, each with the first entry that it matches.
+pub spec fn are_repeats_among(
+  repeats: [PossibleRepeat],
+  transfers: [Transfer],
+  as_of: Date,
+) -> Bool {
+  last = transfers.last() else return repeats.size == 0
+  earlier = transfers[..transfers.size - 1]
+  if not rules.is_possible_repeat(last, earlier, as_of) {
+    return are_repeats_among(repeats, earlier, as_of)
+  }
+
+  repeats.last() is some(repeat)
+    and repeat.payment == last.id
+    and earlier.first_where(other => rules.are_alike(other, last)) is some(first)
+    and repeat.same_as == first.id
+    and are_repeats_among(repeats[..repeats.size - 1], earlier, as_of)
 }
 
 // `repairs` are the links and villages that await one.

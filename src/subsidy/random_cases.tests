@@ -166,8 +166,17 @@ pub fn uncorrected_case(seed: u32) -> Case {
 }
 
 // A valid case with builders, in which each refund that came too soon has been left out.
-pub fn case_with_builders(seed: u32) -> Case {
-  var case = case_with_any_refunds(seed)
+pub fn case_with_builders(seed: u32) -> Case { without_overdrafts(case_with_any_refunds(seed)) }
+
+// The same with many more recoveries and refunds, so that some are alike and more are nearly so.
+pub fn case_with_repeats(seed: u32) -> Case {
+  var case = case_with_any_refunds(seed), rng = random.new(seed +% 2)
+  case.payments.recoveries = random_transfers(edit rng, "R", rng.below(40), case)
+  case.payments.refunds = random_transfers(edit rng, "B", rng.below(30), case)
+  without_overdrafts(case)
+}
+
+fn without_overdrafts(take case: Case) -> Case {
   for refund in replace(edit case.payments.refunds, []) {
     case.payments.refunds.push(refund)
     if model.overdraft(case) is not none { _ = case.payments.refunds.pop() }

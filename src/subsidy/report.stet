@@ -16,8 +16,9 @@ pub data Report {
   repairs: List<RepairResult>,
   findings: List<FindingResult>,
   villages: List<VillageResult>,
-  later_payments: List<Text>,  // left out, since they were made after `as_of`
-  accounts: Accounts? = none,  // if the districts name their builders
+  later_payments: List<Text>,                      // left out, since they were made after `as_of`
+  accounts: Accounts? = none,                      // if the districts name their builders
+  possible_repeats: List<PossibleRepeat>? = none,  // if there are any: recoveries, then refunds
 }
 
 pub Report is Json
@@ -53,6 +54,13 @@ pub data Account {
   refunded: Rupees,
   to_recover: Rupees,
   to_refund: Rupees,
+}
+
+// A recovery or a refund with the same builder, date and amount as an earlier one. Both are
+// counted.
+pub data PossibleRepeat {
+  payment: Text,
+  same_as: Text,  // the first in the case that it matches
 }
 
 // A district's part of the totals.

@@ -317,6 +317,21 @@ pub spec fn transferred(transfers: [records.Transfer], builder: Str, day: Int) -
   })
 }
 
+pub spec fn are_alike(one: records.Transfer, other: records.Transfer) -> Bool {
+  one.builder == other.builder and one.paid_on == other.paid_on and one.amount == other.amount
+}
+
+// `earlier` are those of its own kind that come before it in the case.
+pub spec fn is_possible_repeat(
+  transfer: records.Transfer,
+  earlier: [records.Transfer],
+  as_of: Date,
+) -> Bool {
+  transfer.amount > 0
+    and transfer.paid_on <= as_of
+    and any other in earlier { are_alike(other, transfer) }
+}
+
 pub spec fn is_overdrawn(payments: records.Payments, builder: Str, day: Int) -> Bool {
   transferred(payments.refunds, builder, day) > transferred(payments.recoveries, builder, day)
 }

@@ -4,7 +4,9 @@ import time { Date }
 import ./audit { recalculate }
 import ./faults { Status }
 import ./records { Case, Transfer }
-import ./report { Account, DuplicateResult, FindingResult, MilestoneResult, Report, UpkeepResult }
+import ./report {
+  Account, DuplicateResult, FindingResult, MilestoneResult, PossibleRepeat, Report, UpkeepResult,
+}
 
 // It has no repairs, since their amounts span builders. Its lists are in the case's order.
 pub data Statement {
@@ -15,7 +17,8 @@ pub data Statement {
   duplicates: List<DuplicateResult>,
   recoveries: List<Transfer>,  // those made by `as_of`, as with refunds
   refunds: List<Transfer>,
-  findings: List<StatementFinding>,  // those that cut off any of its villages
+  findings: List<StatementFinding>,                // those that cut off any of its villages
+  possible_repeats: List<PossibleRepeat>? = none,  // if there are any
 }
 
 pub Statement is Json
