@@ -24,6 +24,9 @@ None.
     them has no `accounts`, and its summary says nothing of them.
 12. The first payment for a village's day is never treated as a duplicate for that day.
 13. The rule on duplicates changes no date or amount in a case with no duplicated day.
+14. Every possible repeat gets a warning, nothing else does, and a statement never shows another
+    builder's. A warning changes no date, amount or refusal.
+15. A statement agrees with the full report on everything that it lists.
 
 ## Other rules
 - A link or a village counts from the day that it's accepted, and works again on the day of its

@@ -114,6 +114,13 @@ was withheld. Entering only the smaller payment would demand that money again.
 Recovering too much shows as money to refund. But a case is refused if, at the end of any day, a
 builder's refunds so far exceed its recoveries so far.
 
+A recovery is a *possible repeat* if one earlier in the case has the same builder, date and amount.
+The same goes among refunds. Those of zero, and those after `as_of`, are left out. **Both entries are
+counted, so check them.** The summary and that builder's statement print a warning under their totals.
+In JSON they have `possible_repeats`, only if there are any. Each has its `payment`, and the first
+entry that it's the `same_as`. Recoveries come first, then refunds, each in the case's order.
+**A copy with another date or amount isn't noticed.**
+
 `--builder NAME` prints a page that can be sent to that builder as it is, such as
 [demo/statement.txt](demo/statement.txt), or with `--json` the same as data. It has only that
 builder's money and villages. It has no table of repairs, since those amounts span builders.
@@ -152,6 +159,7 @@ terms, payments and findings, in [rules.stet](src/subsidy/rules.stet) and
 - Each builder has one account, in the order of their first districts, and a case without builders
   has none. Every amount in them is exact, for each district and each builder, and the builders'
   shares add up to the totals.
+- The report lists exactly the possible repeats, in order, each with the first entry that it matches.
 
 [fairness.stet](src/subsidy/fairness.stet) proves these.
 
@@ -188,7 +196,8 @@ calculation takes, or that it finishes without a panic. Indexes and overflow are
   every kind in every field, and for a finding's dates in every order.
 - That no other check refuses a case once an outstanding repair is entered on `as_of`.
 - That no other check refuses a case once its accounts are settled, and that builders, recoveries
-  and refunds change nothing else in the report but `accounts` and the later payments.
+  and refunds change nothing else in the report but `accounts`, `possible_repeats` and the later
+  payments.
 - A builder's statement: what it lists, that it has nothing of another builder's, and that another's
   money never changes it.
 - The villages that are listed under each finding, on which no amount depends.

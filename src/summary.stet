@@ -1,8 +1,8 @@
 // Lays a report or a builder's statement out for a person to read.
 import printf
 import subsidy {
-  Account, DuplicateResult, MilestoneResult, Period, Report, Rupees, Share, Statement,
-  StatementFinding, Status, Transfer, UpkeepResult,
+  Account, DuplicateResult, MilestoneResult, Period, PossibleRepeat, Report, Rupees, Share,
+  Statement, StatementFinding, Status, Transfer, UpkeepResult,
 }
 import time { Date }
 import unicode { Align }
@@ -13,6 +13,7 @@ const gross_owed = "Gross owed, before recoveries and refunds"
 pub fn summary_of(report: Report) -> Text {
   sections = [
     totals(report),
+    warnings(report.possible_repeats else []),
     builders(report),
     milestones(report.milestones),
     upkeep(report.upkeep),
@@ -51,6 +52,15 @@ fn totals(report: Report) -> Text {
   }
 
   "As of {report.as_of}, in rupees\n" + unicode.format_table(rows, [:left, :right])
+}
+
+fn warnings(repeats: [PossibleRepeat]) -> Text {
+  lines = repeats.map(each => {
+    repeat = printf.replace_control_chars("{each.payment} is a possible repeat of {each.same_as}")
+    "Warning: {repeat}; both were counted and should be checked.\n"
+  })
+
+  lines.join("")
 }
 
 fn builders(report: Report) -> Text {
@@ -170,6 +180,7 @@ pub fn page_of(statement: Statement) -> Text {
   has_duplicates = not statement.duplicates.is_empty()
   sections = [
     account_totals(statement.account, statement.as_of, has_duplicates),
+    warnings(statement.possible_repeats else []),
     districts(statement.account.districts, has_duplicates),
     milestones(statement.milestones),
     upkeep(statement.upkeep),

@@ -2,7 +2,7 @@ import ./subsidy/audit { recalculate }
 import ./subsidy/model
 import ./subsidy/random_cases { case_with_repeats }
 import ./subsidy/records { Case, Finding }
-import ./subsidy/samples { demo_with_builders, finding, on, sample_case, upkeep_for }
+import ./subsidy/samples { demo_with_builders, finding, on, sample_case, transfer, upkeep_for }
 
 fn outage(rejects: Str, from: Str, repaired: Str) -> Finding {
   Finding { ..finding(rejects, on(from), on(repaired)), id: "F-{rejects}-{from}" }
@@ -101,4 +101,12 @@ test "the random cases have repeats of both kinds, of several builders and of on
   expect all.count(repeats => Set.of(repeats.map(each => each.1.payment[0])).size == 2) >= 5
   expect all.count(repeats => Set.of(repeats.map(each => each.0)).size > 1) >= 5
   expect all.count(repeats => Set.of(repeats.map(each => each.1.same_as)).size < repeats.size) >= 5
+}
+
+test "an id can't add a line to a warning" {
+  var case = demo_with_builders()
+  case.payments.recoveries =
+    ["R1\nNobody", "R2\nNobody"].map(id => transfer(id, "North", "09-15", 1))
+  summary = summary_of(recalculate(case))
+  expect summary.count("Nobody") == 2 and not summary.contains("\nNobody")
 }

@@ -230,7 +230,16 @@ def check_accounts(builder_count):
     statement, statement_seconds = timed(case, "--builder", "B0")
     print(f"{builder_count} builders: {seconds:.1f} s, against {plain:.1f} s with none", flush=True)
 
+    repeats = []
+    for entries in payments["recoveries"], payments["refunds"]:
+        first = {}
+        for entry in entries:
+            same_as = first.setdefault((entry["builder"], entry["paid_on"]), entry["id"])
+            if same_as != entry["id"]:
+                repeats.append({"payment": entry["id"], "same_as": same_as})
+
     accounts = report.pop("accounts")["builders"]
+    assert report.pop("possible_repeats", []) == repeats
     assert report == without
     assert [account["name"] for account in accounts] == [f"B{n}" for n in range(builder_count)]
     lost = {loss["village"]: round(100 * loss["lost"]) for loss in report["upkeep"]}

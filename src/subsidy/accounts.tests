@@ -189,11 +189,13 @@ test "builders, recoveries and refunds add to a report, and change nothing in it
   without = recalculate(random_case(seed))
   later =
     (case.payments.recoveries + case.payments.refunds).filter(each => each.paid_on > case.as_of)
+  repeats = model.possible_repeats(case).map(each => each.1)
   expect without.accounts is none
   expect recalculate(case) == Report {
     ..without,
     later_payments: without.later_payments + later.map(each => Text(each.id)),
     accounts: accounts(case),
+    possible_repeats: if repeats.is_empty() { none } else { repeats },
   }
 }
 

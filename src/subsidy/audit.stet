@@ -11,6 +11,7 @@ import ./payments
 import ./promises
 import ./records { Case }
 import ./repairs
+import ./repeats { possible_repeats }
 import ./report {
   Accounts, FindingResult, MilestoneResult, Report, Totals, UpkeepResult, VillageResult, periods_of,
 }
@@ -132,6 +133,7 @@ pub fn recalculate(case: Case) -> Report uses nothing {
     villages: village_results(network, actual.connected, cut_off, proof_only(case)),
     later_payments: payments.made_after(case.payments, case.as_of),
     accounts,
+    possible_repeats: possible_repeats(case.payments.recoveries, case.payments.refunds, case.as_of),
   }
 }
 

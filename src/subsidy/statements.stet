@@ -4,6 +4,7 @@ import time { Date }
 import ./audit { recalculate }
 import ./faults { Status }
 import ./records { Case, Transfer }
+import ./repeats { possible_repeats }
 import ./report {
   Account, DuplicateResult, FindingResult, MilestoneResult, PossibleRepeat, Report, UpkeepResult,
 }
@@ -38,15 +39,18 @@ pub fn statement_for(case: Case, builder: Str) -> Statement? uses nothing {
   account = try accounts.builders.first_where(each => each.name == builder)
   districts = Set.of(account.districts.map(each => each.name))
   is_own = Map.of(report.villages, village => (village.id, districts.has(village.district)))
+  recoveries = made_by(case.as_of, builder, case.payments.recoveries)
+  refunds = made_by(case.as_of, builder, case.payments.refunds)
   Statement {
     as_of: report.as_of,
     account,
     milestones: report.milestones.filter(each => districts.has(each.district)),
     upkeep: report.upkeep.filter(each => is_own[each.village]),
     duplicates: report.duplicates.filter(each => is_own[each.village]),
-    recoveries: made_by(case.as_of, builder, case.payments.recoveries),
-    refunds: made_by(case.as_of, builder, case.payments.refunds),
+    recoveries,
+    refunds,
     findings: report.findings.filter_map(finding => own_part(finding, is_own)),
+    possible_repeats: possible_repeats(recoveries, refunds, case.as_of),
   }
 }
 
