@@ -397,3 +397,21 @@ test "another date, amount, builder or kind is no repeat, and nor is zero" with 
     expect run.exit_code == 0 and not run.stdout.contains("repeat")
   })
 }
+
+fn demo_with_f5() -> Text {
+  f5 = `, {"id": "F5", "rejects": "L3", "failed_from": "2026-06-01", "found": "2026-06-01"}`
+  demo_case.utf8_lossy().replace(`"2026-06-01"}`, `"2026-06-01"}` + f5)
+}
+
+test "two findings on one link each have their own deadline, and share the amounts" with scenarios {
+  with_tool(() => {
+    in_time = "L3      F1        2026-10-19             12,00,000.00      27,00,000.00"
+    missed = "L3      F1        2026-10-19 (missed)     9,00,000.00      24,00,000.00"
+    (as_of, row) = each(("2026-09-30", in_time), ("2026-10-19", in_time), ("2026-10-20", missed))
+    expect run_command("--as-of {as_of}", input: demo_with_f5()).stdout
+      .contains("\n{row}\n        F5        2026-07-31 (missed)\nL5 ")
+
+    report = json.parse(run_command("--json --as-of {as_of}", input: demo_with_f5()).stdout)
+    expect report.at("repairs").item(0).at("repair_by").text() == "2026-07-31"
+  })
+}
