@@ -1,6 +1,6 @@
 import ./subsidy/audit { recalculate }
 import ./subsidy/model
-import ./subsidy/random_cases { case_with_repeats }
+import ./subsidy/random_cases { case_with_builders, case_with_repeats }
 import ./subsidy/records { Case, Finding }
 import ./subsidy/samples { demo_with_builders, finding, on, sample_case, transfer, upkeep_for }
 
@@ -109,4 +109,46 @@ test "an id can't add a line to a warning" {
     ["R1\nNobody", "R2\nNobody"].map(id => transfer(id, "North", "09-15", 1))
   summary = summary_of(recalculate(case))
   expect summary.count("Nobody") == 2 and not summary.contains("\nNobody")
+}
+
+// The lines of the section whose title starts this way.
+fn lines_under(title: Str, page: Str) -> List<Text> {
+  found = page.split_text("\n\n").first_where(each => each.starts_with(title)) else return []
+  found.lines().map(line => Text(line))
+}
+
+test "a finding is only ever shown with its own deadline, and a repair's amounts once" (seed: u32) {
+  case = case_with_builders(seed)
+  report = recalculate(case)
+  repair_rows = lines_under("Outstanding repairs", summary_of(report))
+  statement_rows = model.builders(case).flat_map(builder => {
+    lines_under(
+      "Findings",
+      page_of(subsidy.statement_for(case, builder) else panic("it's a builder")),
+    )
+  })
+
+  for finding in case.findings {
+    last_day = try model.repair_period(case, finding).last()
+    for row in statement_rows.filter(each => each.starts_with("{finding.id} ")) {
+      expect row.contains(" {last_day} ")
+    }
+
+    rows = repair_rows
+      .filter(row => row.contains(" {finding.id} "))
+      .map(row => row.words().list().join(" "))
+    if not model.is_outstanding(case, finding) {
+      expect rows.is_empty()
+      continue
+    }
+
+    var expected = "{finding.id} {last_day}"
+    if case.as_of > last_day { expected += " (missed)" }
+    if report.repairs.first_where(each => each.findings[0] == finding.id) is some(repair) {
+      amounts = "{in_lakhs(repair.restores_alone)} {in_lakhs(repair.restores_if_last)}"
+      expected = "{finding.rejects} {expected} {amounts}"
+    }
+
+    expect rows == [expected]
+  }
 }
