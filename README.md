@@ -62,7 +62,8 @@ wasn't accepted by the day of its finding. **So check any repair that's dated be
 it counts as in time, and can lower what's owed.
 
 A repair closes only the finding that it's entered on. **So enter its date on every finding that it
-cures.** The report lists the findings that are still open under each outstanding repair.
+cures.** The report lists the findings that are still open under each outstanding repair. The
+summary gives each its own deadline, and in JSON the repair's `repair_by` is the earliest of them.
 
 Each outstanding repair gets two amounts, both for a repair made on `as_of` that closes all of those
 findings: what it restores alone, and what it restores once all the others are made. They cover

@@ -134,6 +134,7 @@ fn duplicates(listed: [DuplicateResult]) -> Text {
 }
 
 fn repairs(report: Report) -> Text {
+  last_days = Map.of(report.findings, finding => (finding.id, finding.repair_by))
   section(
     "Outstanding repairs, if made on {report.as_of} (the amounts overlap)",
     ["Repair", "Findings", "Deadline", "Restores alone", "After all others"],
@@ -141,7 +142,7 @@ fn repairs(report: Report) -> Text {
     report.repairs.flat_map(each => rows_of([
       [each.repair],
       each.findings,
-      [deadline(each.repair_by, report.as_of)],
+      each.findings.map(id => deadline(last_days[id], report.as_of)),
       [in_lakhs(each.restores_alone)],
       [in_lakhs(each.restores_if_last)],
     ])),
