@@ -1,0 +1,85 @@
+#!/usr/bin/env python3
+"""Runs the built program on cases with much to trace or to retest, and limits its processor time."""
+import datetime
+import json
+import os
+import random
+import resource
+import subprocess
+
+
+def day(number, year=2022):
+    return str(datetime.date(year, 1, 1) + datetime.timedelta(number))
+
+
+def tree(count, size, step, outages):
+    """A trunk to each district of `size` villages, and a spur to each village, a tenth of them rejected.
+
+    There's a milestone for every `step` villages, and each trunk has had `outages` of one day.
+    """
+    rng = random.Random(1)
+
+    def part(name):
+        return {"id": name, "accepted": day(rng.randrange(900))}
+
+    starts = range(0, count, size)
+    districts = [
+        {"name": f"D{d}", "builder": f"B{d}", "villages": [part(f"V{v}") for v in range(d, d + size)]}
+        for d in starts
+    ]
+    trunks = [{**part(f"T{d}"), "ends": ["X", f"J{d}"]} for d in starts]
+    spurs = [{**part(f"L{v}"), "ends": [f"J{v - v % size}", f"V{v}"]} for v in range(count)]
+    milestones = [
+        {"id": f"M{d + n}", "district": f"D{d}", "target": {"villages": n}, "due": day(1000), "amount": 50_000}
+        for d in starts for n in range(step, size + 1, step)
+    ]
+    paid = [
+        {"id": "P" + terms["id"], "milestone": terms["id"], "paid_on": day(1010), "amount": 50_000}
+        for terms in milestones
+    ]
+    findings = [
+        {"id": "F" + link["id"], "rejects": link["id"], "found": day(2180)}
+        for link in rng.sample(spurs, count // 10)
+    ]
+    findings += [outage(link["id"], n) for link in trunks for n in rng.sample(range(900, 2180), outages)]
+    return {
+        "as_of": day(2190),
+        "map": {"exchanges": ["X"], "junctions": [f"J{d}" for d in starts],
+                "districts": districts, "links": trunks + spurs},
+        "terms": {"repair_days": 60, "milestones": milestones},
+        "payments": {"milestones": paid},
+        "findings": findings,
+    }
+
+
+def outage(link, number):
+    return {"id": f"F{link}-{number}", "rejects": link,
+            "failed_from": day(number), "found": day(number), "repaired": day(number + 1)}
+
+
+def run(name, limit, case, *options):
+    """Returns what the program printed."""
+    before = resource.getrusage(resource.RUSAGE_CHILDREN).ru_utime
+    printed = subprocess.run(
+        [os.environ["PROGRAM"], *options],
+        input=json.dumps(case), stdout=subprocess.PIPE, text=True, check=True, timeout=6 * limit,
+    ).stdout
+    seconds = resource.getrusage(resource.RUSAGE_CHILDREN).ru_utime - before
+    print(f"{name}: {seconds:.1f} s", flush=True)
+    assert seconds < limit
+    return printed
+
+
+def rows_under(title, page):
+    """The rows of a table, with one space between words."""
+    sections = [each for each in page.split("\n\n") if each.startswith(title)]
+    return [" ".join(row.split()) for each in sections for row in each.splitlines()[2:]]
+
+
+def check_short_outages():
+    page = run("short outages, a statement", 10, tree(40_000, 1000, 250, 400), "--builder", "B0")
+    assert len(rows_under("Findings", page)) == 506
+    assert page.endswith("\nB0 must pay 50,000.00 rupees.\n")
+
+
+check_short_outages()
