@@ -57,6 +57,43 @@ def outage(link, number):
             "failed_from": day(number), "found": day(number), "repaired": day(number + 1)}
 
 
+def grid(count):
+    """200 villages wide, and fed near its middle."""
+    across = [(v - 1, v) for v in range(count) if v % 200]
+    return across + [(v - 200, v) for v in range(200, count)], count // 2 + 100
+
+
+def big_and_small(shape, count, rejected, building_days):
+    """Big's villages are linked in that shape. Small has one village, on an exchange of its own."""
+    rng = random.Random(1)
+
+    def part(name):
+        return {"id": name, "accepted": day(rng.randrange(300) % building_days, 2026)}
+
+    pairs, fed = shape(count)
+    ends = [[f"V{a}", f"V{b}"] for a, b in pairs] + [["X", f"V{fed}"], ["Y", "Solo"]]
+    links = [{**part(f"L{n}"), "ends": each} for n, each in enumerate(ends)]
+    districts = [
+        {"name": "Grid", "builder": "Big", "villages": [part(f"V{v}") for v in range(count)]},
+        {"name": "Far", "builder": "Small", "villages": [part("Solo")]},
+    ]
+    return {
+        "as_of": "2026-12-31",
+        "map": {"exchanges": ["X", "Y"], "districts": districts, "links": links},
+        "terms": {"repair_days": 60, "milestones": []},
+        "payments": {},
+        "findings": [
+            {"id": f"F{n}", "rejects": link["id"], "found": "2026-12-01"}
+            for n, link in enumerate(rng.sample(links[:-2], rejected))
+        ],
+    }
+
+
+def cut_from_exchange(case):
+    finding = {"id": "FX", "rejects": case["map"]["links"][-2]["id"], "found": "2026-12-01"}
+    return {**case, "findings": case["findings"] + [finding]}
+
+
 def run(name, limit, case, *options):
     """Returns what the program printed."""
     before = resource.getrusage(resource.RUSAGE_CHILDREN).ru_utime
@@ -82,4 +119,21 @@ def check_short_outages():
     assert page.endswith("\nB0 must pay 50,000.00 rupees.\n")
 
 
+def check_grid_statements():
+    for name, case in [
+        ("a grid", big_and_small(grid, 40_000, 8000, 300)),
+        ("a grid with no route", cut_from_exchange(big_and_small(grid, 40_000, 500, 1))),
+    ]:
+        page = run(f"{name}, a statement", 10, case, "--builder", "Small")
+        assert "Findings" not in page and "The account is settled." in page
+
+
+def check_grid_summary():
+    first = rows_under("Findings", run("a grid, the summary", 30, big_and_small(grid, 40_000, 8000, 300)))[0]
+    assert first.startswith("F0 ") and first.count("V") == 20
+    assert " repair V3, " in first and first.endswith(", V34 and 29,219 more")
+
+
 check_short_outages()
+check_grid_statements()
+check_grid_summary()
