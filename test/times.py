@@ -63,6 +63,19 @@ def grid(count):
     return across + [(v - 200, v) for v in range(200, count)], count // 2 + 100
 
 
+def chain(count):
+    return [(v - 1, v) for v in range(1, count)], 0
+
+
+def ring(count):
+    return [(v, (v + 1) % count) for v in range(count)], 0
+
+
+def tangle(count):
+    rng = random.Random(2)
+    return [(rng.randrange(v), v) for v in range(1, count) for _ in range(2)], 0
+
+
 def big_and_small(shape, count, rejected, building_days):
     """Big's villages are linked in that shape. Small has one village, on an exchange of its own."""
     rng = random.Random(1)
@@ -134,6 +147,15 @@ def check_grid_summary():
     assert " repair V3, " in first and first.endswith(", V34 and 29,219 more")
 
 
+def check_bystander(shape):
+    """Big's findings cut off very many villages, but not Small's, which lies on the way to them all."""
+    case = cut_from_exchange(big_and_small(shape, 20_000, 10_000, 300))
+    case["map"]["links"][-2]["ends"][0] = "Solo"
+    assert "Findings" not in run(f"a {shape.__name__}, a bystander's statement", 5, case, "--builder", "Small")
+
+
 check_short_outages()
 check_grid_statements()
 check_grid_summary()
+for map_shape in (chain, ring, grid, tangle):
+    check_bystander(map_shape)
