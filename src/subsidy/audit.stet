@@ -15,7 +15,7 @@ import ./repeats { possible_repeats }
 import ./report {
   Accounts, FindingResult, MilestoneResult, Report, Totals, UpkeepResult, VillageResult, periods_of,
 }
-import ./routes { is_on }
+import ./routes { Part, is_on }
 import ./rules { View }
 import ./shares { shares_of }
 import ./timeline { Timelines, are_connected_as_in, count_as_in }
@@ -25,14 +25,29 @@ import ./upkeep {
   no_payment_owes_more_than_it_paid, upkeep_of,
 }
 
-// Fails with a Problem if the records contradict each other. The claims tie each part of the report
-// to the case, and fairness.stet and settlement.stet compare reports.
+// Fails with a Problem if the records contradict each other.
 pub fn recalculate(case: Case) -> Report uses nothing {
+  claim if succeeds {
+    promises.are_villages_right(result.villages, case.map.districts, case)
+  }
+
+  report_on(case, :full)
+}
+
+// Which villages a report lists. Those lists can be far larger than the case, and no date or amount
+// depends on them.
+pub type Detail =
+  | full
+  | for_statement(builder: Text)  // just that builder's under each finding, and none in `villages`
+
+// The claims tie each part of the report to the case, and fairness.stet and settlement.stet compare
+// reports.
+pub fn report_on(case: Case, detail: Detail) -> Report uses nothing {
   claim if succeeds { 0 <= result.totals.owed <= result.totals.paid }
   claim if succeeds { promises.are_entered_once(case.payments) }
   claim if succeeds { promises.has_no_misdated_repair(case.findings, case.map) }
   claim if succeeds { promises.are_builders_in_order(case) }
-  claim if succeeds {
+  claim if succeeds and detail is not :for_statement(_) {
     promises.are_villages_right(result.villages, case.map.districts, case)
   }
 
@@ -122,6 +137,7 @@ pub fn recalculate(case: Case) -> Report uses nothing {
   }
 
   cut_off = cut_off_days(on_paper.connected, actual.connected)
+  traced = trace_faults(network, faults, cut_off, villages_to_trace(detail, case, network))
   Report {
     as_of: case.as_of,
     totals,
@@ -129,8 +145,12 @@ pub fn recalculate(case: Case) -> Report uses nothing {
     upkeep: losses,
     duplicates,
     repairs: quotes.repairs,
-    findings: finding_results(network, faults, cut_off, proof_only(case)),
-    villages: village_results(network, actual.connected, cut_off, proof_only(case)),
+    findings: finding_results(network, faults, traced, proof_only(case)),
+    villages: if detail is :for_statement(_) {
+      []
+    } else {
+      village_results(network, actual.connected, cut_off, proof_only(case))
+    },
     later_payments: payments.made_after(case.payments, case.as_of),
     accounts,
     possible_repeats: possible_repeats(case.payments.recoveries, case.payments.refunds, case.as_of),
@@ -253,16 +273,25 @@ fn cut_off_days(on_paper: [Days], actual: [Days]) -> List<Days> {
   List.filled_by(on_paper.size, part => on_paper[part].without(actual[part]))
 }
 
+fn villages_to_trace(detail: Detail, case: Case, network: Network) -> List<Part> {
+  var villages = List<Part>()
+  for at, district in case.map.districts {
+    if detail is :for_statement(builder) and district.builder != builder { continue }
+    villages.extend(network.districts[at].villages)
+  }
+
+  villages
+}
+
 fn finding_results(
   network: Network,
   faults: [Fault],
-  cut_off: [Days],
+  traced: [List<Part>],
   case: ProofOnly<Case>,
 ) -> List<FindingResult> {
   proved require are_faults_of(faults, case, network)
   claim promises.are_findings_right(result, case)
 
-  traced = trace_faults(network, faults, cut_off)
   List.filled_by(faults.size, at => FindingResult {
     id: faults[at].id,
     rejects: network.ids[faults[at].part],

@@ -1,7 +1,7 @@
 // One builder's part of a report, which can be sent to that builder.
 import json { Json }
 import time { Date }
-import ./audit { recalculate }
+import ./audit { report_on }
 import ./faults { Status }
 import ./records { Case, Transfer }
 import ./repeats { possible_repeats }
@@ -34,11 +34,15 @@ pub data StatementFinding {
 
 // Returns none if no district names that builder.
 pub fn statement_for(case: Case, builder: Str) -> Statement? uses nothing {
-  report = recalculate(case)
+  report = report_on(case, :for_statement(builder))
   accounts = try report.accounts
   account = try accounts.builders.first_where(each => each.name == builder)
   districts = Set.of(account.districts.map(each => each.name))
-  is_own = Map.of(report.villages, village => (village.id, districts.has(village.district)))
+  var is_own = Map<Text, Bool>()
+  for district in case.map.districts {
+    for village in district.villages { is_own[village.id] = district.builder == builder }
+  }
+
   recoveries = made_by(case.as_of, builder, case.payments.recoveries)
   refunds = made_by(case.as_of, builder, case.payments.refunds)
   Statement {
@@ -60,13 +64,12 @@ fn made_by(as_of: Date, builder: Str, transfers: [Transfer]) -> List<Transfer> {
 
 // `is_own` has every village on the map, and no link.
 fn own_part(finding: FindingResult, is_own: Map<Text, Bool>) -> StatementFinding? {
-  cut_off = finding.cut_off.filter(village => is_own[village])
-  if cut_off.is_empty() { return none }
+  if finding.cut_off.is_empty() { return none }
   StatementFinding {
     id: finding.id,
     rejects: if is_own.get(finding.rejects) == false { none } else { finding.rejects },
     status: finding.status,
     repair_by: finding.repair_by,
-    cut_off,
+    cut_off: finding.cut_off,
   }
 }

@@ -1,3 +1,4 @@
+import ./audit { recalculate }
 import ./model
 import ./random_cases { case_with_builders }
 import ./records { Finding }
