@@ -25,20 +25,28 @@ import ./upkeep {
   no_payment_owes_more_than_it_paid, upkeep_of,
 }
 
-// Fails with a Problem if the records contradict each other.
+// Fails with a Problem if the records contradict each other. All of `report_on`'s claims hold too.
 pub fn recalculate(case: Case) -> Report uses nothing {
   claim if succeeds {
     promises.are_villages_right(result.villages, case.map.districts, case)
   }
 
+  claim if succeeds {
+    promises.are_repairs_right(result.repairs, result.totals.restorable, case)
+  }
+
+  claim if succeeds {
+    promises.are_accounts_right(result.accounts, result.repairs.map(each => each.repair), case)
+  }
+
   report_on(case, :full)
 }
 
-// Which villages a report lists. Those lists can be far larger than the case, and no date or amount
-// depends on them.
+// How much a report lists. The villages and the single repairs can take far longer than the rest,
+// and no other date or amount depends on them.
 pub type Detail =
   | full
-  | for_statement(builder: Text)  // just that builder's under each finding, and none in `villages`
+  | for_statement(builder: Text)  // no `repairs` or `villages`, and just its own under each finding
 
 // The claims tie each part of the report to the case, and fairness.stet and settlement.stet compare
 // reports.
@@ -62,7 +70,7 @@ pub fn report_on(case: Case, detail: Detail) -> Report uses nothing {
   }
 
   claim if succeeds { promises.are_totals_right(result.totals, case) }
-  claim if succeeds {
+  claim if succeeds and detail is not :for_statement(_) {
     promises.are_repairs_right(result.repairs, result.totals.restorable, case)
   }
 
@@ -71,7 +79,7 @@ pub fn report_on(case: Case, detail: Detail) -> Report uses nothing {
       and result.as_of == case.as_of
   }
 
-  claim if succeeds {
+  claim if succeeds and detail is not :for_statement(_) {
     promises.are_accounts_right(result.accounts, result.repairs.map(each => each.repair), case)
   }
 
@@ -96,7 +104,12 @@ pub fn report_on(case: Case, detail: Detail) -> Report uses nothing {
 
   coverage = copy credited.coverage  // The quotes use the timeline up.
   results = milestone_results(milestones, on_paper.coverage, coverage, proof_only(case))
-  quotes = repairs.quote(network, faults, milestones, credited, case)
+  quotes = if detail is :for_statement(_) {
+    repairs.quote_total(network, faults, milestones, coverage, case)
+  } else {
+    repairs.quote(network, faults, milestones, credited, case)
+  }
+
   losses = upkeep_losses(upkeep, actual.connected, case, proof_only(network), proof_only(:actual))
   duplicates = duplicate_results(upkeep, proof_only(case))
   milestone_clawback = results.sum(each => each.clawback)
@@ -119,7 +132,6 @@ pub fn report_on(case: Case, detail: Detail) -> Report uses nothing {
   }
 
   accounts: Accounts? = if case.map.districts.any(district => district.builder is not none) {
-    spec ids = quotes.repairs.map(each => each.repair)
     shares = shares_of(
       network,
       milestones,
@@ -128,10 +140,10 @@ pub fn report_on(case: Case, detail: Detail) -> Report uses nothing {
       upkeep,
       losses,
       duplicates,
-      proof_only(ids),
+      quotes.ids,
       proof_only(case),
     )
-    accounts_of(case, shares, proof_only(ids), proof_only(totals))
+    accounts_of(case, shares, quotes.ids, proof_only(totals))
   } else {
     none
   }

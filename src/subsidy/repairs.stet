@@ -1,5 +1,5 @@
 // Works out how much of the milestone clawback each outstanding repair would restore, if it were
-// made on the report's date. It leaves out upkeep (question 10 in NOTES.md).
+// made on the report's date. It leaves out upkeep.
 import time { Date }
 import ./coverage { Coverage }
 import ./days { Days }
@@ -15,8 +15,13 @@ import ./rules { clawback_after, needs_repair, works }
 import ./timeline { Timeline, count_as_in, work_as_in }
 import ./trial { Trial, are_repairable, is_among, is_owed, with_repairs }
 
-// `coverage` is each district's once all of the repairs are made.
-pub data Quotes { repairs: List<RepairResult>, all_together: Rupees, coverage: List<Coverage> }
+// `coverage` is each district's once all of the repairs are made, which are those of `ids`.
+pub data Quotes {
+  repairs: List<RepairResult>,
+  all_together: Rupees,
+  coverage: List<Coverage>,
+  ids: ProofOnly<List<Text>>,
+}
 
 // `credited` is the timeline that counts towards milestones, with no further repairs.
 pub fn quote(
@@ -31,12 +36,14 @@ pub fn quote(
     and credited.shows(:for_milestones, case, network)
   claim promises.are_repairs_right(result.repairs, result.all_together, case)
   claim count_as_in(result.coverage, :after_repairs(result.repairs.map(each => each.repair)), case)
+  claim result.ids == result.repairs.map(each => each.repair)
 
   by_part = outstanding_by_part(faults)
   parts = by_part.keys()
   spec ids = ids_of(parts, network)
   proof outstanding_parts(parts, faults, case, network)
-  repaired = days_once_repaired(network, faults, case, proof_only(ids))
+  remaining = faults_once_repaired(faults, case, proof_only(network), proof_only(ids))
+  repaired = working_days(network.accepted, remaining)
   owed = owed_after_repairs(network, milestones, credited, repaired, parts, proof_only(case))
   proof open_findings_agree(faults, case.findings, case, network)
   results = List.filled_by(
@@ -51,7 +58,40 @@ pub fn quote(
   )
 
   prove results.map(each => each.repair) == ids
-  Quotes { repairs: results, all_together: owed.now - owed.after_all, coverage: owed.coverage }
+  Quotes {
+    repairs: results,
+    all_together: owed.now - owed.after_all,
+    coverage: owed.coverage,
+    ids: proof_only(ids),
+  }
+}
+
+// The same with no `repairs`, in one pass over the map. `credited` is each district's coverage now.
+pub fn quote_total(
+  network: Network,
+  faults: [Fault],
+  milestones: [Milestone],
+  credited: [Coverage],
+  case: Case,
+) -> Quotes {
+  proved require network.is_of(case.map, case.as_of) and are_faults_of(faults, case, network)
+  proved require are_milestones_of(milestones, case)
+    and count_as_in(credited, :for_milestones, case)
+  claim every id: Text { result.ids.has(id) == needs_repair(case, id) }
+  claim result.all_together.units
+    == rules.total_clawback(case, :for_milestones) - clawback_after(case, result.ids)
+  claim count_as_in(result.coverage, :after_repairs(result.ids), case)
+
+  spec parts = faults.filter(fault => fault.status.is_outstanding).map(fault => fault.part)
+  spec ids = ids_of(parts, network)
+  proof outstanding_parts(parts, faults, case, network)
+  remaining = faults_once_repaired(faults, case, proof_only(network), proof_only(ids))
+  coverage =
+    Timeline.in_view(network, remaining, proof_only(case), proof_only(:after_repairs(ids))).coverage
+  proof clawbacks_agree(milestones, credited, :for_milestones, case)
+  proof clawbacks_agree(milestones, coverage, :after_repairs(ids), case)
+  all_together = total_clawback(milestones, credited) - total_clawback(milestones, coverage)
+  Quotes { repairs: [], all_together, coverage, ids: proof_only(ids) }
 }
 
 // The milestone clawback with no repairs and with all of them, and for each repair, with it alone
@@ -160,16 +200,16 @@ fn earliest_deadline(faults: [Fault]) -> Date {
   faults.map(fault => fault.repair_by).min() else panic("a repair has at least one fault")
 }
 
-// The days that would count towards milestones if every outstanding repair were made.
-fn days_once_repaired(
-  network: Network,
+// The faults that would count against milestones if every outstanding repair were made.
+fn faults_once_repaired(
   faults: [Fault],
   case: Case,
+  network: ProofOnly<Network>,
   ids: ProofOnly<List<Text>>,
-) -> List<Days> {
+) -> List<Fault> {
   proved require network.is_of(case.map, case.as_of) and are_faults_of(faults, case, network)
   proved require every id: Text { ids.has(id) == needs_repair(case, id) }
-  claim work_as_in(result, :after_repairs(ids), case, network)
+  claim are_seen_in(result, :after_repairs(ids), case, network)
 
   repaired = faults.map(fault => fault.repaired_today(case.as_of))
   prove every at, finding in case.findings {
@@ -181,9 +221,7 @@ fn days_once_repaired(
     }
   }
 
-  remaining = against_milestones(repaired)
-  prove are_seen_in(remaining, :after_repairs(ids), case, network)
-  working_days(network.accepted, remaining)
+  against_milestones(repaired)
 }
 
 // The rest is the proof, which puts a trial's answers in terms of the case's own ids.

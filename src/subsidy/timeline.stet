@@ -56,7 +56,7 @@ pub fn Timelines.of(network: Network, faults: [Fault], case: ProofOnly<Case>) ->
   }
 }
 
-fn Timeline.in_view(
+pub fn Timeline.in_view(
   network: Network,
   faults: [Fault],
   case: ProofOnly<Case>,
