@@ -1,5 +1,6 @@
 // These tests run the real main on a simulated machine.
 import server/scenarios { CommandResult, run_command, write_file }
+import ./subsidy/samples { finding, link, on }
 
 const one_village = `{"as_of": "2026-12-31", "map": {"exchanges": ["X"],`
   + `"districts": [{"name": "North", "villages": [{"id": "A", "accepted": "2026-02-01"}]}],`
@@ -413,5 +414,35 @@ test "two findings on one link each have their own deadline, and share the amoun
 
     report = json.parse(run_command("--json --as-of {as_of}", input: demo_with_f5()).stdout)
     expect report.at("repairs").item(0).at("repair_by").text() == "2026-07-31"
+  })
+}
+
+// The villages V1, V2 and so on are in a chain, whose first link is rejected.
+fn cut_chain(count: Size) -> Text {
+  var case = Case.from_json(one_village) catch _ { panic("it's valid") }
+  accepted = on("01-01")
+  villages = List.filled_by(count, n => subsidy.Village { id: "V{n + 1}", accepted })
+  case.map.districts = [subsidy.District { name: "D", builder: "B", villages }]
+  case.map.links =
+    List.filled_by(count, n => link("L{n}", if n == 0 { "X" } else { "V{n}" }, "V{n + 1}"))
+  case.findings = [finding("L0")]
+  json.encode(case)
+}
+
+fn first_villages(count: Size) -> Text { List.filled_by(count, n => "V{n + 1}").join(", ") }
+
+test "only the summary's findings stop at 20 villages, and they count the rest" with scenarios {
+  with_tool(() => {
+    (count, rest) = each((1, ""), (19, ""), (20, ""), (21, " and 1 more"), (150, " and 130 more"))
+    input = cut_chain(count)
+    summary = run_command("", input: input).stdout
+    expect summary.contains("  overdue  {first_villages(min(count, 20))}{rest}\n")
+    expect summary.count("never\n") == count
+    expect run_command("--builder B", input: input).stdout.contains("  {first_villages(count)}\n")
+
+    printed = json.parse(run_command(each("--json", "--json --builder B"), input: input).stdout)
+    listed = printed.at("findings").item(0)
+    expect listed.at("cut_off").decode<List<Text>>().join(", ") == first_villages(count)
+    expect not listed.json().contains("more")
   })
 }

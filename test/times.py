@@ -154,8 +154,30 @@ def check_bystander(shape):
     assert "Findings" not in run(f"a {shape.__name__}, a bystander's statement", 5, case, "--builder", "Small")
 
 
+def check_shared_loss(shape):
+    """Each of 10,000 faults, with days of its own, cuts off all of Big's villages and Small's too."""
+    case = big_and_small(shape, 20_000, 10_000, 300)
+    case["map"]["links"][-1]["ends"][0] = "V5000"
+    rng = random.Random(3)
+    for finding in case["findings"]:
+        finding.update(failed_from=day(rng.randrange(300), 2026), repaired=day(rng.randrange(301, 360), 2026))
+    case = cut_from_exchange(case)
+
+    # Only the village that the exchange feeds is upstream of a ring. A tangle has a few dead ends too.
+    rows = rows_under("Findings", run(f"a {shape.__name__}, a shared loss, the summary", 5, case))
+    assert sum(row.endswith(" and 19,980 more") for row in rows) >= (9900 if shape is tangle else 10_000)
+    assert rows[-1].endswith(" and 19,981 more")
+
+    page = run(f"a {shape.__name__}, a shared loss, a statement", 5, case, "--builder", "Small")
+    listed = rows_under("Findings", page)
+    assert [row.split()[0] for row in listed] == [row.split()[0] for row in rows if " and 19,98" in row]
+    assert all(row.endswith(" 2027-01-30 Solo") for row in listed)
+
+
 check_short_outages()
 check_grid_statements()
 check_grid_summary()
 for map_shape in (chain, ring, grid, tangle):
     check_bystander(map_shape)
+for map_shape in (ring, grid, tangle):
+    check_shared_loss(map_shape)
