@@ -17,6 +17,9 @@ name their builders, it also keeps an account for each, from one audit to the ne
     tmp/main demo/accounts.json                   # with builders, recoveries and a refund
     tmp/main demo/accounts.json --builder North   # that builder's statement
 
+The summary names a finding's first 20 villages, in the map's order, and says how many more there
+are. Statements, the JSON and `recalculate` give every village.
+
 With no file, it reads standard input. It exits with 1 for a case that it refuses, 2 for a wrong
 option, an unknown `--builder` or an unreadable file, and 3 if output was lost. A closed pipe ends
 it with SIGPIPE.
@@ -25,7 +28,8 @@ To use it in a Stet program, run `stet add DIR program/subsidy` with this folder
 `recalculate`. It takes a [Case](src/subsidy/records.stet) and returns a
 [Report](src/subsidy/report.stet), or fails with a [Problem](src/subsidy/problems.stet).
 `statement_for(case, builder)` returns a [Statement](src/subsidy/statements.stet) instead, or none
-for an unknown builder.
+for an unknown builder. `abridged_report(case, max_villages)` returns a Report in which each finding
+lists only its first villages, and counts any others in `more_cut_off`.
 
 ```stet
 import program/subsidy { Case, recalculate }

@@ -15,7 +15,13 @@ import ./src/subsidy/statements
 // restore. Fails if the records contradict each other.
 pub fn recalculate(case: Case) -> Report fails Problem uses nothing { audit.recalculate(case) }
 
-// Returns one builder's part of that report, or none if no district names the builder.
+// The same, but each finding lists only its first villages, and counts the rest in `more_cut_off`.
+// On a meshed map, the whole lists can take gigabytes.
+pub fn abridged_report(case: Case, max_villages: Size) -> Report fails Problem uses nothing {
+  audit.report_on(case, :abridged(max_villages))
+}
+
+// Returns one builder's part of the report, or none if no district names the builder.
 pub fn statement_for(case: Case, builder: Str) -> Statement? fails Problem uses nothing {
   statements.statement_for(case, builder)
 }

@@ -2,7 +2,7 @@
 import cli
 import io
 import json
-import subsidy { Case, recalculate, statement_for }
+import subsidy { Case, abridged_report, recalculate, statement_for }
 import system
 import time { Date }
 import ./summary { page_of, summary_of }
@@ -19,6 +19,8 @@ data Options {
 Options is cli.Cli {
   file as "FILE", as_of as "--as-of DATE", builder as "--builder NAME"
 }
+
+const max_villages_in_summary = 20  // under each finding
 
 const invalid_case: u8 = 1
 const unreadable_input: u8 = 2
@@ -47,8 +49,8 @@ fn output_for(case: Case, options: Options) -> Text {
     }
   }
 
-  report = recalculate(case)
-  if options.json { json.pretty(json.encode(report)) + "\n" } else { summary_of(report) }
+  if options.json { return json.pretty(json.encode(recalculate(case))) + "\n" }
+  summary_of(abridged_report(case, max_villages_in_summary))
 }
 
 fn main() -> u8 {

@@ -1,8 +1,8 @@
 // Lays a report or a builder's statement out for a person to read.
 import printf
 import subsidy {
-  Account, DuplicateResult, MilestoneResult, Period, PossibleRepeat, Report, Rupees, Share,
-  Statement, StatementFinding, Status, Transfer, UpkeepResult,
+  Account, DuplicateResult, FindingResult, MilestoneResult, Period, PossibleRepeat, Report, Rupees,
+  Share, Statement, StatementFinding, Status, Transfer, UpkeepResult,
 }
 import time { Date }
 import unicode { Align }
@@ -158,9 +158,15 @@ fn findings(report: Report) -> Text {
       each.id,
       each.rejects,
       in_words(each.status),
-      if each.cut_off.is_empty() { "none" } else { each.cut_off.join(", ") },
+      villages_under(each),
     ]),
   )
+}
+
+fn villages_under(finding: FindingResult) -> Text {
+  named = finding.cut_off.join(", ")
+  if finding.more_cut_off is some(count) { return "{named} and {grouped("{count}")} more" }
+  if finding.cut_off.is_empty() { "none" } else { named }
 }
 
 fn villages(report: Report) -> Text {
@@ -305,12 +311,15 @@ fn periods(all: [Period]) -> List<Text> {
   all.map(period => "{period.from} to {period.through}")
 }
 
-// Groups digits the Indian way: the last three, and then in twos.
 fn in_lakhs(amount: Rupees) -> Text {
   require amount >= 0
 
-  var text = amount.text()
-  var comma_at = text.size - "000.00".size
+  grouped(amount.text())
+}
+
+// Groups the digits before any point the Indian way: the last three, and then in twos.
+fn grouped(take text: Text) -> Text {
+  var comma_at = text.find_or_end('.') - 3
   while comma_at > 0 {
     text.insert(comma_at, ",")
     comma_at -= 2
@@ -324,3 +333,4 @@ expect in_lakhs(999.5) == "999.50"
 expect in_lakhs(1_000) == "1,000.00"
 expect in_lakhs(99_999) == "99,999.00"
 expect in_lakhs(12_345_678.09) == "1,23,45,678.09"
+expect grouped("999") == "999" and grouped("639980") == "6,39,980"

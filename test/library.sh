@@ -12,7 +12,7 @@ rm -f src/*.tests
 cp "$project/demo/case.json" src/
 stet add "$project" program/subsidy
 cat > src/main.stet <<'END'
-import program/subsidy { Case, Problem, Report, recalculate, statement_for }
+import program/subsidy { Case, Problem, Report, abridged_report, recalculate, statement_for }
 import time { Date }
 
 const source: [u8] = embed "case.json"
@@ -71,6 +71,9 @@ fn main() {
     statement: subsidy.Statement = statement_for(built, builder) else continue
     Console.print("{statement.account.name} {statement.recoveries[0].id} {statement.findings[0].id}")
   }
+
+  abridged = abridged_report(Case.from_json(source), 1).findings[0]
+  Console.print("{abridged.cut_off.join(" ")} {abridged.more_cut_off else 0}")
 }
 END
 
@@ -82,4 +85,5 @@ unknown Z
 F xa 2025-12-31 2026-01-01
 75.00
 B R F
+Barwa 2
 END

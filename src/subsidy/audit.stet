@@ -46,6 +46,7 @@ pub fn recalculate(case: Case) -> Report uses nothing {
 // and no other date or amount depends on them.
 pub type Detail =
   | full
+  | abridged(max_villages: Size)  // just the first villages under each finding
   | for_statement(builder: Text)  // no `repairs` or `villages`, and just its own under each finding
 
 // The claims tie each part of the report to the case, and fairness.stet and settlement.stet compare
@@ -157,7 +158,7 @@ pub fn report_on(case: Case, detail: Detail) -> Report uses nothing {
     upkeep: losses,
     duplicates,
     repairs: quotes.repairs,
-    findings: finding_results(network, faults, traced, proof_only(case)),
+    findings: finding_results(network, faults, traced, detail, proof_only(case)),
     villages: if detail is :for_statement(_) {
       []
     } else {
@@ -299,17 +300,23 @@ fn finding_results(
   network: Network,
   faults: [Fault],
   traced: [List<Part>],
+  detail: Detail,
   case: ProofOnly<Case>,
 ) -> List<FindingResult> {
   proved require are_faults_of(faults, case, network)
   claim promises.are_findings_right(result, case)
 
-  List.filled_by(faults.size, at => FindingResult {
-    id: faults[at].id,
-    rejects: network.ids[faults[at].part],
-    status: faults[at].status,
-    repair_by: faults[at].repair_by,
-    cut_off: traced[at].map(village => network.ids[village]),
+  List.filled_by(faults.size, at => {
+    count = traced[at].size
+    listed = traced[at].first_items(if detail is :abridged(most) { most } else { count })
+    FindingResult {
+      id: faults[at].id,
+      rejects: network.ids[faults[at].part],
+      status: faults[at].status,
+      repair_by: faults[at].repair_by,
+      cut_off: listed.map(village => network.ids[village]),
+      more_cut_off: if listed.size < count { count - listed.size } else { none },
+    }
   })
 }
 

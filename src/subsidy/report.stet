@@ -115,7 +115,8 @@ pub data FindingResult {
   rejects: Text,
   status: faults.Status,
   repair_by: Date,
-  cut_off: List<Text>,  // the villages downstream that lost their route while it lasted
+  cut_off: List<Text>,         // the villages downstream that lost their route while it lasted
+  more_cut_off: Size? = none,  // how many of those an abridged report left out, if it left any
 }
 
 pub data VillageResult {

@@ -1,4 +1,4 @@
-import ./audit { recalculate }
+import ./audit { recalculate, report_on }
 import ./model
 import ./random_cases { random_case }
 import ./records { Case, Finding }
@@ -83,4 +83,15 @@ test "fiber that's built after a fault's repair doesn't change whom it cut off" 
       if not after.status.is_outstanding { expect after.cut_off == before[at].cut_off }
     }
   }
+}
+
+test "an abridged report differs only in counting each finding's later villages" (seed: u32) {
+  case = random_case(seed)
+  most = each(0..4)
+  var expected = recalculate(case)
+  for edit listed in expected.findings {
+    if listed.cut_off.size > most { listed.more_cut_off = listed.cut_off.split_off(most).size }
+  }
+
+  expect report_on(case, :abridged(most)) == expected
 }
