@@ -7,6 +7,7 @@ import ./days { Days }
 import ./faults { Fault, are_faults_of, faults_of, refuse_misdated_repairs }
 import ./milestones { Milestone, are_milestones_of, clawbacks_agree, milestones_of, total_clawback }
 import ./network { Network }
+import ./part_set { PartSet }
 import ./payments
 import ./promises
 import ./records { Case }
@@ -299,7 +300,7 @@ fn villages_to_trace(detail: Detail, case: Case, network: Network) -> List<Part>
 fn finding_results(
   network: Network,
   faults: [Fault],
-  traced: [List<Part>],
+  traced: [PartSet],
   detail: Detail,
   case: ProofOnly<Case>,
 ) -> List<FindingResult> {
@@ -307,8 +308,8 @@ fn finding_results(
   claim promises.are_findings_right(result, case)
 
   List.filled_by(faults.size, at => {
-    count = traced[at].size
-    listed = traced[at].first_items(if detail is :abridged(most) { most } else { count })
+    count = traced[at].count()
+    listed = traced[at].lowest(if detail is :abridged(most) { most } else { count })
     FindingResult {
       id: faults[at].id,
       rejects: network.ids[faults[at].part],

@@ -4,6 +4,7 @@ import bitset { BitSet }
 import ./days { Days }
 import ./faults { Fault }
 import ./network { Network }
+import ./part_set { PartSet }
 import ./routes { Part, Pending, is_earlier }
 import ./upstream { Upstream }
 
@@ -14,14 +15,13 @@ pub fn trace_faults(
   faults: [Fault],
   cut_off: [Days],
   villages: [Part],
-) -> List<List<Part>> {
+) -> List<PartSet> {
   upstream = Upstream.of(network)
   matters = leading_to(villages, network, upstream, cut_off)
   is_wanted = BitSet.of(villages)
   faults.map(fault => {
-    downstream(network, fault, upstream, cut_off, matters)
-      .filter(part => is_wanted.has(part))
-      .sorted()
+    parts = downstream(network, fault, upstream, cut_off, matters)
+    PartSet.of(parts.filter(part => is_wanted.has(part)))
   })
 }
 
