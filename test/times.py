@@ -76,6 +76,10 @@ def tangle(count):
     return [(rng.randrange(v), v) for v in range(1, count) for _ in range(2)], 0
 
 
+def star(count):
+    return [(0, v) for v in range(1, count)], 0
+
+
 def big_and_small(shape, count, rejected, building_days):
     """Big's villages are linked in that shape. Small has one village, on an exchange of its own."""
     rng = random.Random(1)
@@ -174,9 +178,23 @@ def check_shared_loss(shape):
     assert all(row.endswith(" 2027-01-30 Solo") for row in listed)
 
 
+def check_hub():
+    """A village that feeds all the others is rejected, and half of them get routes of their own, one by one."""
+    case = big_and_small(star, 60_000, 0, 1)
+    case["as_of"] = day(3000, 2026)
+    case["findings"] = [{"id": "F", "rejects": "V0", "found": case["as_of"]}]
+    case["map"]["links"] += [
+        {"id": f"K{n}", "ends": ["X", f"V{n + 1}"], "accepted": day(n % 3000, 2026)} for n in range(30_000)
+    ]
+
+    # Ten villages had their own routes from the start.
+    assert rows_under("Findings", run("a hub, the summary", 3, case))[0].endswith(" and 59,970 more")
+
+
 check_short_outages()
 check_grid_statements()
 check_grid_summary()
+check_hub()
 for map_shape in (chain, ring, grid, tangle):
     check_bystander(map_shape)
 for map_shape in (ring, grid, tangle):

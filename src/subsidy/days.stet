@@ -44,6 +44,14 @@ pub fn Days.first(self) -> Day? {
   @edges.first()
 }
 
+pub fn Days.last(self) -> Day? { @edges.last().map(end => end - 1) }
+
+// The last of its days up to and including `limit`.
+pub fn Days.last_through(self, limit: Day) -> Day? {
+  passed = @edges.partition_point(edge => edge <= limit)
+  if passed % 2 == 1 { limit } else { @edges[..passed].last().map(end => end - 1) }
+}
+
 pub fn Days.is_empty(self) -> Bool {
   claim result == every day: Int { not @has(day) }
 

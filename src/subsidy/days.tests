@@ -25,6 +25,11 @@ fn expect_days(days: Days, should_have: fn(Int) -> Bool) {
   expect days.count_missing(-2, 10) == 12 - expected.size
   expect days.count_missing(2, 5) == 3 - expected.count(day => 2 <= day < 5)
   expect days.first() == expected.first()
+  expect days.last() == expected.last()
+  for limit in -3..=10 {
+    expect days.last_through(limit) == expected.last_where(day => day <= limit)
+  }
+
   expect days.is_empty() == expected.is_empty()
 }
 

@@ -3,10 +3,12 @@ import random { Rng }
 import time { Date }
 import ./model
 import ./money { Rupees }
+import ./network { Network }
 import ./records {
   Case, District, Finding, Id, Link, MilestonePayment, MilestoneTerms, NetworkMap, Payments,
   Percent, Target, Terms, Transfer, UpkeepPayment, Village,
 }
+import ./samples { on }
 
 // A case's dates are numbered from 1 to 25. The first is `start`, and they're `stride` days apart.
 data Calendar { start: Date, stride: Int }
@@ -203,4 +205,31 @@ fn random_transfers(edit rng: Rng, prefix: Str, count: Int, case: Case) -> List<
     paid_on: case.as_of.plus_days(between(edit rng, -4, 2)) else panic("it's far from both ends"),
     amount: Rupees.units(rng.below(4) * 30_000 + rng.below(2)),
   })
+}
+
+// The cases above are too small for rings within rings, so these maps are larger.
+// Up to 30 sites, joined at random. Everything is accepted in the first nine days of January.
+pub fn random_network(seed: u32) -> Network {
+  var rng = random.new(seed)
+  var sites: List<Id> = List.filled_by(3 + rng.below(28), n => "S{n}")
+  links = List.filled_by(sites.size + rng.below(sites.size), n => {
+    end = 1 + n % (sites.size - 1)
+    Link {
+      id: "L{n}",
+      ends: [sites[end], sites[max(end - 1 - rng.below(5), 0)]],
+      accepted: on("01-0{1 + rng.below(9)}"),
+    }
+  })
+
+  rng.shuffle(edit sites)
+  exchange_count = 1 + rng.below(3)
+  villages =
+    sites[exchange_count..].map(id => Village { id, accepted: on("01-0{1 + rng.below(9)}") })
+  map = NetworkMap {
+    exchanges: copy sites[..exchange_count],
+    districts: [District { name: "D", villages }],
+    links,
+  }
+
+  Network.of(map, on("01-31"))
 }

@@ -1,9 +1,12 @@
+import graph
+import random
 import ./audit { recalculate, report_on }
 import ./model
-import ./random_cases { random_case }
+import ./random_cases { random_case, random_network }
 import ./records { Case, Finding }
 import ./report { Period }
 import ./samples { finding, link, on, sample_case }
+import ./timeline { Timeline }
 
 fn traced(findings: [Finding], case: Case = sample_case()) -> List<Text> {
   recalculate(Case { ..case, findings: copy findings }).findings.map(each => each.cut_off.join(""))
@@ -94,4 +97,42 @@ test "an abridged report differs only in counting each finding's later villages"
   }
 
   expect report_on(case, :abridged(most)) == expected
+}
+
+fn is_among(day: Day, days: Days) -> Bool { days.count_missing(day, day + 1) == 0 }
+
+test "on larger maps, it finds what a search for every fault on every day does" (seed: u32) {
+  network = random_network(seed)
+  var rng = random.new(seed +% 1)
+  faults = List.filled_by(rng.below(30), n => {
+    start = on("01-01").day_number() + rng.below(12)
+    days = Days.between(start, start + 1 + rng.below(8))
+    Fault {
+      id: "F{n}",
+      part: rng.below(network.ids.size),
+      days,
+      repair_by: on("01-31"),
+      status: :repaired_in_time,
+    }
+  })
+
+  (on_paper, actual) = (Timeline.of(network, []).connected, Timeline.of(network, faults).connected)
+  cut_off = List.filled_by(on_paper.size, part => on_paper[part].without(actual[part]))
+  one_in = 1 + rng.below(4)
+  villages = network.districts[0].villages.filter(_ => rng.below(one_in) == 0)
+  upstream = Upstream.of(network)
+  for at, found in trace_faults(network, faults, cut_off, villages, each(0, 1, 99)) {
+    var reached = Set<Part>()
+    for span in faults[at].days.intersection(cut_off[faults[at].part]).spans() {
+      for day in span.start..span.end {
+        reached.add_all(graph.reachable([faults[at].part], from => {
+          network.layout.neighbors[from].filter(
+            to => is_among(day, cut_off[to]) and not upstream.is_upstream(to, of: from, day: day)
+          )
+        }))
+      }
+    }
+
+    expect found.lowest(found.count()) == villages.filter(village => reached.has(village))
+  }
 }

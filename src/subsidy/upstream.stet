@@ -24,6 +24,12 @@ pub fn Upstream.open_days(self, part: Part, neighbor: Part, days: Days) -> Days 
   days
 }
 
+// Whether a part is upstream of one of its neighbors on that day.
+pub fn Upstream.is_upstream(self, part: Part, of: Part, day: Day) -> Bool {
+  feed = @feeds[of] else return false
+  feed.feeder == part and not (feed.bypassed is some(bypassed) and bypassed <= day)
+}
+
 pub fn Upstream.of(network: Network) -> Upstream {
   var tree = Tree { stop_of: List.filled(network.ids.size, none) }
   for exchange in network.layout.exchanges { tree.add(exchange, none, Int.min_value()) }
