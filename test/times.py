@@ -191,10 +191,24 @@ def check_hub():
     assert rows_under("Findings", run("a hub, the summary", 3, case))[0].endswith(" and 59,970 more")
 
 
+def total(name, page):
+    return next(line for line in page.splitlines() if line.strip().startswith(name)).split()[-1]
+
+
+def check_paying_per_village():
+    summary = run("one district, paid per village", 10, tree(40_000, 40_000, 1, 0))
+    assert total("Milestone clawback", summary) == total("restored by", summary) == "20,00,00,000.00"
+    assert "L13379 FL13379 2028-02-19 50,000.00 50,000.00" in rows_under("Outstanding repairs", summary)
+
+    summary = run("640 districts, paid per village", 30, tree(640_000, 1000, 1, 0))
+    assert total("Milestone clawback", summary) == "3,20,00,00,000.00"
+
+
 check_short_outages()
 check_grid_statements()
 check_grid_summary()
 check_hub()
+check_paying_per_village()
 for map_shape in (chain, ring, grid, tangle):
     check_bystander(map_shape)
 for map_shape in (ring, grid, tangle):
