@@ -204,11 +204,29 @@ def check_paying_per_village():
     assert total("Milestone clawback", summary) == "3,20,00,00,000.00"
 
 
+def check_many_milestones(size, due_dates):
+    """Whatever the milestones' targets, dates, amounts and order, an audit adds little to their time."""
+    case = tree(40_000, size, 1, 0)
+    rng = random.Random(4)
+    case["findings"] = [
+        {"id": f"F{v}", "rejects": f"L{v}", "found": day(rng.choice([2000, 2180]))}
+        for v in rng.sample(range(40_000), 10_000)
+    ]
+    for terms in case["terms"]["milestones"]:
+        target = rng.choice([{"villages": 1 + rng.randrange(size)}, {"percent": 1 + rng.randrange(100)}])
+        terms.update(target=target, due=day(1000 - rng.randrange(due_dates)), late_amount=rng.randrange(50_000))
+    summary = run(f"districts of {size} milestones, with {due_dates} due dates", 10, case)
+    assert len(rows_under("Outstanding repairs", summary)) == 10_000
+
+
 check_short_outages()
 check_grid_statements()
 check_grid_summary()
 check_hub()
 check_paying_per_village()
+for district_size in (4000, 40_000):
+    for date_count in (1, 1000):
+        check_many_milestones(district_size, date_count)
 for map_shape in (chain, ring, grid, tangle):
     check_bystander(map_shape)
 for map_shape in (ring, grid, tangle):
