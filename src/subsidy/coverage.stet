@@ -67,6 +67,40 @@ pub fn Coverage.peak_through(self, last: Day) -> Int {
   peak
 }
 
+// The same for many last days, in one pass.
+pub fn Coverage.peaks_through(self, last_days: [Day]) -> List<Int> {
+  claim result.size == last_days.size
+  claim every at, last in last_days { @has_peak_through(last, result[at]) }
+
+  var count = 0
+  var peaks: List<Int> = [0]
+  for at, change in @changes {
+    invariant count == @changes[..at].sum(each => each.step) and peaks.size == at + 1
+    invariant every passed, peak in peaks { peak == peak_of(@changes[..passed]) }
+
+    count += change.step
+    peaks.push(max(peaks[at], count))
+  }
+
+  last_days.map(last => {
+    passed = @changes.partition_point(change => change.day <= last)
+    proof peak_is_exact(self, passed, last)
+    peaks[passed]
+  })
+}
+
+// The most villages that were ever connected at once.
+pub fn Coverage.peak(self) -> Int {
+  claim @has_peak(result)
+
+  last = @changes.last() else return 0
+  prove every day: Int {
+    if day > last.day { @count_on(day) == @count_on(last.day) }
+  }
+
+  @peak_through(last.day)
+}
+
 // Counts one more village on these days, or with a step of -1, one fewer.
 pub fn Coverage.add(edit self, days: Days, step: Int) {
   claim every day: Int {
@@ -95,5 +129,42 @@ fn Coverage.shift_from(edit self, first: Day, step: Int) {
     @changes[at].step += step
   } else {
     @changes.insert(at, Change { day: first, step })
+  }
+}
+
+// The rest is the proof.
+
+pub spec fn Coverage.has_peak_through(self, last: Int, peak: Int) -> Bool {
+  (peak == 0 or any day: Int { day <= last and @count_on(day) == peak }) and every day: Int {
+    if day <= last { @count_on(day) <= peak }
+  }
+}
+
+pub spec fn Coverage.has_peak(self, peak: Int) -> Bool {
+  peak >= 0
+    and (peak == 0 or any day: Int { @count_on(day) == peak })
+    and every day: Int { @count_on(day) <= peak }
+}
+
+spec fn peak_of(changes: [Change]) -> Int {
+  if changes.size == 0 { return 0 }
+  max(peak_of(changes[..changes.size - 1]), changes.sum(each => each.step))
+}
+
+proof fn peak_is_exact(coverage: Coverage, passed: Int, last: Int) {
+  require 0 <= passed <= coverage.changes.size
+  require every at, change in coverage.changes { (change.day <= last) == (at < passed) }
+  claim coverage.has_peak_through(last, peak_of(coverage.changes[..passed]))
+
+  if passed > 0 {
+    since = coverage.changes[passed - 1].day
+    peak_is_exact(coverage, passed - 1, since - 1)
+    prove every day: Int {
+      if since <= day <= last {
+        coverage.count_on(day) == coverage.changes[..passed].sum(each => each.step)
+      }
+    }
+
+    prove coverage.count_on(last) == coverage.changes[..passed].sum(each => each.step)
   }
 }

@@ -8,4 +8,6 @@ test "villages only count together while they're connected together" {
   expect coverage.peak_through(6) == 1
   expect coverage.peak_through(7) == 2
   expect coverage.peak_through(30) == 2
+  expect coverage.peaks_through([7, 0, 30, 6]) == [2, 0, 2, 1]
+  expect coverage.peak() == 2
 }

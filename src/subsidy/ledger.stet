@@ -6,21 +6,22 @@ import ./milestones { Milestone, total_owed_with }
 import ./money { Rupees }
 import ./network { Network, is_village_of }
 import ./routes { Gain }
+import ./schedule { Schedule, owed_on }
 
 // Each list but `milestones` and `stale_districts` has an item for each district.
 pub type Ledger {
   pub readonly milestones: ProofOnly<List<Milestone>>,
   pub readonly coverage: List<Coverage>,
-  milestones_by_district: List<List<Milestone>>,
+  schedules: List<Schedule>,
   owed_by_district: List<Rupees>,
   total_owed: Rupees = 0,
   stale_districts: List<Size>,
   is_stale: List<Bool>,
 }
-  claim @milestones_by_district.size == @coverage.size
+  claim @schedules.size == @coverage.size
     and @owed_by_district.size == @coverage.size
     and @is_stale.size == @coverage.size
-  claim are_grouped(@milestones_by_district, @milestones)
+  claim are_grouped(@schedules, @milestones)
   claim @total_owed.units == @owed_by_district.sum(owed => owed.units)
 
   // A district's amount is up to date, or it's waiting to be retested.
@@ -29,18 +30,14 @@ pub type Ledger {
       @stale_districts.has(district)
     } else {
       @owed_by_district[district].units
-        == owed_on(@milestones_by_district[district], @coverage[district])
+        == owed_on(@schedules[district].milestones, @coverage[district])
     }
   }
 
-spec fn are_grouped(by_district: [List<Milestone>], milestones: [Milestone]) -> Bool {
-  every district, group in by_district {
-    group == milestones.filter(each => each.district == district)
+spec fn are_grouped(schedules: [Schedule], milestones: [Milestone]) -> Bool {
+  every district, schedule in schedules {
+    schedule.milestones == milestones.filter(each => each.district == district)
   }
-}
-
-spec fn owed_on(milestones: [Milestone], coverage: Coverage) -> Int {
-  milestones.sum(each => each.owed_with(coverage))
 }
 
 pub fn Ledger.new(milestones: [Milestone], take coverage: List<Coverage>) -> Ledger {
@@ -53,7 +50,7 @@ pub fn Ledger.new(milestones: [Milestone], take coverage: List<Coverage>) -> Led
   Ledger {
     milestones: proof_only(milestones),
     coverage,
-    milestones_by_district,
+    schedules: milestones_by_district.map(group => Schedule.of(group)),
     owed_by_district: List.filled(district_count, Rupees(0)),
     stale_districts: List.filled_by(district_count, district => district),
     is_stale: List.filled(district_count, true),
@@ -65,19 +62,13 @@ pub fn Ledger.owed(edit self) -> Rupees {
   claim @milestones == old @milestones and @coverage == old @coverage
 
   while @stale_districts.pop() is some(district) {
-    owed = clawback_on(@milestones_by_district[district], @coverage[district])
+    owed = @schedules[district].clawback_with(@coverage[district])
     @total_owed += owed - replace(edit @owed_by_district[district], owed)
     @is_stale[district] = false
   }
 
   proof districts_add_up(@milestones, @coverage, @owed_by_district)
   @total_owed
-}
-
-fn clawback_on(milestones: [Milestone], coverage: Coverage) -> Rupees {
-  claim result.units == owed_on(milestones, coverage)
-
-  milestones.sum(each => each.clawback_with(coverage))
 }
 
 // Counts the villages among these gains, or with a step of -1, stops counting them.
