@@ -26,18 +26,49 @@ import ./upkeep {
   no_payment_owes_more_than_it_paid, upkeep_of,
 }
 
-// Fails with a Problem if the records contradict each other. All of `report_on`'s claims hold too.
+// Fails with a Problem if the records contradict each other. The claims tie each part of the report
+// to the case, and fairness.stet and settlement.stet compare reports.
 pub fn recalculate(case: Case) -> Report uses nothing {
+  claim if succeeds { 0 <= result.totals.owed <= result.totals.paid }
+  claim if succeeds { promises.are_entered_once(case.payments) }
+  claim if succeeds { promises.has_no_misdated_repair(case.findings, case.map) }
+  claim if succeeds { promises.are_builders_in_order(case) }
   claim if succeeds {
     promises.are_villages_right(result.villages, case.map.districts, case)
   }
 
+  claim if succeeds { promises.are_findings_right(result.findings, case) }
+  claim if succeeds { promises.are_milestones_right(result.milestones, case) }
+  claim if succeeds {
+    promises.is_upkeep_right(result.upkeep, case.payments.upkeep, :actual, case)
+  }
+
+  claim if succeeds {
+    promises.are_duplicates_right(result.duplicates, case.payments.upkeep, case)
+  }
+
+  claim if succeeds { promises.are_totals_right(result.totals, case) }
   claim if succeeds {
     promises.are_repairs_right(result.repairs, result.totals.restorable, case)
   }
 
   claim if succeeds {
+    promises.are_later_payments_right(result.later_payments, case.payments, case.as_of)
+      and result.as_of == case.as_of
+  }
+
+  claim if succeeds {
     promises.are_accounts_right(result.accounts, result.repairs.map(each => each.repair), case)
+  }
+
+  claim if succeeds and result.accounts is some(accounts) {
+    promises.do_accounts_add_up(accounts.builders, result.totals)
+  }
+
+  claim if succeeds {
+    promises.are_possible_repeats_right(
+      result.possible_repeats, case.payments.recoveries, case.payments.refunds, case.as_of,
+    )
   }
 
   report_on(case, :full)
@@ -50,8 +81,7 @@ pub type Detail =
   | abridged(max_villages: Size)  // just the first villages under each finding
   | for_statement(builder: Text)  // no `repairs` or `villages`, and just its own under each finding
 
-// The claims tie each part of the report to the case, and fairness.stet and settlement.stet compare
-// reports.
+// Its claims are `recalculate`'s, for each part that the `detail` doesn't leave out.
 pub fn report_on(case: Case, detail: Detail) -> Report uses nothing {
   claim if succeeds { 0 <= result.totals.owed <= result.totals.paid }
   claim if succeeds { promises.are_entered_once(case.payments) }

@@ -152,7 +152,7 @@ spec fn peak_of(changes: [Change]) -> Int {
 }
 
 proof fn peak_is_exact(coverage: Coverage, passed: Int, last: Int) {
-  require 0 <= passed <= coverage.changes.size
+  require 0 <= passed <= coverage.changes.size and last <= Int.max_value()
   require every at, change in coverage.changes { (change.day <= last) == (at < passed) }
   claim coverage.has_peak_through(last, peak_of(coverage.changes[..passed]))
 

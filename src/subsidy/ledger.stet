@@ -47,10 +47,17 @@ pub fn Ledger.new(milestones: [Milestone], take coverage: List<Coverage>) -> Led
   var milestones_by_district = List.filled(district_count, List<Milestone>())
   for milestone in milestones { milestones_by_district[milestone.district].push(milestone) }
 
+  var schedules = List<Schedule>()
+  for at, group in milestones_by_district {
+    invariant schedules.size == at and are_grouped(schedules, milestones)
+
+    schedules.push(Schedule.of(group))
+  }
+
   Ledger {
     milestones: proof_only(milestones),
     coverage,
-    schedules: milestones_by_district.map(group => Schedule.of(group)),
+    schedules,
     owed_by_district: List.filled(district_count, Rupees(0)),
     stale_districts: List.filled_by(district_count, district => district),
     is_stale: List.filled(district_count, true),

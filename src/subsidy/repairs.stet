@@ -42,6 +42,10 @@ pub fn quote(
   parts = by_part.keys()
   spec ids = ids_of(parts, network)
   proof outstanding_parts(parts, faults, case, network)
+  prove every later in 0..ids.size {
+    every earlier in 0..later { ids[earlier] != ids[later] }
+  }
+
   remaining = faults_once_repaired(faults, case, proof_only(network), proof_only(ids))
   repaired = working_days(network.accepted, remaining)
   owed = owed_after_repairs(network, milestones, credited, repaired, parts, proof_only(case))

@@ -30,11 +30,33 @@ pub fn Schedule.of(milestones: [Milestone]) -> Schedule {
   claim result.milestones == milestones
 
   by_due_date = milestones.group_by(each => each.terms.due.day_number())
-  Schedule {
-    milestones: proof_only(milestones),
-    due_dates: by_due_date.keys(),
-    ladders: by_due_date.map((_, group) => Ladder.of(group)),
+  groups = by_due_date.values()
+  var ladders = List<Ladder>()
+  for at, group in groups {
+    invariant ladders.size == at
+    invariant every done, ladder in ladders { is_permutation(ladder.milestones, groups[done]) }
+
+    ladders.push(Ladder.of(group))
   }
+
+  prove every coverage: Coverage {
+    ladders.sum(ladder => owed_on(ladder.milestones, coverage)) == owed_on(milestones, coverage)
+  } by {
+    sum_by_groups(
+      milestones,
+      each => each.terms.due.day_number(),
+      by_due_date,
+      each => each.owed_with(coverage),
+    )
+    prove every at, group in groups {
+      owed_on(ladders[at].milestones, coverage) == owed_on(group, coverage)
+    }
+
+    prove ladders.sum(ladder => owed_on(ladder.milestones, coverage))
+      == groups.sum(group => owed_on(group, coverage))
+  }
+
+  Schedule { milestones: proof_only(milestones), due_dates: by_due_date.keys(), ladders }
 }
 
 pub fn Schedule.clawback_with(self, coverage: Coverage) -> Rupees {
