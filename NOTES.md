@@ -93,6 +93,8 @@ None.
   statement doesn't list later payments.
 - A case is refused if its recoveries by `as_of` and all that's still to recover are too much to add
   up, at over 9 × 10^16 rupees. That's checked last, even after misdated repairs.
+- A recovery is never a possible repeat of a refund, or the other way round.
+- The summary groups the digits of a count of further villages as it does amounts: "1,29,219 more".
 - A statement lists recoveries and then refunds, each in the case's order. If the case is refused,
   that's reported before an unknown `--builder`.
 - A statement lists only the findings that cut off one of the builder's villages.

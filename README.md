@@ -77,7 +77,22 @@ say what all of the repairs restore together, again for milestones only. In the 
 milestone that isn't reached has no `reached`.
 
 A case with 640,000 villages, as many upkeep payments and 64,000 findings takes about 10 seconds and
-1.3 GB. Each finding lists its villages, so thousands on one very long chain make a huge report.
+1.3 GB. These were measured too:
+
+| Case | Output | Time | Memory |
+|-|-|-:|-:|
+| 640,000 villages, with a milestone for each | The summary | 9 s | 1.6 GB |
+| One district of 40,000, with a milestone for each | The summary | 0.5 s | 0.1 GB |
+| 40,000 villages on 40 trunks, each with 400 outages | One district's statement | 1.5 s | 1.2 GB |
+| The same | The summary, with every village's periods | 18 s | 5.6 GB |
+| A grid of 40,000, with 8,000 rejected links | Another builder's statement | 0.5 s | 0.1 GB |
+| The same | The summary | 4.5 s | 0.2 GB |
+| The same | The JSON, which is 1.4 GB | 10 s | 3.9 GB |
+| One ring of 20,000, with 10,000 outstanding repairs | The summary | 23 s | 0.2 GB |
+
+The JSON and a statement list each finding's villages, so thousands of findings on one mesh or one very
+long chain make them huge. On one ring or chain, quoting the repairs takes time in proportion to their
+number times its length.
 
 ## Upkeep that was paid twice
 
@@ -132,8 +147,8 @@ builder's money and villages. It has no table of repairs, since those amounts sp
 
 ## What's proved
 
-These hold for every report that `recalculate` returns. They're stated against the case's own map,
-terms, payments and findings, in [rules.stet](src/subsidy/rules.stet) and
+These hold for every report that `recalculate` or `abridged_report` returns. They're stated against
+the case's own map, terms, payments and findings, in [rules.stet](src/subsidy/rules.stet) and
 [promises.stet](src/subsidy/promises.stet), which call none of the library's logic.
 
 - Every village on the map is listed. Up to `as_of`, it's connected on exactly the days when some
@@ -203,15 +218,16 @@ calculation takes, or that it finishes without a panic. Indexes and overflow are
 - That no other check refuses a case once its accounts are settled, and that builders, recoveries
   and refunds change nothing else in the report but `accounts`, `possible_repeats` and the later
   payments.
-- A builder's statement: what it lists, that it has nothing of another builder's, and that another's
-  money never changes it.
-- The villages that are listed under each finding, on which no amount depends.
-- The command, its printed summary and its JSON report.
+- A builder's statement: what it lists, that it agrees with the full report, that it has nothing of
+  another builder's, and that another's money never changes it.
+- The villages that are listed or counted under each finding, on which no amount depends.
+- The command, its JSON report and its printed pages, with their warnings and deadlines.
 
 Dates, amounts, duplicates, repairs, accounts and each finding's villages are compared with a separate
 day-by-day model on random cases, which cross the ends of months and years, and leap days.
 `test/large.py` runs large rings, a star, a mesh and a chain through the built program, and checks the
 milestone clawback and a sample of the single repairs against a plain search. It also limits the time
 for tracing one cut, for one huge account or very many small ones, and for very many overlapping
-payments for one village.
+payments for one village. `test/times.py` limits the time for short outages, for many findings on maps
+of several shapes, and for very many milestones.
 `test/library.sh` calls the library from another project.
