@@ -257,6 +257,7 @@ pub proof fn upkeep_that_is_paid_once_is_only_lost(case: Case) {
   }
 
   prove every payment in payments { rules.days_duplicated(case, payment) == 0 }
+  prove payments.filter(payment => rules.days_duplicated(case, payment) > 0).size == 0
   prove rules.total_upkeep_duplicated(case) == 0
 }
 
