@@ -88,7 +88,6 @@ pub proof fn a_repair_restores_its_quote(case: Case, later: Case, ids: [Text]) {
   if recalculate(case) returns before and recalculate(later) returns after {
     all = before.repairs.map(each => each.repair)
     prove after.totals.milestone_clawback.units == rules.clawback_after(case, ids)
-    prove promises.are_repairs_right(before.repairs, before.totals.restorable, case)
     same_repairs_cost_the_same(case, ids, all)
     prove every at, each in before.repairs {
       (if ids == [each.repair] {
@@ -256,7 +255,6 @@ pub proof fn upkeep_that_is_paid_once_is_only_lost(case: Case) {
     }
   }
 
-  prove every payment in payments { rules.days_duplicated(case, payment) == 0 }
   prove payments.filter(payment => rules.days_duplicated(case, payment) > 0).size == 0
   prove rules.total_upkeep_duplicated(case) == 0
 }

@@ -34,7 +34,6 @@ pub fn Schedule.of(milestones: [Milestone]) -> Schedule {
   var ladders = List<Ladder>()
   for at, group in groups {
     invariant ladders.size == at
-    invariant every done, ladder in ladders { is_permutation(ladder.milestones, groups[done]) }
 
     ladders.push(Ladder.of(group))
   }
@@ -51,9 +50,6 @@ pub fn Schedule.of(milestones: [Milestone]) -> Schedule {
     prove every at, group in groups {
       owed_on(ladders[at].milestones, coverage) == owed_on(group, coverage)
     }
-
-    prove ladders.sum(ladder => owed_on(ladder.milestones, coverage))
-      == groups.sum(group => owed_on(group, coverage))
   }
 
   Schedule { milestones: proof_only(milestones), due_dates: by_due_date.keys(), ladders }
@@ -92,7 +88,6 @@ fn Ladder.of(group: [Milestone]) -> Ladder {
   var totals: List<Clawbacks> = [Clawbacks {}]
   for at, each in milestones {
     invariant totals.size == at + 1
-    invariant every count, total in totals { total.are_for(milestones[..count]) }
 
     totals.push(Clawbacks {
       on_time: totals[at].on_time + each.clawback(:on_time),
@@ -173,8 +168,4 @@ proof fn peaks_decide(
   require are_due_on(milestones, due)
   require coverage.has_peak_through(due, by_due) and coverage.has_peak(ever)
   claim milestones.sum(each => owed_at(each, by_due, ever)) == owed_on(milestones, coverage)
-
-  prove every each in milestones { owed_at(each, by_due, ever) == each.owed_with(coverage) } by {
-    unfold each.owed_with(coverage)
-  }
 }
