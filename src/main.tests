@@ -1,14 +1,15 @@
 // These tests run the real main on a simulated machine.
 import server/scenarios { CommandResult, run_command, write_file }
-import ./subsidy/samples { finding, link, on }
+import ./subsidy/samples {
+  accounts_demo, accounts_demo_source, copy_of_u2, date, demo, demo_source, demo_with_builders,
+  demo_with_upkeep, finding, link, on, transfer,
+}
 
 const one_village = `{"as_of": "2026-12-31", "map": {"exchanges": ["X"],`
   + `"districts": [{"name": "North", "villages": [{"id": "A", "accepted": "2026-02-01"}]}],`
   + `"links": [{"id": "xa", "ends": ["X", "A"], "accepted": "2026-01-01"}]},`
   + `"terms": {"repair_days": 30, "milestones": []}, "payments": {}, "findings": []}`
 
-const demo_case: [u8] = embed "../demo/case.json"
-const demo_accounts: [u8] = embed "../demo/accounts.json"
 const demo_statement: [u8] = embed "../demo/statement.txt"
 const demo_summary: [u8] = embed "../demo/summary.txt"
 
@@ -16,7 +17,11 @@ fn with_tool(scene: fn()) {
   scenarios.run(main, autostart: false, files: [("case.json", one_village)], scene)
 }
 
-fn refusal(message: Str) -> CommandResult {
+fn run_on(case: Case, options: Str = "") -> CommandResult {
+  run_command(options, input: json.encode(case))
+}
+
+fn refused_with(message: Str) -> CommandResult {
   CommandResult { exit_code: 1, stderr: "subsidy: {message}\n" }
 }
 
@@ -33,7 +38,7 @@ test "bad input is refused with its reason" with scenarios {
     expect run_command("x")
       == CommandResult { exit_code: 2, stderr: "subsidy: \"x\": no such file or folder\n" }
     expect run_command("", input: one_village.replace(`["X", "A"]`, `["X", "Z"]`))
-      == refusal("link xa: there is no site called Z")
+      == refused_with("link xa: there is no site called Z")
     misspelled = run_command("", input: one_village.replace("accepted", "acepted"))
     expect misspelled.exit_code == 1 and misspelled.stderr.contains("Did you mean accepted?")
     bad_date = run_command("", input: one_village.replace("02-01", "02-30"))
@@ -56,18 +61,18 @@ test "a finding's dates have to be in order" with scenarios {
 
 test "a repair with the wrong year is refused, and no report is printed" with scenarios {
   with_tool(() => {
-    failed_from = each("", `, "failed_from": "2025-08-01"`)
-    found = `"found": "2026-08-20"`
-    input =
-      demo_case.utf8_lossy().replace(found, found + failed_from + `, "repaired": "2025-09-01"`)
-    expect run_command(each("", "--json", "--as-of 2026-08-01"), input: input)
-      == refusal("finding F1: L3 was repaired on 2025-09-01, before it was accepted on 2026-02-10")
+    var case = demo()
+    case.findings[0].failed_from = each(none, date("2025-08-01"))
+    case.findings[0].repaired = date("2025-09-01")
+    expect run_on(case, each("", "--json", "--as-of 2026-08-01")) == refused_with(
+      "finding F1: L3 was repaired on 2025-09-01, before it was accepted on 2026-02-10"
+    )
   })
 }
 
 test "the demo prints its summary" with scenarios {
   with_tool(() => {
-    write_file("demo.json", demo_case)
+    write_file("demo.json", demo_source)
     expect run_command("demo.json") == CommandResult { stdout: demo_summary.utf8_lossy() }
   })
 }
@@ -83,7 +88,7 @@ test "amounts and targets that can't be right are refused" with scenarios {
       (`"repair_days": 60`, `"repair_days": -1`, "terms.repair_days"),
       ("2026-06-30", "2026-03-31", "from is after through"),
     )
-    run = run_command("", input: demo_case.utf8_lossy().replace(good, bad))
+    run = run_command("", input: demo_source.utf8_lossy().replace(good, bad))
     expect run.exit_code == 1 and run.stdout == "" and run.stderr.contains(message)
   })
 }
@@ -94,7 +99,7 @@ test "a damaged case is reported on or refused, and never panics" (
   new_byte: u8?,
   is_digit: Bool,
 ) {
-  var input = copy each(demo_case, demo_accounts)
+  var input = copy each(demo_source, accounts_demo_source)
   at = Int(position) % input.size
   if new_byte is some(byte) {
     input[at] = if is_digit { '0' + byte % 10 } else { byte }
@@ -109,27 +114,22 @@ test "a damaged case is reported on or refused, and never panics" (
   }
 }
 
-// The demo, with North as Hill's builder and South as River's, and these lists of payments too.
-fn demo_with_builders(lists: Str = "") -> Text {
-  demo_case.utf8_lossy()
-    .replace(`"name": "Hill",`, `"name": "Hill", "builder": "North",`)
-    .replace(`"name": "River",`, `"name": "River", "builder": "South",`)
-    .replace(`"upkeep": [`, lists + `"upkeep": [`)
+fn demo_with_r1() -> Case {
+  var case = demo_with_builders()
+  case.payments.recoveries = [like_r1("R1")]
+  case
 }
-
-const one_recovery =
-  `"recoveries": [{"id": "R1", "builder": "North", "paid_on": "2026-09-15", "amount": 3209100}],`
 
 test "builders and recoveries that can't be right are refused" with scenarios {
   with_tool(() => {
     (good, bad, message) = each(
-      (`"builder": "South",`, "", "district River: it names no builder, though other districts do"),
+      (`"South"`, "null", "district River: it names no builder, though other districts do"),
       (`"South"`, `" "`, "districts[1].builder"),
-      (`"North", "paid_on"`, `"north", "paid_on"`, "recovery R1: there is no builder called north"),
+      (`"North","paid_on"`, `"north","paid_on"`, "recovery R1: there is no builder called north"),
       (`"R1"`, `"U1"`, "more than one payment is called U1"),
-      ("3209100", "-0.01", "recoveries[0].amount"),
+      ("3209100.00", "-0.01", "recoveries[0].amount"),
     )
-    run = run_command("", input: demo_with_builders(one_recovery).replace(good, bad))
+    run = run_command("", input: json.encode(demo_with_r1()).replace(good, bad))
     expect run.exit_code == 1 and run.stdout == "" and run.stderr.contains(message)
   })
 }
@@ -137,7 +137,7 @@ test "builders and recoveries that can't be right are refused" with scenarios {
 test "the summary tells what's still to recover and to refund from the gross amount"
     with scenarios {
   with_tool(() => {
-    summary = run_command("", input: demo_accounts.utf8_lossy()).stdout
+    summary = run_command("", input: accounts_demo_source.utf8_lossy()).stdout
     expect summary.cut_text("\nMilestones\n").0 == """
       As of 2026-10-10, in rupees
       Paid                                       50,27,300.00
@@ -160,9 +160,9 @@ test "the summary tells what's still to recover and to refund from the gross amo
 
 test "the JSON report has accounts only if there are builders" with scenarios {
   with_tool(() => {
-    expect not run_command("--json", input: demo_case.utf8_lossy()).stdout.contains("accounts")
+    expect not run_command("--json", input: demo_source.utf8_lossy()).stdout.contains("accounts")
 
-    report = json.parse(run_command("--json", input: demo_accounts.utf8_lossy()).stdout)
+    report = json.parse(run_command("--json", input: accounts_demo_source.utf8_lossy()).stdout)
     north = `"paid":3209100.00,"milestone_clawback":2000000.00,"upkeep_lost":9100.00,`
       + `"upkeep_duplicated":0.00,"owed":2009100.00,"restorable":1500000.00`
     south = `"paid":1818200.00,"milestone_clawback":0.00,"upkeep_lost":6100.00,`
@@ -187,8 +187,9 @@ test "the JSON report has accounts only if there are builders" with scenarios {
 
 test "a refund that came too soon is refused, with its builder and its day" with scenarios {
   with_tool(() => {
-    input = demo_accounts.utf8_lossy().replace("2026-10-20", "2026-09-14")
-    expect run_command(each("", "--as-of 2026-01-01"), input: input) == refusal(
+    var case = accounts_demo()
+    case.payments.refunds[0].paid_on = on("09-14")
+    expect run_on(case, each("", "--as-of 2026-01-01")) == refused_with(
       "builder North: by the end of 2026-09-14, more had been refunded to it than recovered from it"
     )
   })
@@ -196,7 +197,7 @@ test "a refund that came too soon is refused, with its builder and its day" with
 
 test "a builder's statement is printed in place of the report" with scenarios {
   with_tool(() => {
-    write_file("demo.json", demo_accounts)
+    write_file("demo.json", accounts_demo_source)
     expect run_command("demo.json --builder North --as-of 2026-10-20")
       == CommandResult { stdout: demo_statement.utf8_lossy() }
 
@@ -215,17 +216,17 @@ test "a statement ends with a demand, a refund or a settled account" with scenar
       ("2026-10-10", "North will be refunded 12,00,000.00 rupees."),
       ("2026-10-20", "The account is settled. North has nothing to pay, and no refund is due."),
     )
-    run = run_command("--builder North --as-of {as_of}", input: demo_accounts.utf8_lossy())
+    run = run_command("--builder North --as-of {as_of}", input: accounts_demo_source.utf8_lossy())
     expect run.stdout.ends_with("\n\n{ending}\n")
   })
 }
 
 test "a printed statement has nothing of another builder's" with scenarios {
   with_tool(() => {
-    input = demo_with_builders(one_recovery)
-      .replace(`["Haldi", "Imli"]`, `["Barwa", "Imli"]`)
-      .replace(`"rejects": "L3"`, each(`"rejects": "L3"`, `"rejects": "Barwa"`))
-    page = run_command("--builder South", input: input).stdout
+    var case = demo_with_r1()
+    case.map.links[8].ends = ["Barwa", "Imli"]
+    case.findings[0].rejects = each("L3", "Barwa")
+    page = run_on(case, "--builder South").stdout
     expect ["river-all", "U3", "F1", "F3", "F4", "18,09,100.00"].all(word => page.contains(word))
     expect not ["North", "Hill", "hill-", "U1", "F2", "R1", "Barwa", "32,"].any(
       word => page.contains(word)
@@ -235,31 +236,25 @@ test "a printed statement has nothing of another builder's" with scenarios {
 
 test "an unknown builder is a wrong option, unless the case is refused" with scenarios {
   with_tool(() => {
-    (name, input) = each(("East", demo_with_builders()), ("North", demo_case.utf8_lossy()))
-    expect run_command("--builder {name}", input: input) == CommandResult {
+    (name, case) = each(("East", demo_with_builders()), ("North", demo()))
+    expect run_on(case, "--builder {name}") == CommandResult {
       exit_code: 2,
       stderr: "subsidy: --builder: there is no builder called {name}\n",
     }
 
-    expect run_command("--builder {name}", input: input.replace(`"U2"`, `"U1"`))
-      == refusal("more than one payment is called U1")
+    var invalid = copy case
+    invalid.payments.upkeep[1].id = "U1"
+    expect run_on(invalid, "--builder {name}") == refused_with("more than one payment is called U1")
   })
-}
-
-// Adds U4, a copy of U2 that was paid on 1 August, to the end of a demo's upkeep.
-fn with_duplicate(demo: [u8]) -> Text {
-  again = `, {"id": "U4", "village": "Ghatpur", "paid_on": "2026-08-01",`
-    + `"from": "2026-04-01", "through": "2026-06-30", "amount": 9100}`
-  demo.utf8_lossy().replace("9100}\n", "9100}" + again)
 }
 
 test "the JSON report always has its duplicates and their amount" with scenarios {
   with_tool(() => {
-    without = json.parse(run_command("--json", input: demo_case.utf8_lossy()).stdout)
+    without = json.parse(run_command("--json", input: demo_source.utf8_lossy()).stdout)
     expect without.at("duplicates").json() == "[]"
     expect without.at("totals").at("upkeep_duplicated").json() == "0.00"
 
-    report = json.parse(run_command("--json", input: with_duplicate(demo_case)).stdout)
+    report = json.parse(run_on(demo_with_upkeep([copy_of_u2("U4", "08-01")]), "--json").stdout)
     expect report.at("duplicates").json().words().list().join("")
       == `[{"payment":"U4","village":"Ghatpur","paid":9100.00,`
         + `"days_duplicated":91,"duplicated":9100.00,"first_paid_by":"U2"}]`
@@ -278,7 +273,7 @@ const table_of_duplicates = """
 
 test "the summary shows what's duplicated, and lists the payments" with scenarios {
   with_tool(() => {
-    summary = run_command("", input: with_duplicate(demo_case)).stdout
+    summary = run_on(demo_with_upkeep([copy_of_u2("U4", "08-01")])).stdout
     expect summary.contains(table_of_duplicates)
     expect summary.cut_text("\nMilestones\n").0 == """
       As of 2026-09-30, in rupees
@@ -296,8 +291,9 @@ test "the summary shows what's duplicated, and lists the payments" with scenario
 
 test "a duplicate shows on its own builder's statement, and changes no other" with scenarios {
   with_tool(() => {
-    input = with_duplicate(demo_accounts)
-    page = run_command("--builder South", input: input).stdout
+    var case = accounts_demo()
+    case.payments.upkeep.push(copy_of_u2("U4", "08-01"))
+    page = run_on(case, "--builder South").stdout
     expect page.contains(table_of_duplicates)
     expect page.ends_with("\n\nSouth must pay 10,200.00 rupees.\n")
     expect page.cut_text("\nMilestones\n").0 == """
@@ -320,22 +316,17 @@ test "a duplicate shows on its own builder's statement, and changes no other" wi
       """
 
     options = each("--builder North", "--builder North --json")
-    expect run_command(options, input: input)
-      == run_command(options, input: demo_accounts.utf8_lossy())
+    expect run_on(case, options) == run_on(accounts_demo(), options)
   })
 }
 
-fn entry(id: Str, builder: Str, paid_on: Str, amount: Str) -> Text {
-  "\{\"id\": \"{id}\", \"builder\": \"{builder}\", \"paid_on\": \"{paid_on}\", \"amount\": {amount}}"
-}
-
-fn like_r1(id: Str) -> Text { entry(id, "North", "2026-09-15", "3209100") }
-fn like_b1(id: Str) -> Text { entry(id, "North", "2026-10-20", "1200000") }
+fn like_r1(id: Str) -> subsidy.Transfer { transfer(id, "North", "09-15", 3_209_100) }
 
 // demo/accounts.json, with these entries at the end of its recoveries.
-fn with_recoveries(entries: List<Text>) -> Text {
-  last = entry("R2", "South", "2026-10-05", "5000")
-  demo_accounts.utf8_lossy().replace(last, "{last}, {entries.join(", ")}")
+fn with_recoveries(entries: [subsidy.Transfer]) -> Case {
+  var case = accounts_demo()
+  case.payments.recoveries.extend(entries)
+  case
 }
 
 fn warning(payment: Str, same_as: Str) -> Text {
@@ -344,17 +335,17 @@ fn warning(payment: Str, same_as: Str) -> Text {
 
 test "a recovery that's entered again is counted, with a warning under the totals" with scenarios {
   with_tool(() => {
-    input = with_recoveries([like_r1("R3"), like_r1("R4")])
+    case = with_recoveries([like_r1("R3"), like_r1("R4")])
     options = each("", "--builder North")
-    sections = run_command(options, input: input).stdout.split_text("\n\n").map(each => "{each}\n")
+    sections = run_on(case, options).stdout.split_text("\n\n").map(each => "{each}\n")
     expect sections[0].ends_with(" 76,18,200.00\n")
     expect sections[1] == warning("R3", "R1") + warning("R4", "R1")
 
-    printed = json.parse(run_command("--json {options}", input: input).stdout)
+    printed = json.parse(run_on(case, "--json {options}").stdout)
     expect printed.at("possible_repeats").json().words().list().join("")
       == `[{"payment":"R3","same_as":"R1"},{"payment":"R4","same_as":"R1"}]`
 
-    before = run_command("--as-of 2026-09-14 {options} {each("", "--json")}", input: input)
+    before = run_on(case, "--as-of 2026-09-14 {options} {each("", "--json")}")
     expect before.exit_code == 0 and not before.stdout.contains("repeat")
   })
 }
@@ -362,22 +353,22 @@ test "a recovery that's entered again is counted, with a warning under the total
 test "a possible repeat is still refunded, and changes no other builder's statement"
     with scenarios {
   with_tool(() => {
-    input = with_recoveries([like_r1("R3"), like_r1("R4")])
-    expect run_command("--builder North", input: input).stdout
+    case = with_recoveries([like_r1("R3"), like_r1("R4")])
+    expect run_on(case, "--builder North").stdout
       .ends_with("\n\nNorth will be refunded 76,18,200.00 rupees.\n")
 
     options = each("--builder South", "--builder South --json")
-    expect run_command(options, input: input)
-      == run_command(options, input: demo_accounts.utf8_lossy())
+    expect run_on(case, options) == run_on(accounts_demo(), options)
   })
 }
 
 test "a refund that's entered again gets a warning from its own date" with scenarios {
   with_tool(() => {
-    input = demo_accounts.utf8_lossy().replace(like_b1("B1"), "{like_b1("B1")}, {like_b1("B2")}")
-    expect not run_command(each("", "--builder North"), input: input).stdout.contains("Warning")
+    var case = accounts_demo()
+    case.payments.refunds.push(transfer("B2", "North", "10-20", 1_200_000))
+    expect not run_on(case, each("", "--builder North")).stdout.contains("Warning")
 
-    page = run_command("--builder North --as-of 2026-10-20", input: input).stdout
+    page = run_on(case, "--builder North --as-of 2026-10-20").stdout
     expect page.contains(warning("B2", "B1"))
     expect page.ends_with("\n\nNorth must pay 12,00,000.00 rupees.\n")
   })
@@ -385,40 +376,39 @@ test "a refund that's entered again gets a warning from its own date" with scena
 
 test "another date, amount, builder or kind is no repeat, and nor is zero" with scenarios {
   with_tool(() => {
-    input = each(
-      with_recoveries([entry("R3", "North", "2026-09-16", "3209100")]),
-      with_recoveries([entry("R3", "North", "2026-09-15", "3209099.99")]),
-      with_recoveries([entry("R3", "South", "2026-09-15", "3209100")]),
-      with_recoveries(["R3", "R4"].map(id => entry(id, "North", "2026-09-15", "0"))),
-      demo_accounts.utf8_lossy().replace(like_b1("B1"), like_r1("B1")),
+    var refunded_like_r1 = accounts_demo()
+    refunded_like_r1.payments.refunds = [like_r1("B1")]
+    case = each(
+      with_recoveries([transfer("R3", "North", "09-16", 3_209_100)]),
+      with_recoveries([transfer("R3", "North", "09-15", 3_209_099.99)]),
+      with_recoveries([transfer("R3", "South", "09-15", 3_209_100)]),
+      with_recoveries(["R3", "R4"].map(id => transfer(id, "North", "09-15", 0))),
+      refunded_like_r1,
     )
-    expect input != demo_accounts.utf8_lossy()
+    expect case != accounts_demo()
 
-    run = run_command("{each("", "--builder North")} {each("", "--json")}", input: input)
+    run = run_on(case, "{each("", "--builder North")} {each("", "--json")}")
     expect run.exit_code == 0 and not run.stdout.contains("repeat")
   })
 }
 
-fn demo_with_f5() -> Text {
-  f5 = `, {"id": "F5", "rejects": "L3", "failed_from": "2026-06-01", "found": "2026-06-01"}`
-  demo_case.utf8_lossy().replace(`"2026-06-01"}`, `"2026-06-01"}` + f5)
-}
-
 test "two findings on one link each have their own deadline, and share the amounts" with scenarios {
   with_tool(() => {
+    var case = demo()
+    case.findings.push(subsidy.Finding { ..finding("L3", failed_from: on("06-01")), id: "F5" })
     in_time = "L3      F1        2026-10-19             12,00,000.00      27,00,000.00"
     missed = "L3      F1        2026-10-19 (missed)     9,00,000.00      24,00,000.00"
     (as_of, row) = each(("2026-09-30", in_time), ("2026-10-19", in_time), ("2026-10-20", missed))
-    expect run_command("--as-of {as_of}", input: demo_with_f5()).stdout
+    expect run_on(case, "--as-of {as_of}").stdout
       .contains("\n{row}\n        F5        2026-07-31 (missed)\nL5 ")
 
-    report = json.parse(run_command("--json --as-of {as_of}", input: demo_with_f5()).stdout)
+    report = json.parse(run_on(case, "--json --as-of {as_of}").stdout)
     expect report.at("repairs").item(0).at("repair_by").text() == "2026-07-31"
   })
 }
 
 // The villages V1, V2 and so on are in a chain, whose first link is rejected.
-fn cut_chain(count: Size) -> Text {
+fn cut_chain(count: Size) -> Case {
   var case = Case.from_json(one_village) catch _ { panic("it's valid") }
   accepted = on("01-01")
   villages = List.filled_by(count, n => subsidy.Village { id: "V{n + 1}", accepted })
@@ -426,7 +416,7 @@ fn cut_chain(count: Size) -> Text {
   case.map.links =
     List.filled_by(count, n => link("L{n}", if n == 0 { "X" } else { "V{n}" }, "V{n + 1}"))
   case.findings = [finding("L0")]
-  json.encode(case)
+  case
 }
 
 fn first_villages(count: Size) -> Text { List.filled_by(count, n => "V{n + 1}").join(", ") }
@@ -434,13 +424,13 @@ fn first_villages(count: Size) -> Text { List.filled_by(count, n => "V{n + 1}").
 test "only the summary's findings stop at 20 villages, and they count the rest" with scenarios {
   with_tool(() => {
     (count, rest) = each((1, ""), (19, ""), (20, ""), (21, " and 1 more"), (150, " and 130 more"))
-    input = cut_chain(count)
-    summary = run_command("", input: input).stdout
+    case = cut_chain(count)
+    summary = run_on(case).stdout
     expect summary.contains("  overdue  {first_villages(min(count, 20))}{rest}\n")
     expect summary.count("never\n") == count
-    expect run_command("--builder B", input: input).stdout.contains("  {first_villages(count)}\n")
+    expect run_on(case, "--builder B").stdout.contains("  {first_villages(count)}\n")
 
-    printed = json.parse(run_command(each("--json", "--json --builder B"), input: input).stdout)
+    printed = json.parse(run_on(case, each("--json", "--json --builder B")).stdout)
     listed = printed.at("findings").item(0)
     expect listed.at("cut_off").decode<List<Text>>().join(", ") == first_villages(count)
     expect not listed.json().contains("more")

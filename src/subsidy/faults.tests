@@ -1,6 +1,6 @@
 import ./audit { recalculate }
 import ./records { Case }
-import ./samples { connected, date, finding, on, refusal, sample_case }
+import ./samples { connected, date, demo, finding, on, refusal, sample_case }
 
 fn with_findings(findings: [Finding]) -> Case { Case { ..sample_case(), findings: copy findings } }
 
@@ -77,11 +77,9 @@ test "a repair period counts a leap day, and runs over the end of a year" {
   expect recalculate(case).milestones[0].reached == deadline.plus_days(1)
 }
 
-const demo_source: [u8] = embed "../../demo/case.json"
-
 // F1 rejects L3, which was accepted on 2026-02-10, and was found on 2026-08-20.
 fn demo_with_f1(repaired: Str, found: Str = "2026-08-20") -> Case {
-  var case = Case.from_json(demo_source)
+  var case = demo()
   case.findings[0] = Finding { ..case.findings[0], found: date(found), repaired: date(repaired) }
   case
 }
@@ -98,7 +96,7 @@ test "a repair can be on the day of the acceptance, but not before it, on any re
 }
 
 test "a village's repair is checked too, and the first misdated finding is named" {
-  var case = Case.from_json(demo_source)
+  var case = demo()
   case.findings[3].repaired = date("2025-06-01")
   expect refusal(case) == misdated("F4", "Imli", "2025-06-01", "2026-03-15")
 

@@ -1,5 +1,5 @@
 import ./audit { recalculate }
-import ./samples { connected, link, on, sample_case }
+import ./samples { connected, link, on, refusal, sample_case }
 
 test "a village is connected once the last part of its route is accepted" {
   var case = sample_case()
@@ -36,19 +36,19 @@ test "the first and last dates of the calendar can be used" {
   expect connected(recalculate(case), "A") == "0000-01-01..9999-12-31"
 }
 
-fn problem_with(added: records.Link) -> Text {
+test "a link that contradicts the map is refused" {
+  (added, message) = each(
+    (link("A", "X", "B"), "more than one site or link is called A"),
+    (link("new", "X", "Z"), "link new: there is no site called Z"),
+    (link("new", "X", "ab"), "link new: there is no site called ab"),
+    (link("new", "B", "B"), "link new: both of its ends are the same"),
+  )
   var case = sample_case()
   case.map.links.push(added)
-  _ = recalculate(case) catch problem { return problem.text() }
-  "accepted"
+  expect (try refusal(case)).text() == message
 }
 
-test "a map that contradicts itself is refused" {
-  expect problem_with(link("A", "X", "B")) == "more than one site or link is called A"
-  expect problem_with(link("new", "X", "Z")) == "link new: there is no site called Z"
-  expect problem_with(link("new", "X", "ab")) == "link new: there is no site called ab"
-  expect problem_with(link("new", "B", "B")) == "link new: both of its ends are the same"
-
+test "two districts can't have one name" {
   var case = sample_case()
   case.map.districts[1].name = "North"
   expect recalculate(case) fails :repeated("district", "North")

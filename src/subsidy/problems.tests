@@ -1,9 +1,8 @@
 // The claims are about the cases that are accepted, so these check which ones are.
-import ./audit { recalculate }
 import ./model
 import ./random_cases { random_case, uncorrected_case }
 import ./records { Case, Finding, Id, UpkeepPayment }
-import ./samples { finding, link, on, sample_case, transfer }
+import ./samples { finding, link, on, refusal, sample_case, transfer }
 
 // Each place where a case gives an id, or refers to one.
 type Field =
@@ -86,11 +85,6 @@ fn with_id(take case: Case, field: Field, id: Id) -> Case {
   case
 }
 
-fn is_accepted(case: Case) -> Bool {
-  _ = recalculate(case) catch _ { return false }
-  true
-}
-
 const ids: List<Id> = [
   "X", "J", "North", "South", "A", "E", "xa", "xj", "ex", "north", "south", "P-south", "U2", "F-C",
   "R2", "B2", "a", "new",
@@ -101,19 +95,20 @@ test "with any id in any field, a case is refused just if the model says it's in
   case.as_of = on(each("12-31", "03-31"))
   for field in Field.all {
     changed = ids.map(id => with_id(case, field, id))
-    expect changed.map(each => is_accepted(each)) == changed.map(each => model.is_valid(each))
-    expect changed.any(each => is_accepted(each)) and not changed.all(each => is_accepted(each))
+    accepted = changed.map(each => refusal(each) is none)
+    expect accepted == changed.map(each => model.is_valid(each))
+    expect accepted.has(true) and accepted.has(false)
   }
 }
 
 test "a random case is valid, and is accepted" (seed: u32) {
   case = random_case(seed)
-  expect model.is_valid(case) and is_accepted(case)
+  expect model.is_valid(case) and refusal(case) is none
 }
 
 test "with any repair dates, a case is refused just if the model says it's invalid" (seed: u32) {
   case = uncorrected_case(seed)
-  expect is_accepted(case) == model.is_valid(case)
+  expect (refusal(case) is none) == model.is_valid(case)
 }
 
 // Four days are enough for every order of an acceptance, a finding, its repair and the report.
@@ -133,8 +128,8 @@ test "with a finding's dates in any order, a case is refused just if the model s
     for repaired in optional_days {
       for failed_from in [none, some(on("05-01")), some(min(found, repaired else found))] {
         case.findings = [Finding { id: "F", rejects, found, failed_from, repaired }]
-        expect is_accepted(case) == model.is_valid(case)
-        if model.is_valid(case) { expect is_accepted(model.after_repairs(case, [rejects])) }
+        expect (refusal(case) is none) == model.is_valid(case)
+        if model.is_valid(case) { expect refusal(model.after_repairs(case, [rejects])) is none }
       }
     }
   }

@@ -95,11 +95,22 @@ pub fn upkeep_for(
   UpkeepPayment { id, village, paid_on: on(paid_on), from: on(from), through: on(through), amount }
 }
 
-const demo_source: [u8] = embed "../../demo/case.json"
+pub const demo_source: [u8] = embed "../../demo/case.json"
+pub const accounts_demo_source: [u8] = embed "../../demo/accounts.json"
 
-// The demo, as of 30 September, with these payments at the end of its upkeep.
+// As of 30 September, with no builders.
+pub fn demo() -> Case {
+  Case.from_json(demo_source) catch _ { panic("the demo is valid") }
+}
+
+// As of 10 October, with builders, recoveries, a refund and F1's repair.
+pub fn accounts_demo() -> Case {
+  Case.from_json(accounts_demo_source) catch _ { panic("the demo is valid") }
+}
+
+// The demo, with these payments at the end of its upkeep.
 pub fn demo_with_upkeep(payments: [UpkeepPayment]) -> Case {
-  var case = Case.from_json(demo_source) catch _ { panic("the demo is valid") }
+  var case = demo()
   case.payments.upkeep.extend(payments)
   case
 }
@@ -111,7 +122,7 @@ pub fn copy_of_u2(id: Str, paid_on: Str) -> UpkeepPayment {
 
 // The demo, with North as Hill's builder and South as River's.
 pub fn demo_with_builders() -> Case {
-  var case = demo_with_upkeep([])
+  var case = demo()
   case.map.districts[0].builder = "North"
   case.map.districts[1].builder = "South"
   case
