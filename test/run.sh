@@ -32,3 +32,11 @@ expect_text err 'no such file or folder'
 
 expect_exit 0 "$PROGRAM" --help
 expect_text out usage
+
+# Every write to /dev/full fails as it would on a full disk.
+onto_full_disk() { "$@" > /dev/full; }
+
+for options in '' --json '--builder North'; do
+  expect_exit 3 onto_full_disk "$PROGRAM" "$demo/accounts.json" $options
+  expect_text err 'the output is incomplete'
+done
