@@ -18,7 +18,7 @@ import ./report {
 }
 import ./routes { Part, is_on }
 import ./rules { View }
-import ./shares { shares_of }
+import ./shares { district_shares }
 import ./timeline { Timelines, are_connected_as_in, count_as_in }
 import ./tracing { trace_faults }
 import ./upkeep {
@@ -164,7 +164,7 @@ pub fn report_on(case: Case, detail: Detail) -> Report uses nothing {
   }
 
   accounts: Accounts? = if case.map.districts.any(district => district.builder is not none) {
-    shares = shares_of(
+    shares = district_shares(
       network,
       milestones,
       coverage,

@@ -23,7 +23,7 @@ pub data Fault { id: Text, part: Part, days: Days, repair_by: Date, status: Stat
 pub fn faults_of(case: Case, network: Network) -> List<Fault> {
   claim if succeeds { are_faults_of(result, case, network) }
 
-  problems.refuse_repeats("finding", case.findings.map(finding => finding.id[..]))
+  problems.refuse_reused_ids("finding", case.findings.map(finding => finding.id[..]))
   case.findings.map(finding => fault_of(finding, case, network))
 }
 
@@ -75,7 +75,7 @@ fn fault_of(finding: Finding, case: Case, network: Network) -> Fault {
   repair_by =
     finding.found.plus_days(case.terms.repair_days) else fail Problem.period_too_long(finding.id)
   status = status_of(finding, repair_by, case.as_of)
-  Fault { id: finding.id, part, days: days_lost(finding, case.as_of), repair_by, status }
+  Fault { id: finding.id, part, days: days_broken(finding, case.as_of), repair_by, status }
 }
 
 // If an audit rejects accepted work, it can't have been mended before that acceptance. Work that
@@ -107,7 +107,7 @@ fn status_of(finding: Finding, repair_by: Date, as_of: Date) -> Status {
 }
 
 // The part works again on the day of its repair.
-fn days_lost(finding: Finding, as_of: Date) -> Days {
+fn days_broken(finding: Finding, as_of: Date) -> Days {
   if finding.found > as_of { return Days.empty() }
   broken = days_since(finding.failed_from else earliest_date, as_of)
   broken.without(days_since(finding.repaired, as_of))

@@ -3,7 +3,7 @@ import time { Date }
 import ./coverage { Coverage }
 import ./money { Amount, Rupees }
 import ./network { Network }
-import ./problems { Problem, refuse_repeats }
+import ./problems { Problem, refuse_reused_ids }
 import ./records { Case, MilestoneTerms, Percent, VillageCount }
 import ./rules { View }
 import ./timeline { count_as_in }
@@ -21,7 +21,7 @@ pub fn milestones_of(case: Case, network: Network) -> List<Milestone> {
       == rules.paid_for_milestones(case.payments.milestones, case.as_of)
   }
 
-  refuse_repeats("milestone", case.terms.milestones.map(terms => terms.id[..]))
+  refuse_reused_ids("milestone", case.terms.milestones.map(terms => terms.id[..]))
   var by_id = Map<Text, Milestone>()
   for at, terms in case.terms.milestones {
     invariant by_id.size == at and every n, done in case.terms.milestones[..at] {
@@ -80,7 +80,7 @@ fn milestone_of(terms: MilestoneTerms, network: Network, case: ProofOnly<Case>) 
   village_count = network.districts[district].villages.size
   needed = match terms.target {
     :villages(count) => count
-    :percent(percent) => share_of(village_count, percent)
+    :percent(percent) => villages_for(village_count, percent)
   }
 
   if not 1 <= needed <= village_count { fail Problem.too_few_villages(terms.id, village_count) }
@@ -88,7 +88,7 @@ fn milestone_of(terms: MilestoneTerms, network: Network, case: ProofOnly<Case>) 
 }
 
 // The fewest villages that make up the percentage, whose units are hundredths of a percent.
-fn share_of(village_count: Size, percent: Percent) -> Int {
+fn villages_for(village_count: Size, percent: Percent) -> Int {
   claim (result - 1) * 10_000 < village_count * percent.units <= result * 10_000
 
   (village_count * percent.units).ceil_div(10_000)

@@ -2,15 +2,16 @@
 import time { Date }
 import ./duplicates { have_their_own_ids }
 import ./money { Rupees }
-import ./problems { Problem, refuse_repeats }
+import ./problems { Problem, refuse_reused_ids }
 import ./promises
 import ./records { Payments }
 
-data Entry { id: Str, amount: Rupees }
+// A milestone or upkeep payment. Recoveries and refunds only move that money again.
+data Subsidy { id: Str, amount: Rupees }
 
-fn entries_of(payments: Payments) -> List<Entry> {
-  payments.milestones.map(each => Entry { id: each.id, amount: each.amount })
-    + payments.upkeep.map(each => Entry { id: each.id, amount: each.amount })
+fn subsidies_in(payments: Payments) -> List<Subsidy> {
+  payments.milestones.map(each => Subsidy { id: each.id, amount: each.amount })
+    + payments.upkeep.map(each => Subsidy { id: each.id, amount: each.amount })
 }
 
 // A payment that was entered twice would be clawed back twice, so ids can't repeat. Every sum that
@@ -19,16 +20,16 @@ pub fn validate(payments: Payments) {
   claim if succeeds { promises.are_entered_once(payments) }
   claim if succeeds { have_their_own_ids(payments.upkeep) }
 
-  entries = entries_of(payments)
-  refuse_repeats(
+  subsidies = subsidies_in(payments)
+  refuse_reused_ids(
     "payment",
-    entries.map(entry => entry.id)
+    subsidies.map(each => each.id)
       + payments.recoveries.map(each => each.id[..])
       + payments.refunds.map(each => each.id[..]),
   )
   var total = Rupees(0)
-  for entry in entries {
-    total = total.checked_add(entry.amount) else fail Problem.total_too_large(entry.id)
+  for each in subsidies {
+    total = total.checked_add(each.amount) else fail Problem.total_too_large(each.id)
   }
 }
 

@@ -31,7 +31,7 @@ pub Problem is Shown {
   }
 }
 
-pub fn refuse_repeats(kind: Str, ids: [Str]) {
+pub fn refuse_reused_ids(kind: Str, ids: [Str]) {
   claim succeeds == every later in 0..ids.size {
     every earlier in 0..later { ids[earlier] != ids[later] }
   }

@@ -13,7 +13,7 @@ import ./upkeep { Upkeep, is_upkeep_of }
 
 // `credited` is each district's coverage for milestones, and `repaired` is the same once every
 // outstanding repair is made.
-pub fn shares_of(
+pub fn district_shares(
   network: Network,
   milestones: [Milestone],
   credited: [Coverage],

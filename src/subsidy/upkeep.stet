@@ -82,7 +82,7 @@ pub fn loss_on(
     some(paid_twice) => connected.union(paid_twice.days).count_missing(period.start, end)
   }
 
-  Loss { days, amount: share_for(days, payment) }
+  Loss { days, amount: amount_for_days(days, payment) }
 }
 
 pub fn duplicate_results(upkeep: [Upkeep], case: ProofOnly<Case>) -> List<DuplicateResult> {
@@ -126,13 +126,13 @@ fn duplicate_result(
     village: payment.village,
     paid: payment.amount,
     days_duplicated: days,
-    duplicated: share_for(days, payment),
+    duplicated: amount_for_days(days, payment),
     first_paid_by: duplicate.first_paid_by,
   }
 }
 
 // A share is rounded down to the paisa, in the builder's favor.
-fn share_for(days: Int, payment: UpkeepPayment) -> Rupees {
+fn amount_for_days(days: Int, payment: UpkeepPayment) -> Rupees {
   period = period_of(payment)
   Rupees(payment.amount).mul_div(days, period.end - period.start, :down)
     else panic("a share of an amount is no more than the amount")
