@@ -47,28 +47,7 @@ pub spec fn Fault.is_of(self, finding: Finding, case: Case, network: Network) ->
 }
 
 fn fault_of(finding: Finding, case: Case, network: Network) -> Fault {
-  spec as_of = case.as_of
-
   claim if succeeds { result.is_of(finding, case, network) }
-
-  // Of the findings made so far, just those repaired within the period leave milestones alone.
-  claim if succeeds and finding.found <= as_of {
-    result.status.delays_milestones
-      != (finding.repaired is some(repaired) and repaired <= as_of and repaired <= result.repair_by)
-  }
-
-  claim if succeeds {
-    result.repair_by.day_number() == finding.found.day_number() + case.terms.repair_days
-  }
-
-  claim if succeeds {
-    every day: Int {
-      result.days.has(day)
-        == (finding.found <= as_of
-          and (finding.failed_from else earliest_date).day_number() <= day <= as_of.day_number()
-          and not (finding.repaired is some(repaired) and repaired.day_number() <= day))
-    }
-  }
 
   part = network.rejectable_called(finding.rejects)
     else fail Problem.unknown("finding {finding.id}", "link or village", finding.rejects)

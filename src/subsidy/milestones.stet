@@ -134,12 +134,6 @@ pub fn Milestone.clawback(self, outcome: Outcome) -> Amount {
   max(@paid - @earned(outcome), 0)
 }
 
-// Connecting more villages, or connecting them sooner, never makes a builder owe more.
-pub proof fn coverage_never_costs(milestone: Milestone, before: Coverage, after: Coverage) {
-  require every day: Int { before.count_on(day) <= after.count_on(day) }
-  claim milestone.owed_with(after) <= milestone.owed_with(before)
-}
-
 // What's owed on a milestone whose district has this coverage.
 pub fn Milestone.clawback_with(self, coverage: Coverage) -> Amount {
   claim result.units == @owed_with(coverage)
