@@ -33,25 +33,54 @@ pub fn summary_of(report: Report) -> Text {
 }
 
 fn totals(report: Report) -> Text {
-  var rows: List<List<Text>> = [
-    ["Paid", in_lakhs(report.totals.paid)],
-    ["Milestone clawback", in_lakhs(report.totals.milestone_clawback)],
-    ["Upkeep lost", in_lakhs(report.totals.upkeep_lost)],
-    [if report.accounts is none { "Owed" } else { gross_owed }, in_lakhs(report.totals.owed)],
-    ["  even without the findings", in_lakhs(report.totals.owed_without_findings)],
-    ["  restored by making all repairs", in_lakhs(report.totals.restorable)],
+  sums = report.totals
+  var amounts = opening_amounts(
+    sums.paid,
+    sums.milestone_clawback,
+    sums.upkeep_lost,
+    sums.upkeep_duplicated,
+    has_duplicates: not report.duplicates.is_empty(),
+  )
+  amounts += [
+    (if report.accounts is none { "Owed" } else { gross_owed }, sums.owed),
+    ("  even without the findings", sums.owed_without_findings),
+    ("  restored by making all repairs", sums.restorable),
   ]
 
-  if not report.duplicates.is_empty() {
-    rows.insert(3, [upkeep_duplicated, in_lakhs(report.totals.upkeep_duplicated)])
-  }
-
   if report.accounts is some(accounts) {
-    rows.push(["Still to recover", in_lakhs(accounts.to_recover)])
-    rows.push(["Still to refund", in_lakhs(accounts.to_refund)])
+    amounts += still_to_settle(accounts.to_recover, accounts.to_refund)
   }
 
-  "As of {report.as_of}, in rupees\n" + unicode.format_table(rows, [:left, :right])
+  "As of {report.as_of}, in rupees\n" + table_of(amounts)
+}
+
+// An amount, after the name of its row or column.
+type Labeled = (Str, Rupees)
+
+// Every table of totals opens with what was paid, and then the parts of what's owed.
+fn opening_amounts(
+  paid: Rupees,
+  clawback: Rupees,
+  lost: Rupees,
+  duplicated: Rupees,
+  has_duplicates: Bool,
+) -> List<Labeled> {
+  var amounts: List<Labeled> = [
+    ("Paid", paid),
+    ("Milestone clawback", clawback),
+    ("Upkeep lost", lost),
+  ]
+  if has_duplicates { amounts.push((upkeep_duplicated, duplicated)) }
+  amounts
+}
+
+fn still_to_settle(to_recover: Rupees, to_refund: Rupees) -> List<Labeled> {
+  [("Still to recover", to_recover), ("Still to refund", to_refund)]
+}
+
+fn table_of(amounts: [Labeled]) -> Text {
+  rows: List<List<Text>> = amounts.map(((label, amount)) => [Text(label), in_lakhs(amount)])
+  unicode.format_table(rows, [:left, :right])
 }
 
 fn warnings(repeats: [PossibleRepeat]) -> Text {
@@ -202,47 +231,40 @@ pub fn page_of(statement: Statement) -> Text {
 }
 
 fn account_totals(account: Account, as_of: Date, has_duplicates: Bool) -> Text {
-  var rows: List<List<Text>> = [
-    ["Paid", in_lakhs(account.paid)],
-    ["Milestone clawback", in_lakhs(account.milestone_clawback)],
-    ["Upkeep lost", in_lakhs(account.upkeep_lost)],
-    [gross_owed, in_lakhs(account.owed)],
-    ["  restorable by all repairs, in any district", in_lakhs(account.restorable)],
-    ["Recovered", in_lakhs(account.recovered)],
-    ["Refunded", in_lakhs(account.refunded)],
-    ["Still to recover", in_lakhs(account.to_recover)],
-    ["Still to refund", in_lakhs(account.to_refund)],
+  var amounts = opening_amounts(
+    account.paid, account.milestone_clawback, account.upkeep_lost, account.upkeep_duplicated,
+    has_duplicates,
+  )
+  amounts += [
+    (gross_owed, account.owed),
+    ("  restorable by all repairs, in any district", account.restorable),
+    ("Recovered", account.recovered),
+    ("Refunded", account.refunded),
   ]
-
-  if has_duplicates {
-    rows.insert(3, [upkeep_duplicated, in_lakhs(account.upkeep_duplicated)])
-  }
-
-  "Statement for {name_of(account)} as of {as_of}, in rupees\n"
-    + unicode.format_table(rows, [:left, :right])
+  amounts += still_to_settle(account.to_recover, account.to_refund)
+  "Statement for {name_of(account)} as of {as_of}, in rupees\n" + table_of(amounts)
 }
 
 fn districts(shares: [Share], has_duplicates: Bool) -> Text {
-  var headings: List<Text> = [
-    "District", "Paid", "Milestone clawback", "Upkeep lost", "Gross owed", "Restorable",
-  ]
-  var alignments: List<Align> = [:left, :right, :right, :right, :right, :right]
-  var rows: List<List<Text>> = shares.map(each => [
-    each.name,
-    in_lakhs(each.paid),
-    in_lakhs(each.milestone_clawback),
-    in_lakhs(each.upkeep_lost),
-    in_lakhs(each.owed),
-    in_lakhs(each.restorable),
-  ])
+  first = shares.first() else return ""
+  labels = district_amounts(first, has_duplicates).map(((label, _)) => Text(label))
+  section(
+    "Districts",
+    [Text("District")] + labels,
+    [Align.left] + labels.map(_ => Align.right),
+    shares.map(each => {
+      [each.name] + district_amounts(each, has_duplicates).map(((_, amount)) => in_lakhs(amount))
+    }),
+  )
+}
 
-  if has_duplicates {
-    headings.insert(4, upkeep_duplicated)
-    alignments.insert(4, :right)
-    for at, each in shares { rows[at].insert(4, in_lakhs(each.upkeep_duplicated)) }
-  }
-
-  section("Districts", headings, alignments, rows)
+fn district_amounts(share: Share, has_duplicates: Bool) -> List<Labeled> {
+  var amounts = opening_amounts(
+    share.paid, share.milestone_clawback, share.upkeep_lost, share.upkeep_duplicated,
+    has_duplicates,
+  )
+  amounts += [("Gross owed", share.owed), ("Restorable", share.restorable)]
+  amounts
 }
 
 fn transfers(title: Str, kind: Str, made: [Transfer]) -> Text {
