@@ -58,12 +58,10 @@ fn shares_by_builder(districts: [District], shares: [Share]) -> Map<Id, List<Sha
 
     spec before = by_builder.values()
     if district.builder is some(name) { by_builder.get_or_insert(name, []).push(shares[at]) }
-    prove gains(before, by_builder.values(), shares[at], each => each.paid.units)
-    prove gains(before, by_builder.values(), shares[at], each => each.milestone_clawback.units)
-    prove gains(before, by_builder.values(), shares[at], each => each.upkeep_lost.units)
-    prove gains(before, by_builder.values(), shares[at], each => each.upkeep_duplicated.units)
-    prove gains(before, by_builder.values(), shares[at], each => each.owed.units)
-    prove gains(before, by_builder.values(), shares[at], each => each.restorable.units)
+    prove every column: Column {
+      total_of_groups(by_builder.values(), column)
+        == total_of_groups(before, column) + amount_in(shares[at], column)
+    }
   }
 
   by_builder
@@ -161,28 +159,30 @@ proof fn own_shares_are_right(
   }
 }
 
-spec fn have_the_same_sums(groups: [List<Share>], shares: [Share]) -> Bool {
-  groups.sum(group => group.sum(each => each.paid.units)) == shares.sum(each => each.paid.units)
-    and groups.sum(group => group.sum(each => each.milestone_clawback.units))
-      == shares.sum(each => each.milestone_clawback.units)
-    and groups.sum(group => group.sum(each => each.upkeep_lost.units))
-      == shares.sum(each => each.upkeep_lost.units)
-    and groups.sum(group => group.sum(each => each.upkeep_duplicated.units))
-      == shares.sum(each => each.upkeep_duplicated.units)
-    and groups.sum(group => group.sum(each => each.owed.units))
-      == shares.sum(each => each.owed.units)
-    and groups.sum(group => group.sum(each => each.restorable.units))
-      == shares.sum(each => each.restorable.units)
+// The amounts of a share, each of which adds up in the same way.
+spec type Column = paid | milestone_clawback | upkeep_lost | upkeep_duplicated | owed | restorable
+
+spec fn amount_in(share: Share, column: Column) -> Int {
+  match column {
+    :paid => share.paid.units
+    :milestone_clawback => share.milestone_clawback.units
+    :upkeep_lost => share.upkeep_lost.units
+    :upkeep_duplicated => share.upkeep_duplicated.units
+    :owed => share.owed.units
+    :restorable => share.restorable.units
+  }
 }
 
-// Whether the groups' total of one amount has grown by just this share's.
-spec fn gains(
-  before: [List<Share>],
-  after: [List<Share>],
-  share: Share,
-  amount: fn(Share) -> Int,
-) -> Bool {
-  after.sum(group => group.sum(amount)) == before.sum(group => group.sum(amount)) + amount(share)
+spec fn total_of(shares: [Share], column: Column) -> Int {
+  shares.sum(each => amount_in(each, column))
+}
+
+spec fn total_of_groups(groups: [List<Share>], column: Column) -> Int {
+  groups.sum(group => total_of(group, column))
+}
+
+spec fn have_the_same_sums(groups: [List<Share>], shares: [Share]) -> Bool {
+  every column: Column { total_of_groups(groups, column) == total_of(shares, column) }
 }
 
 proof fn sums_carry_over(
@@ -198,16 +198,22 @@ proof fn sums_carry_over(
 
   claim promises.do_accounts_add_up(accounts, totals)
 
-  prove accounts.sum(each => each.paid.units)
-    == groups.sum(group => group.sum(each => each.paid.units))
-  prove accounts.sum(each => each.milestone_clawback.units)
-    == groups.sum(group => group.sum(each => each.milestone_clawback.units))
-  prove accounts.sum(each => each.upkeep_lost.units)
-    == groups.sum(group => group.sum(each => each.upkeep_lost.units))
-  prove accounts.sum(each => each.upkeep_duplicated.units)
-    == groups.sum(group => group.sum(each => each.upkeep_duplicated.units))
-  prove accounts.sum(each => each.owed.units)
-    == groups.sum(group => group.sum(each => each.owed.units))
-  prove accounts.sum(each => each.restorable.units)
-    == groups.sum(group => group.sum(each => each.restorable.units))
+  // promises.stet names each amount by its field, so this pairs the fields with the columns.
+  column_carries_over(accounts, groups, :paid, each => each.paid.units)
+  column_carries_over(accounts, groups, :milestone_clawback, each => each.milestone_clawback.units)
+  column_carries_over(accounts, groups, :upkeep_lost, each => each.upkeep_lost.units)
+  column_carries_over(accounts, groups, :upkeep_duplicated, each => each.upkeep_duplicated.units)
+  column_carries_over(accounts, groups, :owed, each => each.owed.units)
+  column_carries_over(accounts, groups, :restorable, each => each.restorable.units)
+}
+
+proof fn column_carries_over(
+  accounts: [Account],
+  groups: [List<Share>],
+  column: Column,
+  amount: fn(Account) -> Int,
+) {
+  require accounts.size == groups.size
+  require every at, account in accounts { amount(account) == total_of(groups[at], column) }
+  claim accounts.sum(amount) == total_of_groups(groups, column)
 }

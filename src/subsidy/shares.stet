@@ -46,11 +46,29 @@ pub fn district_shares(
     == rules.total_clawback(case, :for_milestones) - rules.clawback_after(case, repairs)
 
   for_milestones = milestones_paid(network, milestones, case)
-  for_upkeep = upkeep_paid(network, upkeep, case)
+  for_upkeep = upkeep_by_district(
+    network,
+    upkeep.map(each => VillageAmount {
+      village: each.payment.village,
+      amount: each.payment.amount,
+    }),
+    proof_only(:paid),
+    case,
+  )
   clawback = clawbacks(milestones, credited, case, proof_only(:for_milestones))
   once_repaired = clawbacks(milestones, repaired, case, proof_only(:after_repairs(repairs)))
-  lost = upkeep_lost(network, losses, case)
-  duplicated = upkeep_duplicated(network, duplicates, case)
+  lost = upkeep_by_district(
+    network,
+    losses.map(each => VillageAmount { village: each.village, amount: each.lost }),
+    proof_only(:lost),
+    case,
+  )
+  duplicated = upkeep_by_district(
+    network,
+    duplicates.map(each => VillageAmount { village: each.village, amount: each.duplicated }),
+    proof_only(:duplicated),
+    case,
+  )
   List.filled_by(network.districts.size, at => Share {
     name: network.districts[at].name,
     paid: for_milestones[at] + for_upkeep[at],
@@ -102,85 +120,40 @@ fn clawbacks(
   by_district(coverage.size, items)
 }
 
-fn upkeep_paid(network: Network, upkeep: [Upkeep], case: ProofOnly<Case>) -> List<Rupees> {
-  proved require network.has_districts(case.map.districts)
-  proved require is_upkeep_of(upkeep, case.payments.upkeep, network, case.as_of)
-  claim result.size == case.map.districts.size and every at, district in case.map.districts {
-    result[at].units == rules.upkeep_paid_in(district, case)
-  }
+// An amount of upkeep, and the village that it was for.
+data VillageAmount { village: Str, amount: Rupees }
 
-  claim result.sum(each => each.units) == upkeep.sum(each => each.payment.amount.units)
-
-  items = upkeep.map(each => Item {
-    district: district_of(each.payment.village, network, case),
-    amount: each.payment.amount,
-  })
-
-  spec made = case.payments.upkeep.filter(payment => payment.paid_on <= case.as_of)
-  prove every n, payment in made { upkeep[n].payment == payment }
-  prove every at, district in case.map.districts {
-    total_in(at, items) == rules.upkeep_paid_in(district, case)
-  } by {
-    prove total_in(at, items)
-      == made.sum(each => if has_village(district, each.village) { each.amount.units } else { 0 })
-    filter_sum(
-      case.payments.upkeep,
-      each => each.paid_on <= case.as_of,
-      each => if has_village(district, each.village) { each.amount.units } else { 0 },
-    )
-  }
-
-  by_district(network.districts.size, items)
-}
-
-fn upkeep_lost(network: Network, losses: [UpkeepResult], case: ProofOnly<Case>) -> List<Rupees> {
-  proved require network.has_districts(case.map.districts)
-  proved require promises.is_upkeep_right(losses, case.payments.upkeep, :actual, case)
-  claim result.size == case.map.districts.size and every at, district in case.map.districts {
-    result[at].units == rules.upkeep_lost_in(district, case)
-  }
-
-  claim result.sum(each => each.units) == losses.sum(each => each.lost.units)
-
-  items = losses.map(each => Item {
-    district: district_of(each.village, network, case),
-    amount: each.lost,
-  })
-
-  prove every at, district in case.map.districts {
-    total_in(at, items) == rules.upkeep_lost_in(district, case)
-  } by {
-    only_lost_days_cost(case.payments.upkeep, district, case)
-  }
-
-  by_district(network.districts.size, items)
-}
-
-fn upkeep_duplicated(
+// `kind` says which of the payments' amounts the items are.
+fn upkeep_by_district(
   network: Network,
-  duplicates: [DuplicateResult],
+  items: [VillageAmount],
+  kind: ProofOnly<UpkeepKind>,
   case: ProofOnly<Case>,
 ) -> List<Rupees> {
-  proved require network.has_districts(case.map.districts)
-  proved require promises.are_duplicates_right(duplicates, case.payments.upkeep, case)
+  proved require network.has_districts(case.map.districts) and are_amounts_of(items, kind, case)
   claim result.size == case.map.districts.size and every at, district in case.map.districts {
-    result[at].units == rules.upkeep_duplicated_in(district, case)
+    result[at].units == upkeep_in(district, kind, case)
   }
 
-  claim result.sum(each => each.units) == duplicates.sum(each => each.duplicated.units)
+  claim result.sum(each => each.units) == items.sum(each => each.amount.units)
 
-  items = duplicates.map(each => Item {
-    district: district_of(each.village, network, case),
-    amount: each.duplicated,
-  })
+  var totals = List.filled(network.districts.size, Rupees(0))
+  for done, each in items {
+    invariant totals.sum(total => total.units) == items[..done].sum(item => item.amount.units)
+    invariant totals.size == case.map.districts.size and every at, district in case.map.districts {
+      totals[at].units == total_for(district, items[..done])
+    }
 
-  prove every at, district in case.map.districts {
-    total_in(at, items) == rules.upkeep_duplicated_in(district, case)
+    totals[district_of(each.village, network, case)] += each.amount
+  }
+
+  prove every district in case.map.districts {
+    total_for(district, items) == upkeep_in(district, kind, case)
   } by {
-    only_duplicated_days_cost(case.payments.upkeep, district, case)
+    unlisted_payments_add_nothing(items, district, kind, case)
   }
 
-  by_district(network.districts.size, items)
+  totals
 }
 
 fn district_of(village: Str, network: Network, case: ProofOnly<Case>) -> Size {
@@ -204,34 +177,78 @@ fn by_district(district_count: Size, items: [Item]) -> List<Rupees> {
   totals
 }
 
+// The rest is the proof.
+
 spec fn total_in(district: Int, items: [Item]) -> Int {
   items.sum(each => if each.district == district { each.amount.units } else { 0 })
 }
 
-proof fn only_lost_days_cost(payments: [UpkeepPayment], district: District, case: Case) {
-  spec with_losses = payments.filter(each => rules.days_lost(case, :actual, each) > 0)
-  claim with_losses.sum(each => if has_village(district, each.village) {
-    rules.upkeep_lost(case, :actual, each)
-  } else {
-    0
-  })
-    == payments.sum(each => if has_village(district, each.village) {
-      rules.upkeep_lost(case, :actual, each)
-    } else {
-      0
-    })
+spec fn total_for(district: District, items: [VillageAmount]) -> Int {
+  items.sum(each => if has_village(district, each.village) { each.amount.units } else { 0 })
 }
 
-proof fn only_duplicated_days_cost(payments: [UpkeepPayment], district: District, case: Case) {
-  spec paid_again = payments.filter(each => rules.days_duplicated(case, each) > 0)
-  claim paid_again.sum(each => if has_village(district, each.village) {
-    rules.upkeep_duplicated(case, each)
-  } else {
-    0
-  })
-    == payments.sum(each => if has_village(district, each.village) {
-      rules.upkeep_duplicated(case, each)
-    } else {
-      0
-    })
+spec type UpkeepKind = paid | lost | duplicated
+
+spec fn is_listed(payment: UpkeepPayment, kind: UpkeepKind, case: Case) -> Bool {
+  match kind {
+    :paid => payment.paid_on <= case.as_of
+    :lost => rules.days_lost(case, :actual, payment) > 0
+    :duplicated => rules.days_duplicated(case, payment) > 0
+  }
+}
+
+spec fn amount_of(payment: UpkeepPayment, kind: UpkeepKind, case: Case) -> Int {
+  match kind {
+    :paid => if payment.paid_on <= case.as_of { payment.amount.units } else { 0 }
+    :lost => rules.upkeep_lost(case, :actual, payment)
+    :duplicated => rules.upkeep_duplicated(case, payment)
+  }
+}
+
+spec fn amount_in(district: District, payment: UpkeepPayment, kind: UpkeepKind, case: Case) -> Int {
+  if has_village(district, payment.village) { amount_of(payment, kind, case) } else { 0 }
+}
+
+spec fn upkeep_in(district: District, kind: UpkeepKind, case: Case) -> Int {
+  match kind {
+    :paid => rules.upkeep_paid_in(district, case)
+    :lost => rules.upkeep_lost_in(district, case)
+    :duplicated => rules.upkeep_duplicated_in(district, case)
+  }
+}
+
+spec fn are_amounts_of(items: [VillageAmount], kind: UpkeepKind, case: Case) -> Bool {
+  listed = case.payments.upkeep.filter(each => is_listed(each, kind, case))
+  items.size == listed.size and every at, payment in listed {
+    items[at].village == payment.village
+      and items[at].amount.units == amount_of(payment, kind, case)
+  }
+}
+
+proof fn unlisted_payments_add_nothing(
+  items: [VillageAmount],
+  district: District,
+  kind: UpkeepKind,
+  case: Case,
+) {
+  require are_amounts_of(items, kind, case)
+  claim total_for(district, items) == upkeep_in(district, kind, case)
+
+  payments = case.payments.upkeep
+  listed = payments.filter(each => is_listed(each, kind, case))
+  prove every each in payments {
+    is_listed(each, kind, case) or amount_of(each, kind, case) == 0
+  }
+
+  prove total_for(district, items) == listed.sum(each => amount_in(district, each, kind, case))
+  filter_sum(
+    payments,
+    each => is_listed(each, kind, case),
+    each => amount_in(district, each, kind, case),
+  )
+  prove total_for(district, items) == payments.sum(each => amount_in(district, each, kind, case))
+  prove upkeep_in(district, kind, case)
+      == payments.sum(each => amount_in(district, each, kind, case)) by {
+    cases kind
+  }
 }
