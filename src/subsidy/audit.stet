@@ -2,7 +2,7 @@
 import time { Date }
 import ./accounts { accounts_of }
 import ./builders
-import ./coverage { Coverage }
+import ./coverage { Coverage, Peaks }
 import ./days { Days }
 import ./faults { Fault, are_faults_of, faults_of, refuse_misdated_repairs }
 import ./milestones { Milestone, are_milestones_of, clawbacks_agree, milestones_of, total_clawback }
@@ -215,13 +215,15 @@ fn milestone_results(
   claim result.sum(each => each.paid.units) == milestones.sum(each => each.paid.units)
   claim every each in result { 0 <= each.clawback <= each.paid }
 
-  milestones.map(each => retest(each, on_paper, credited, case))
+  peaks = credited.map(each => each.peaks())
+  milestones.map(each => retest(each, on_paper, credited, peaks[each.district], case))
 }
 
 fn retest(
   milestone: Milestone,
   on_paper: [Coverage],
   credited: [Coverage],
+  peaks: Peaks,
   case: ProofOnly<Case>,
 ) -> MilestoneResult {
   proved require milestone.is_of(milestone.terms, case)
@@ -229,6 +231,7 @@ fn retest(
     == rules.paid_for(case.payments.milestones, case.as_of, milestone.terms.id)
   proved require count_as_in(on_paper, :on_paper, case)
     and count_as_in(credited, :for_milestones, case)
+  proved require identical(peaks.coverage, credited[milestone.district])
   claim promises.is_milestone_right(result, milestone.terms, case)
   claim 0 <= result.clawback <= result.paid
 
@@ -239,7 +242,7 @@ fn retest(
     district: milestone.terms.district,
     due: milestone.terms.due,
     villages_needed: milestone.needed,
-    connected_by_due: coverage.peak_through(milestone.terms.due.day_number()),
+    connected_by_due: peaks.through(milestone.terms.due.day_number()),
     originally_reached: milestone.reached(on_paper[milestone.district]),
     reached: milestone.reached(coverage),
     outcome,

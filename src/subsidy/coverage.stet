@@ -47,58 +47,46 @@ pub fn Coverage.first_day_with(self, needed: Int) -> Day? {
   none
 }
 
-// The most villages that were connected at once, on any day up to and including `last`.
-pub fn Coverage.peak_through(self, last: Day) -> Int {
-  claim result == 0 or any day: Int { day <= last and @count_on(day) == result }
-  claim every day: Int {
-    if day <= last { @count_on(day) <= result }
-  }
+// The most villages that had been connected at once, as time went on. `highest[n]` is for the
+// coverage's first n changes.
+pub type Peaks { pub readonly coverage: read Coverage, highest: List<Int> }
+  claim @highest.size == @coverage.changes.size + 1
+  claim every passed, peak in @highest { peak == peak_of(@coverage.changes[..passed]) }
 
-  var count = 0, peak = 0
-  for at, change in @changes {
-    invariant count == @changes[..at].sum(each => each.step) and count <= peak
-
-    if change.day > last { break }
-    count += change.step
-    prove @count_on(change.day) == count
-    peak = max(peak, count)
-  }
-
-  peak
-}
-
-// The same for many last days, in one pass.
-pub fn Coverage.peaks_through(self, last_days: [Day]) -> List<Int> {
-  claim result.size == last_days.size
-  claim every at, last in last_days { @has_peak_through(last, result[at]) }
+pub fn Coverage.peaks(self) -> Peaks {
+  claim identical(result.coverage, self)
 
   var count = 0
-  var peaks: List<Int> = [0]
+  var highest: List<Int> = [0]
   for at, change in @changes {
-    invariant count == @changes[..at].sum(each => each.step) and peaks.size == at + 1
-    invariant every passed, peak in peaks { peak == peak_of(@changes[..passed]) }
+    invariant count == @changes[..at].sum(each => each.step) and highest.size == at + 1
+    invariant every passed, peak in highest { peak == peak_of(@changes[..passed]) }
 
     count += change.step
-    peaks.push(max(peaks[at], count))
+    highest.push(max(highest[at], count))
   }
 
-  last_days.map(last => {
-    passed = @changes.partition_point(change => change.day <= last)
-    proof peak_is_exact(self, passed, last)
-    peaks[passed]
-  })
+  Peaks { coverage: self, highest }
 }
 
-// The most villages that were ever connected at once.
-pub fn Coverage.peak(self) -> Int {
-  claim @has_peak(result)
+// The most on any day up to and including `last`.
+pub fn Peaks.through(self, last: Day) -> Int {
+  claim result >= 0 and @coverage.has_peak_through(last, result)
 
-  last = @changes.last() else return 0
+  passed = @coverage.changes.partition_point(change => change.day <= last)
+  proof peak_is_exact(@coverage, passed, last)
+  @highest[passed]
+}
+
+pub fn Peaks.ever(self) -> Int {
+  claim @coverage.has_peak(result)
+
+  last = @coverage.changes.last() else return 0
   prove every day: Int {
-    if day > last.day { @count_on(day) == @count_on(last.day) }
+    if day > last.day { @coverage.count_on(day) == @coverage.count_on(last.day) }
   }
 
-  @peak_through(last.day)
+  @through(last.day)
 }
 
 // Counts one more village on these days, or with a step of -1, one fewer.
@@ -147,6 +135,8 @@ pub spec fn Coverage.has_peak(self, peak: Int) -> Bool {
 }
 
 spec fn peak_of(changes: [Change]) -> Int {
+  claim result >= 0
+
   if changes.size == 0 { return 0 }
   max(peak_of(changes[..changes.size - 1]), changes.sum(each => each.step))
 }

@@ -4,10 +4,11 @@ test "villages only count together while they're connected together" {
   expect coverage.first_day_with(1) == 1
   expect coverage.first_day_with(2) == 7
   expect coverage.first_day_with(3) is none
-  expect coverage.peak_through(0) == 0
-  expect coverage.peak_through(6) == 1
-  expect coverage.peak_through(7) == 2
-  expect coverage.peak_through(30) == 2
-  expect coverage.peaks_through([7, 0, 30, 6]) == [2, 0, 2, 1]
-  expect coverage.peak() == 2
+
+  peaks = coverage.peaks()
+  expect peaks.through(0) == 0
+  expect peaks.through(6) == 1
+  expect peaks.through(7) == 2
+  expect peaks.through(30) == 2
+  expect peaks.ever() == 2
 }

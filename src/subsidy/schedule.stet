@@ -58,13 +58,15 @@ pub fn Schedule.of(milestones: [Milestone]) -> Schedule {
 pub fn Schedule.clawback_with(self, coverage: Coverage) -> Rupees {
   claim result.units == owed_on(@milestones, coverage)
 
-  (by_due, ever) = (coverage.peaks_through(@due_dates), coverage.peak())
+  peaks = coverage.peaks()
+  ever = peaks.ever()
   var total = Rupees(0)
   for at, ladder in @ladders {
     invariant total.units == @ladders[..at].sum(done => owed_on(done.milestones, coverage))
 
-    total += ladder.clawback(by_due[at], ever)
-    proof peaks_decide(ladder.milestones, coverage, @due_dates[at], by_due[at], ever)
+    by_due = peaks.through(@due_dates[at])
+    total += ladder.clawback(by_due, ever)
+    proof peaks_decide(ladder.milestones, coverage, @due_dates[at], by_due, ever)
   }
 
   total
