@@ -169,7 +169,8 @@ fn Search.over_days(self, start: Part, days: Days) -> PartSet {
     from = next.part
     for to in @neighbors[from] {
       if not @matters[to] { continue }
-      var fresh = @upstream.open_days(from, to, reached[from]).intersection(@cut_off[to])
+      open = @upstream.days_not_upstream(to, of: from, days: reached[from])
+      var fresh = open.intersection(@cut_off[to])
       if reached.get(to) is some(known) { fresh = fresh.without(known) }
       since = fresh.first() else continue
       edit all_days = reached.get_or_insert(to, Days.empty())

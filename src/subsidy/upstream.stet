@@ -14,20 +14,26 @@ pub type Upstream { feeds: List<Feed?> }
 // `bypassed` is the first day on which the part had a route that avoids its `feeder`.
 data Feed { feeder: Part, bypassed: Day? }
 
-// Those of the `days` on which `neighbor` wasn't upstream of `part`.
-pub fn Upstream.open_days(self, part: Part, neighbor: Part, days: Days) -> Days {
-  if @feeds[part] is some(feed) and feed.feeder == neighbor {
-    bypassed = feed.bypassed else return Days.empty()
-    return days.intersection(Days.between(bypassed, Int.max_value()))
+// Whether a part is upstream of one of its neighbors on that day.
+pub fn Upstream.is_upstream(self, part: Part, of: Part, day: Day) -> Bool { day < @until(part, of) }
+
+// Those of the `days` on which it isn't.
+pub fn Upstream.days_not_upstream(self, part: Part, of: Part, days: Days) -> Days {
+  until = @until(part, of)
+  if days.first() is some(first) and first < until {
+    return days.intersection(Days.between(until, Int.max_value()))
   }
 
   days
 }
 
-// Whether a part is upstream of one of its neighbors on that day.
-pub fn Upstream.is_upstream(self, part: Part, of: Part, day: Day) -> Bool {
-  feed = @feeds[of] else return false
-  feed.feeder == part and not (feed.bypassed is some(bypassed) and bypassed <= day)
+// A part is upstream of its neighbor before this day, and never from then on.
+fn Upstream.until(self, part: Part, of: Part) -> Day {
+  if @feeds[of] is some(feed) and feed.feeder == part {
+    feed.bypassed else Int.max_value()
+  } else {
+    Int.min_value()
+  }
 }
 
 pub fn Upstream.of(network: Network) -> Upstream {

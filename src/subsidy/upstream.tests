@@ -13,7 +13,7 @@ test "a neighbor is upstream on just the days when a part has no route without i
     for part in parts {
       shared = on_paper[part].intersection(on_paper[neighbor])
       open = shared.intersection(without_it[part])
-      expect upstream.open_days(part, neighbor, shared) == open
+      expect upstream.days_not_upstream(neighbor, of: part, days: shared) == open
       for span in shared.spans() {
         for day in span.start..span.end {
           expect upstream.is_upstream(neighbor, of: part, day: day)
