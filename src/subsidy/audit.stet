@@ -1,11 +1,9 @@
 // The library's entry point: `recalculate` turns a Case into a Report. It uses no files or clock.
-import time { Date }
 import ./accounts { accounts_of }
 import ./builders
-import ./coverage { Coverage, Peaks }
 import ./days { Days }
 import ./faults { Fault, are_faults_of, faults_of, refuse_misdated_repairs }
-import ./milestones { Milestone, are_milestones_of, clawbacks_agree, milestones_of, total_clawback }
+import ./milestones { clawbacks_agree, milestone_results, milestones_of, total_clawback }
 import ./network { Network }
 import ./part_set { PartSet }
 import ./payments
@@ -13,18 +11,13 @@ import ./promises
 import ./records { Case }
 import ./repairs
 import ./repeats { possible_repeats }
-import ./report {
-  Accounts, FindingResult, MilestoneResult, Report, Totals, UpkeepResult, VillageResult, periods_of,
-}
+import ./report { Accounts, FindingResult, Report, Totals, VillageResult, periods_of }
 import ./routes { Part, is_on }
-import ./rules { View }
+import ./rules
 import ./shares { district_shares }
-import ./timeline { Timelines, are_connected_as_in, count_as_in }
+import ./timeline { Timelines }
 import ./tracing { trace_faults }
-import ./upkeep {
-  Upkeep, duplicate_results, has_duplicates_of, is_upkeep_of, loss_on,
-  no_payment_owes_more_than_it_paid, upkeep_of,
-}
+import ./upkeep { duplicate_results, upkeep_losses, upkeep_of, upkeep_owed_was_paid }
 
 // Fails with a Problem if the records contradict each other. The claims tie each part of the report
 // to the case, and fairness.stet and settlement.stet compare reports.
@@ -198,117 +191,6 @@ pub fn report_on(case: Case, detail: Detail) -> Report uses nothing {
     later_payments: payments.made_after(case.payments, case.as_of),
     accounts,
     possible_repeats: possible_repeats(case.payments.recoveries, case.payments.refunds, case.as_of),
-  }
-}
-
-fn milestone_results(
-  milestones: [Milestone],
-  on_paper: [Coverage],
-  credited: [Coverage],
-  case: ProofOnly<Case>,
-) -> List<MilestoneResult> {
-  proved require are_milestones_of(milestones, case)
-  proved require count_as_in(on_paper, :on_paper, case)
-    and count_as_in(credited, :for_milestones, case)
-  claim promises.are_milestones_right(result, case)
-  claim result.sum(each => each.clawback.units) == rules.total_clawback(case, :for_milestones)
-  claim result.sum(each => each.paid.units) == milestones.sum(each => each.paid.units)
-  claim every each in result { 0 <= each.clawback <= each.paid }
-
-  peaks = credited.map(each => each.peaks())
-  milestones.map(each => retest(each, on_paper, credited, peaks[each.district], case))
-}
-
-fn retest(
-  milestone: Milestone,
-  on_paper: [Coverage],
-  credited: [Coverage],
-  peaks: Peaks,
-  case: ProofOnly<Case>,
-) -> MilestoneResult {
-  proved require milestone.is_of(milestone.terms, case)
-  proved require milestone.paid.units
-    == rules.paid_for(case.payments.milestones, case.as_of, milestone.terms.id)
-  proved require count_as_in(on_paper, :on_paper, case)
-    and count_as_in(credited, :for_milestones, case)
-  proved require identical(peaks.coverage, credited[milestone.district])
-  claim promises.is_milestone_right(result, milestone.terms, case)
-  claim 0 <= result.clawback <= result.paid
-
-  coverage = credited[milestone.district]
-  outcome = milestone.outcome(coverage)
-  MilestoneResult {
-    id: milestone.terms.id,
-    district: milestone.terms.district,
-    due: milestone.terms.due,
-    villages_needed: milestone.needed,
-    connected_by_due: peaks.through(milestone.terms.due.day_number()),
-    originally_reached: milestone.reached(on_paper[milestone.district]),
-    reached: milestone.reached(coverage),
-    outcome,
-    paid: milestone.paid,
-    earned: milestone.earned(outcome),
-    clawback: milestone.clawback(outcome),
-  }
-}
-
-fn upkeep_losses(
-  upkeep: [Upkeep],
-  connected: [Days],
-  case: Case,
-  network: ProofOnly<Network>,
-  view: ProofOnly<View>,
-) -> List<UpkeepResult> {
-  proved require is_upkeep_of(upkeep, case.payments.upkeep, network, case.as_of)
-  proved require has_duplicates_of(upkeep, case.payments.upkeep)
-  proved require are_connected_as_in(connected, view, case, network)
-  claim 0 <= result.sum(each => each.lost) <= upkeep.sum(each => each.payment.amount)
-  claim promises.is_upkeep_right(result, case.payments.upkeep, view, case)
-  claim result.sum(each => each.lost.units) == rules.total_upkeep_lost(case, view)
-
-  spec made = upkeep.map(each => each.payment)
-  var results = List<UpkeepResult>()
-  for at, each in upkeep {
-    invariant 0 <= results.sum(done => done.lost) <= upkeep[..at].sum(done => done.payment.amount)
-    invariant promises.is_upkeep_right(results, made[..at], view, case)
-    invariant results.sum(done => done.lost.units)
-      == made[..at].sum(done => rules.upkeep_lost(case, view, done))
-
-    loss = loss_on(each.payment, each.duplicate, connected[each.village], case.as_of)
-    prove made[at] == each.payment and each.payment.paid_on <= case.as_of
-    prove loss.days == rules.days_lost(case, view, each.payment)
-    prove loss.amount.units == rules.upkeep_lost(case, view, each.payment)
-    if loss.days == 0 { continue }
-    results.push(UpkeepResult {
-      payment: each.payment.id,
-      village: each.payment.village,
-      paid: each.payment.amount,
-      days_lost: loss.days,
-      lost: loss.amount,
-    })
-  }
-
-  proof later_payments_lose_nothing(case.payments.upkeep, view, case)
-  results
-}
-
-proof fn later_payments_lose_nothing(payments: [records.UpkeepPayment], view: View, case: Case) {
-  spec made = payments.filter(payment => payment.paid_on <= case.as_of)
-  claim made.filter(each => rules.days_lost(case, view, each) > 0)
-    == payments.filter(each => rules.days_lost(case, view, each) > 0)
-  claim made.sum(each => rules.upkeep_lost(case, view, each))
-    == payments.sum(each => rules.upkeep_lost(case, view, each))
-}
-
-proof fn upkeep_owed_was_paid(payments: [records.UpkeepPayment], case: Case) {
-  claim 0
-    <= payments.sum(each => rules.upkeep_duplicated(case, each))
-    <= rules.paid_for_upkeep(payments, case.as_of)
-      - payments.sum(each => rules.upkeep_lost(case, :actual, each))
-
-  if payments.last() is some(last) {
-    upkeep_owed_was_paid(payments[..payments.size - 1], case)
-    no_payment_owes_more_than_it_paid(case, :actual, last)
   }
 }
 

@@ -1,4 +1,5 @@
 // Checks whole reports on random cases, against the model and against the rules in NOTES.md.
+import time { Date }
 import ./model
 import ./random_cases { random_case }
 import ./records { Finding }

@@ -1,10 +1,12 @@
 // Retests each district's targets, and works out what's owed on each milestone.
 import time { Date }
-import ./coverage { Coverage }
+import ./coverage { Coverage, Peaks }
 import ./money { Amount, Rupees }
 import ./network { Network }
 import ./problems { Problem, refuse_reused_ids }
+import ./promises
 import ./records { Case, MilestoneTerms, Percent, VillageCount }
+import ./report { MilestoneResult }
 import ./rules { View }
 import ./timeline { count_as_in }
 
@@ -92,6 +94,57 @@ fn villages_for(village_count: Size, percent: Percent) -> Int {
   claim (result - 1) * 10_000 < village_count * percent.units <= result * 10_000
 
   (village_count * percent.units).ceil_div(10_000)
+}
+
+pub fn milestone_results(
+  milestones: [Milestone],
+  on_paper: [Coverage],
+  credited: [Coverage],
+  case: ProofOnly<Case>,
+) -> List<MilestoneResult> {
+  proved require are_milestones_of(milestones, case)
+  proved require count_as_in(on_paper, :on_paper, case)
+    and count_as_in(credited, :for_milestones, case)
+  claim promises.are_milestones_right(result, case)
+  claim result.sum(each => each.clawback.units) == rules.total_clawback(case, :for_milestones)
+  claim result.sum(each => each.paid.units) == milestones.sum(each => each.paid.units)
+  claim every each in result { 0 <= each.clawback <= each.paid }
+
+  peaks = credited.map(each => each.peaks())
+  milestones.map(each => retest(each, on_paper, credited, peaks[each.district], case))
+}
+
+fn retest(
+  milestone: Milestone,
+  on_paper: [Coverage],
+  credited: [Coverage],
+  peaks: Peaks,
+  case: ProofOnly<Case>,
+) -> MilestoneResult {
+  proved require milestone.is_of(milestone.terms, case)
+  proved require milestone.paid.units
+    == rules.paid_for(case.payments.milestones, case.as_of, milestone.terms.id)
+  proved require count_as_in(on_paper, :on_paper, case)
+    and count_as_in(credited, :for_milestones, case)
+  proved require identical(peaks.coverage, credited[milestone.district])
+  claim promises.is_milestone_right(result, milestone.terms, case)
+  claim 0 <= result.clawback <= result.paid
+
+  coverage = credited[milestone.district]
+  outcome = milestone.outcome(coverage)
+  MilestoneResult {
+    id: milestone.terms.id,
+    district: milestone.terms.district,
+    due: milestone.terms.due,
+    villages_needed: milestone.needed,
+    connected_by_due: peaks.through(milestone.terms.due.day_number()),
+    originally_reached: milestone.reached(on_paper[milestone.district]),
+    reached: milestone.reached(coverage),
+    outcome,
+    paid: milestone.paid,
+    earned: milestone.earned(outcome),
+    clawback: milestone.clawback(outcome),
+  }
 }
 
 pub fn Milestone.reached(self, coverage: Coverage) -> Date? {

@@ -9,14 +9,15 @@ import ./network { Network }
 import ./problems { Problem }
 import ./promises
 import ./records { Case, UpkeepPayment }
-import ./report { DuplicateResult }
+import ./report { DuplicateResult, UpkeepResult }
 import ./routes { Part }
 import ./rules { View }
+import ./timeline { are_connected_as_in }
 
 // A payment that has been made, the village that it was for, and any days that it paid for again.
 pub data Upkeep { payment: UpkeepPayment, village: Part, duplicate: Duplicate? }
 
-pub data Loss { days: Int, amount: Rupees }
+data Loss { days: Int, amount: Rupees }
 
 pub fn upkeep_of(payments: [UpkeepPayment], network: Network, as_of: Date) -> List<Upkeep> {
   proved require have_their_own_ids(payments)
@@ -58,14 +59,49 @@ pub spec fn has_duplicates_of(upkeep: [Upkeep], payments: [UpkeepPayment]) -> Bo
   every each in upkeep { is_duplicate_of(each.duplicate, each.payment, payments) }
 }
 
+pub fn upkeep_losses(
+  upkeep: [Upkeep],
+  connected: [Days],
+  case: Case,
+  network: ProofOnly<Network>,
+  view: ProofOnly<View>,
+) -> List<UpkeepResult> {
+  proved require is_upkeep_of(upkeep, case.payments.upkeep, network, case.as_of)
+  proved require has_duplicates_of(upkeep, case.payments.upkeep)
+  proved require are_connected_as_in(connected, view, case, network)
+  claim 0 <= result.sum(each => each.lost) <= upkeep.sum(each => each.payment.amount)
+  claim promises.is_upkeep_right(result, case.payments.upkeep, view, case)
+  claim result.sum(each => each.lost.units) == rules.total_upkeep_lost(case, view)
+
+  spec made = upkeep.map(each => each.payment)
+  var results = List<UpkeepResult>()
+  for at, each in upkeep {
+    invariant 0 <= results.sum(done => done.lost) <= upkeep[..at].sum(done => done.payment.amount)
+    invariant promises.is_upkeep_right(results, made[..at], view, case)
+    invariant results.sum(done => done.lost.units)
+      == made[..at].sum(done => rules.upkeep_lost(case, view, done))
+
+    loss = loss_on(each.payment, each.duplicate, connected[each.village], case.as_of)
+    prove made[at] == each.payment and each.payment.paid_on <= case.as_of
+    prove loss.days == rules.days_lost(case, view, each.payment)
+    prove loss.amount.units == rules.upkeep_lost(case, view, each.payment)
+    if loss.days == 0 { continue }
+    results.push(UpkeepResult {
+      payment: each.payment.id,
+      village: each.payment.village,
+      paid: each.payment.amount,
+      days_lost: loss.days,
+      lost: loss.amount,
+    })
+  }
+
+  proof later_payments_lose_nothing(case.payments.upkeep, view, case)
+  results
+}
+
 // Days that were paid for in advance aren't judged until they've come. A duplicated day is owed
 // already, so losing it too would claw the same money back twice.
-pub fn loss_on(
-  payment: UpkeepPayment,
-  duplicate: Duplicate?,
-  connected: Days,
-  as_of: Date,
-) -> Loss {
+fn loss_on(payment: UpkeepPayment, duplicate: Duplicate?, connected: Days, as_of: Date) -> Loss {
   spec first = payment.from.day_number()
   spec last = payment.through.day_number()
   spec judged = range_list(first, min(last, as_of.day_number()) + 1)
@@ -138,6 +174,20 @@ fn amount_for_days(days: Int, payment: UpkeepPayment) -> Rupees {
     else panic("a share of an amount is no more than the amount")
 }
 
+// The rest is the proof.
+
+pub proof fn upkeep_owed_was_paid(payments: [UpkeepPayment], case: Case) {
+  claim 0
+    <= payments.sum(each => rules.upkeep_duplicated(case, each))
+    <= rules.paid_for_upkeep(payments, case.as_of)
+      - payments.sum(each => rules.upkeep_lost(case, :actual, each))
+
+  if payments.last() is some(last) {
+    upkeep_owed_was_paid(payments[..payments.size - 1], case)
+    no_payment_owes_more_than_it_paid(case, :actual, last)
+  }
+}
+
 // No rupee of a payment is clawed back twice, as lost and as duplicated.
 pub proof fn no_payment_owes_more_than_it_paid(case: Case, view: View, payment: UpkeepPayment) {
   spec lost = rules.upkeep_lost(case, view, payment)
@@ -198,6 +248,14 @@ proof fn a_duplicate_has_a_day(payment: UpkeepPayment, duplicate: Duplicate?, ca
       period[day - payment.from.day_number()] == day
     }
   }
+}
+
+proof fn later_payments_lose_nothing(payments: [UpkeepPayment], view: View, case: Case) {
+  spec made = payments.filter(payment => payment.paid_on <= case.as_of)
+  claim made.filter(each => rules.days_lost(case, view, each) > 0)
+    == payments.filter(each => rules.days_lost(case, view, each) > 0)
+  claim made.sum(each => rules.upkeep_lost(case, view, each))
+    == payments.sum(each => rules.upkeep_lost(case, view, each))
 }
 
 proof fn later_payments_duplicate_nothing(payments: [UpkeepPayment], case: Case) {
