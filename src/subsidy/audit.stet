@@ -1,9 +1,9 @@
 // The library's entry point: `recalculate` turns a Case into a Report. It uses no files or clock.
 import ./accounts { accounts_of }
-import ./builders
+import ./checked { Checked }
 import ./days { Days }
-import ./faults { Fault, are_faults_of, faults_of, refuse_misdated_repairs }
-import ./milestones { clawbacks_agree, milestone_results, milestones_of, total_clawback }
+import ./faults { Fault, are_faults_of }
+import ./milestones { clawbacks_agree, milestone_results, total_clawback }
 import ./network { Network }
 import ./part_set { PartSet }
 import ./payments
@@ -17,7 +17,7 @@ import ./rules
 import ./shares { district_shares }
 import ./timeline { Timelines }
 import ./tracing { trace_faults }
-import ./upkeep { duplicate_results, upkeep_losses, upkeep_of, upkeep_owed_was_paid }
+import ./upkeep { duplicate_results, upkeep_losses, upkeep_owed_was_paid }
 
 // Fails with a Problem if the records contradict each other. The claims tie each part of the report
 // to the case, and fairness.stet and settlement.stet compare reports.
@@ -118,13 +118,7 @@ pub fn report_on(case: Case, detail: Detail) -> Report uses nothing {
     )
   }
 
-  payments.validate(case.payments)
-  network = Network.of(case.map, case.as_of)
-  faults = faults_of(case, network)
-  milestones = milestones_of(case, network)
-  upkeep = upkeep_of(case.payments.upkeep, network, case.as_of)
-  builders.validate(case)
-  refuse_misdated_repairs(case.findings, network, proof_only(case.map))
+  Checked { network, faults, milestones, upkeep } = Checked.of(case)
   Timelines { on_paper, actual, credited } = Timelines.of(network, faults, proof_only(case))
 
   coverage = copy credited.coverage  // The quotes use the timeline up.
