@@ -124,7 +124,10 @@ pub fn report_on(case: Case, detail: Detail) -> Report uses nothing {
   coverage = copy credited.coverage  // The quotes use the timeline up.
   results = milestone_results(milestones, on_paper.coverage, coverage, proof_only(case))
   quotes = if detail is :for_statement(_) {
-    repairs.quote_total(network, faults, milestones, coverage, case)
+    repairs.Quotes {
+      repairs: [],
+      all_made: repairs.after_all_repairs(network, faults, milestones, case),
+    }
   } else {
     repairs.quote(network, faults, milestones, credited, case)
   }
@@ -147,7 +150,7 @@ pub fn report_on(case: Case, detail: Detail) -> Report uses nothing {
       + upkeep_losses(upkeep, on_paper.connected, case, proof_only(network), proof_only(:on_paper))
         .sum(each => each.lost)
       + upkeep_duplicated,
-    restorable: quotes.all_together,
+    restorable: milestone_clawback - quotes.all_made.clawback,
   }
 
   accounts: Accounts? = if case.map.districts.any(district => district.builder is not none) {
@@ -155,14 +158,14 @@ pub fn report_on(case: Case, detail: Detail) -> Report uses nothing {
       network,
       milestones,
       coverage,
-      quotes.coverage,
+      quotes.all_made.coverage,
       upkeep,
       losses,
       duplicates,
-      quotes.ids,
+      quotes.all_made.ids,
       proof_only(case),
     )
-    accounts_of(case, shares, quotes.ids, proof_only(totals))
+    accounts_of(case, shares, quotes.all_made.ids, proof_only(totals))
   } else {
     none
   }

@@ -15,13 +15,61 @@ import ./rules { clawback_after, needs_repair, works }
 import ./timeline { Timeline, count_as_in, work_as_in }
 import ./trial { Trial, are_repairable, is_among, is_owed, with_repairs }
 
-// `coverage` is each district's once all of the repairs are made, which are those of `ids`.
-pub data Quotes {
-  repairs: List<RepairResult>,
-  all_together: Rupees,
-  coverage: List<Coverage>,
-  ids: ProofOnly<List<Text>>,
+// What counts towards milestones once every outstanding repair is made, and what's then still owed
+// on them. `ids` are the links and villages to repair. Every `restorable` comes from one of these.
+pub data Repaired { coverage: List<Coverage>, clawback: Rupees, ids: ProofOnly<List<Text>> }
+
+pub spec fn Repaired.is_of(self, case: Case) -> Bool {
+  (every id: Text { @ids.has(id) == needs_repair(case, id) })
+    and count_as_in(@coverage, :after_repairs(@ids), case)
+    and @clawback.units == clawback_after(case, @ids)
 }
+
+fn Repaired.new(
+  take coverage: List<Coverage>,
+  milestones: [Milestone],
+  ids: ProofOnly<List<Text>>,
+  case: ProofOnly<Case>,
+) -> Repaired {
+  proved require every id: Text { ids.has(id) == needs_repair(case, id) }
+  proved require are_milestones_of(milestones, case)
+    and count_as_in(coverage, :after_repairs(ids), case)
+  claim result.is_of(case) and result.ids == ids
+
+  proof clawbacks_agree(milestones, coverage, :after_repairs(ids), case)
+  clawback = total_clawback(milestones, coverage)
+  Repaired { coverage, clawback, ids }
+}
+
+// Speed needs two ways to find that coverage, and both are proved to follow the rules.
+//
+// This one is for a statement, and searches the map afresh. `quote` makes the repairs one by one
+// on the Trial that it has anyway, which saves a report that search. But with 1,000 repairs along
+// one chain, that would take a statement hundreds of times as long.
+pub fn after_all_repairs(
+  network: Network,
+  faults: [Fault],
+  milestones: [Milestone],
+  case: Case,
+) -> Repaired {
+  proved require network.is_of(case.map, case.as_of) and are_faults_of(faults, case, network)
+  proved require are_milestones_of(milestones, case)
+  claim result.is_of(case) and result.ids == awaiting_repair(case)
+
+  spec ids = awaiting_repair(case)
+  remaining = faults_once_repaired(faults, case, proof_only(network), proof_only(ids))
+  timeline = Timeline.in_view(network, remaining, proof_only(case), proof_only(:after_repairs(ids)))
+  Repaired.new(take timeline.coverage, milestones, proof_only(ids), proof_only(case))
+}
+
+// What each open finding rejects.
+pub spec fn awaiting_repair(case: Case) -> [Text] {
+  claim every id: Text { result.has(id) == needs_repair(case, id) }
+
+  case.findings.filter(each => rules.is_outstanding(case, each)).map(each => Text(each.rejects))
+}
+
+pub data Quotes { repairs: List<RepairResult>, all_made: Repaired }
 
 // `credited` is the timeline that counts towards milestones, with no further repairs.
 pub fn quote(
@@ -34,9 +82,14 @@ pub fn quote(
   proved require network.is_of(case.map, case.as_of) and are_faults_of(faults, case, network)
   proved require are_milestones_of(milestones, case)
     and credited.shows(:for_milestones, case, network)
-  claim promises.are_repairs_right(result.repairs, result.all_together, case)
-  claim count_as_in(result.coverage, :after_repairs(result.repairs.map(each => each.repair)), case)
-  claim result.ids == result.repairs.map(each => each.repair)
+  claim result.all_made.is_of(case)
+  claim result.all_made.ids == result.repairs.map(each => each.repair)
+  claim every restorable: Rupees {
+    if restorable.units
+        == rules.total_clawback(case, :for_milestones) - result.all_made.clawback.units {
+      promises.are_repairs_right(result.repairs, restorable, case)
+    }
+  }
 
   by_part = outstanding_by_part(faults)
   parts = by_part.keys()
@@ -56,57 +109,18 @@ pub fn quote(
       network.ids[parts[at]],
       by_part[parts[at]],
       alone: owed.now - owed.after_one[at],
-      if_last: owed.after_others[at] - owed.after_all,
+      if_last: owed.after_others[at] - owed.all_made.clawback,
       case: case,
     ),
   )
 
   prove results.map(each => each.repair) == ids
-  Quotes {
-    repairs: results,
-    all_together: owed.now - owed.after_all,
-    coverage: owed.coverage,
-    ids: proof_only(ids),
-  }
-}
-
-// The same with no `repairs`, in one pass over the map. `credited` is each district's coverage now.
-pub fn quote_total(
-  network: Network,
-  faults: [Fault],
-  milestones: [Milestone],
-  credited: [Coverage],
-  case: Case,
-) -> Quotes {
-  proved require network.is_of(case.map, case.as_of) and are_faults_of(faults, case, network)
-  proved require are_milestones_of(milestones, case)
-    and count_as_in(credited, :for_milestones, case)
-  claim every id: Text { result.ids.has(id) == needs_repair(case, id) }
-  claim result.all_together.units
-    == rules.total_clawback(case, :for_milestones) - clawback_after(case, result.ids)
-  claim count_as_in(result.coverage, :after_repairs(result.ids), case)
-
-  spec parts = faults.filter(fault => fault.status.is_outstanding).map(fault => fault.part)
-  spec ids = ids_of(parts, network)
-  proof outstanding_parts(parts, faults, case, network)
-  remaining = faults_once_repaired(faults, case, proof_only(network), proof_only(ids))
-  coverage =
-    Timeline.in_view(network, remaining, proof_only(case), proof_only(:after_repairs(ids))).coverage
-  proof clawbacks_agree(milestones, credited, :for_milestones, case)
-  proof clawbacks_agree(milestones, coverage, :after_repairs(ids), case)
-  all_together = total_clawback(milestones, credited) - total_clawback(milestones, coverage)
-  Quotes { repairs: [], all_together, coverage, ids: proof_only(ids) }
+  Quotes { repairs: results, all_made: owed.all_made }
 }
 
 // The milestone clawback with no repairs and with all of them, and for each repair, with it alone
-// and with all but it. `coverage` is what `after_all` was worked out from.
-data Owed {
-  now: Rupees,
-  after_all: Rupees,
-  after_one: List<Rupees>,
-  after_others: List<Rupees>,
-  coverage: List<Coverage>,
-}
+// and with all but it.
+data Owed { now: Rupees, all_made: Repaired, after_one: List<Rupees>, after_others: List<Rupees> }
 
 fn owed_after_repairs(
   network: Network,
@@ -120,9 +134,9 @@ fn owed_after_repairs(
   proved require network.is_of(case.map, case.as_of) and are_milestones_of(milestones, case)
   proved require credited.shows(:for_milestones, case, network) and are_repairable(parts, network)
   proved require work_as_in(repaired, :after_repairs(ids), case, network)
+  proved require every id: Text { ids.has(id) == needs_repair(case, id) }
   claim result.now.units == rules.total_clawback(case, :for_milestones)
-  claim result.after_all.units == clawback_after(case, ids)
-  claim count_as_in(result.coverage, :after_repairs(ids), case)
+  claim result.all_made.is_of(case) and result.all_made.ids == ids
   claim result.after_one.size == parts.size and result.after_others.size == parts.size
   claim every at, id in ids { result.after_one[at].units == clawback_after(case, [id]) }
   claim every at in 0..ids.size {
@@ -142,10 +156,10 @@ fn owed_after_repairs(
     after_one.push(owed)
   }
 
+  // `after_all_repairs` says why this isn't a call of it.
   coverage = trial.coverage_after(parts)
   proof trial_has_the_days(working, repaired, parts, parts, case, network)
-  after_all = total_clawback(milestones, coverage)
-  proof clawbacks_agree(milestones, coverage, :after_repairs(ids), case)
+  all_made = Repaired.new(coverage, milestones, proof_only(ids), case)
   after_others = trial.owed_after_others(parts)
   prove every at in 0..ids.size {
     after_others[at].units == clawback_after(case, ids.without(at))
@@ -154,7 +168,7 @@ fn owed_after_repairs(
     prove ids_of(parts.without(at), network) == ids.without(at)
   }
 
-  Owed { now, after_all, after_one, after_others, coverage }
+  Owed { now, all_made, after_one, after_others }
 }
 
 // One repair settles all of a part's outstanding findings.
