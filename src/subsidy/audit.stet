@@ -1,9 +1,8 @@
 // The library's entry point: `recalculate` turns a Case into a Report. It uses no files or clock.
-import ./accounts { accounts_of }
+import ./assessment { assess }
 import ./checked { Checked }
 import ./days { Days }
 import ./faults { Fault, are_faults_of }
-import ./milestones { clawbacks_agree, milestone_results, total_clawback }
 import ./network { Network }
 import ./part_set { PartSet }
 import ./payments
@@ -11,13 +10,11 @@ import ./promises
 import ./records { Case }
 import ./repairs
 import ./repeats { possible_repeats }
-import ./report { Accounts, FindingResult, Report, Totals, VillageResult, periods_of }
+import ./report { FindingResult, Report, VillageResult, periods_of }
 import ./routes { Part, is_on }
 import ./rules
-import ./shares { district_shares }
 import ./timeline { Timelines }
 import ./tracing { trace_faults }
-import ./upkeep { duplicate_results, upkeep_losses, upkeep_owed_was_paid }
 
 // Fails with a Problem if the records contradict each other. The claims tie each part of the report
 // to the case, and fairness.stet and settlement.stet compare reports.
@@ -118,11 +115,10 @@ pub fn report_on(case: Case, detail: Detail) -> Report uses nothing {
     )
   }
 
-  Checked { network, faults, milestones, upkeep } = Checked.of(case)
+  checked = Checked.of(case)
+  Checked { network, faults, milestones, .. } = checked
   Timelines { on_paper, actual, credited } = Timelines.of(network, faults, proof_only(case))
-
   coverage = copy credited.coverage  // The quotes use the timeline up.
-  results = milestone_results(milestones, on_paper.coverage, coverage, proof_only(case))
   quotes = if detail is :for_statement(_) {
     repairs.Quotes {
       repairs: [],
@@ -132,52 +128,15 @@ pub fn report_on(case: Case, detail: Detail) -> Report uses nothing {
     repairs.quote(network, faults, milestones, credited, case)
   }
 
-  losses = upkeep_losses(upkeep, actual.connected, case, proof_only(network), proof_only(:actual))
-  duplicates = duplicate_results(upkeep, proof_only(case))
-  milestone_clawback = results.sum(each => each.clawback)
-  upkeep_lost = losses.sum(each => each.lost)
-  upkeep_duplicated = duplicates.sum(each => each.duplicated)
-  proof clawbacks_agree(milestones, on_paper.coverage, :on_paper, case)
-  proof upkeep_owed_was_paid(case.payments.upkeep, case)
-  prove 0 <= milestone_clawback.units <= results.sum(each => each.paid.units)
-  totals = Totals {
-    paid: results.sum(each => each.paid) + upkeep.sum(each => each.payment.amount),
-    milestone_clawback,
-    upkeep_lost,
-    upkeep_duplicated,
-    owed: milestone_clawback + upkeep_lost + upkeep_duplicated,
-    owed_without_findings: total_clawback(milestones, on_paper.coverage)
-      + upkeep_losses(upkeep, on_paper.connected, case, proof_only(network), proof_only(:on_paper))
-        .sum(each => each.lost)
-      + upkeep_duplicated,
-    restorable: milestone_clawback - quotes.all_made.clawback,
-  }
-
-  accounts: Accounts? = if case.map.districts.any(district => district.builder is not none) {
-    shares = district_shares(
-      network,
-      milestones,
-      coverage,
-      quotes.all_made.coverage,
-      upkeep,
-      losses,
-      duplicates,
-      quotes.all_made.ids,
-      proof_only(case),
-    )
-    accounts_of(case, shares, quotes.all_made.ids, proof_only(totals))
-  } else {
-    none
-  }
-
+  assessment = assess(case, checked, on_paper, actual, coverage, quotes.all_made)
   cut_off = cut_off_days(on_paper.connected, actual.connected)
   traced = trace_faults(network, faults, cut_off, villages_to_trace(detail, case, network))
   Report {
     as_of: case.as_of,
-    totals,
-    milestones: results,
-    upkeep: losses,
-    duplicates,
+    totals: assessment.totals,
+    milestones: assessment.milestones,
+    upkeep: assessment.upkeep,
+    duplicates: assessment.duplicates,
     repairs: quotes.repairs,
     findings: finding_results(network, faults, traced, detail, proof_only(case)),
     villages: if detail is :for_statement(_) {
@@ -186,7 +145,7 @@ pub fn report_on(case: Case, detail: Detail) -> Report uses nothing {
       village_results(network, actual.connected, cut_off, proof_only(case))
     },
     later_payments: payments.made_after(case.payments, case.as_of),
-    accounts,
+    accounts: assessment.accounts,
     possible_repeats: possible_repeats(case.payments.recoveries, case.payments.refunds, case.as_of),
   }
 }
