@@ -18,7 +18,7 @@ pub fn recalculate(case: Case) -> Report fails Problem uses nothing { audit.reca
 // The same, but each finding lists only its first villages, and counts the rest in `more_cut_off`.
 // On a meshed map, the whole lists can take gigabytes.
 pub fn abridged_report(case: Case, max_villages: Size) -> Report fails Problem uses nothing {
-  audit.report_on(case, :abridged(max_villages))
+  audit.recalculate(case, max_villages)
 }
 
 // Returns one builder's part of the report, or none if no district names the builder.

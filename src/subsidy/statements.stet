@@ -1,13 +1,20 @@
 // One builder's part of a report, which can be sent to that builder.
 import json { Json }
 import time { Date }
-import ./audit { report_on }
+import ./assessment { assess }
+import ./checked { Checked }
+import ./cut_offs { cut_off_days, finding_results }
 import ./faults { Status }
+import ./network { Network }
+import ./promises
 import ./records { Case, Transfer }
+import ./repairs { after_all_repairs, awaiting_repair }
 import ./repeats { possible_repeats }
 import ./report {
-  Account, DuplicateResult, FindingResult, MilestoneResult, PossibleRepeat, Report, UpkeepResult,
+  Account, DuplicateResult, FindingResult, MilestoneResult, PossibleRepeat, UpkeepResult,
 }
+import ./routes { Part }
+import ./timeline { Timelines }
 
 // It has no repairs, since their amounts span builders. Its lists are in the case's order.
 pub data Statement {
@@ -32,11 +39,25 @@ pub data StatementFinding {
   cut_off: List<Text>,  // just this builder's villages
 }
 
-// Returns none if no district names that builder.
+// Returns none if no district names that builder. It doesn't start from a Report, since the single
+// repairs and other builders' villages can take far longer than all that it needs.
 pub fn statement_for(case: Case, builder: Str) -> Statement? uses nothing {
-  report = report_on(case, :for_statement(builder))
-  accounts = try report.accounts
+  claim if succeeds and result is some(statement) {
+    statement.account.name == builder
+      and promises.is_account_right(statement.account, awaiting_repair(case), case)
+  }
+
+  checked = Checked.of(case)
+  Checked { network, faults, milestones, .. } = checked
+  Timelines { on_paper, actual, credited } = Timelines.of(network, faults, proof_only(case))
+  repaired = after_all_repairs(network, faults, milestones, case)
+  assessment = assess(case, checked, on_paper, actual, credited.coverage, repaired)
+  accounts = try assessment.accounts
   account = try accounts.builders.first_where(each => each.name == builder)
+
+  cut_off = cut_off_days(on_paper.connected, actual.connected)
+  villages = villages_of(builder, case, network)
+  findings = finding_results(network, faults, cut_off, villages, none, proof_only(case))
   districts = Set.of(account.districts.map(each => each.name))
   var is_own = Map<Text, Bool>()
   for district in case.map.districts {
@@ -46,16 +67,25 @@ pub fn statement_for(case: Case, builder: Str) -> Statement? uses nothing {
   recoveries = made_by(case.as_of, builder, case.payments.recoveries)
   refunds = made_by(case.as_of, builder, case.payments.refunds)
   Statement {
-    as_of: report.as_of,
+    as_of: case.as_of,
     account,
-    milestones: report.milestones.filter(each => districts.has(each.district)),
-    upkeep: report.upkeep.filter(each => is_own[each.village]),
-    duplicates: report.duplicates.filter(each => is_own[each.village]),
+    milestones: assessment.milestones.filter(each => districts.has(each.district)),
+    upkeep: assessment.upkeep.filter(each => is_own[each.village]),
+    duplicates: assessment.duplicates.filter(each => is_own[each.village]),
     recoveries,
     refunds,
-    findings: report.findings.filter_map(finding => own_part(finding, is_own)),
+    findings: findings.filter_map(finding => own_part(finding, is_own)),
     possible_repeats: possible_repeats(recoveries, refunds, case.as_of),
   }
+}
+
+fn villages_of(builder: Str, case: Case, network: Network) -> List<Part> {
+  var villages = List<Part>()
+  for at, district in case.map.districts {
+    if district.builder == builder { villages.extend(network.districts[at].villages) }
+  }
+
+  villages
 }
 
 fn made_by(as_of: Date, builder: Str, transfers: [Transfer]) -> List<Transfer> {

@@ -1,6 +1,6 @@
 import graph
 import random
-import ./audit { recalculate, report_on }
+import ./audit { recalculate }
 import ./model
 import ./random_cases { random_case, random_network }
 import ./records { Case, Finding }
@@ -96,7 +96,7 @@ test "an abridged report differs only in counting each finding's later villages"
     if listed.cut_off.size > most { listed.more_cut_off = listed.cut_off.split_off(most).size }
   }
 
-  expect report_on(case, :abridged(most)) == expected
+  expect recalculate(case, max_villages: most) == expected
 }
 
 fn is_among(day: Day, days: Days) -> Bool { days.count_missing(day, day + 1) == 0 }
