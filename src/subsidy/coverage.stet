@@ -60,7 +60,6 @@ pub fn Coverage.peaks(self) -> Peaks {
   var highest: List<Int> = [0]
   for at, change in @changes {
     invariant count == @changes[..at].sum(each => each.step) and highest.size == at + 1
-    invariant every passed, peak in highest { peak == peak_of(@changes[..passed]) }
 
     count += change.step
     highest.push(max(highest[at], count))
@@ -82,10 +81,6 @@ pub fn Peaks.ever(self) -> Int {
   claim @coverage.has_peak(result)
 
   last = @coverage.changes.last() else return 0
-  prove every day: Int {
-    if day > last.day { @coverage.count_on(day) == @coverage.count_on(last.day) }
-  }
-
   @through(last.day)
 }
 

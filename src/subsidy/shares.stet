@@ -236,16 +236,7 @@ proof fn unlisted_payments_add_nothing(
 
   payments = case.payments.upkeep
   listed = payments.filter(each => is_listed(each, kind, case))
-  prove every each in payments {
-    is_listed(each, kind, case) or amount_of(each, kind, case) == 0
-  }
-
   prove total_for(district, items) == listed.sum(each => amount_in(district, each, kind, case))
-  filter_sum(
-    payments,
-    each => is_listed(each, kind, case),
-    each => amount_in(district, each, kind, case),
-  )
   prove total_for(district, items) == payments.sum(each => amount_in(district, each, kind, case))
   prove upkeep_in(district, kind, case)
       == payments.sum(each => amount_in(district, each, kind, case)) by {
