@@ -1,5 +1,5 @@
-// The rules of SPEC.md and NOTES.md, in terms of the officers' own records. The claims on
-// `recalculate` say that its report follows them. They never run, and they call none of the
+// The rules of SPEC.md, README.md and NOTES.md, in terms of the officers' own records. The claims
+// on `recalculate` say that its report follows them. They never run, and they call none of the
 // library's logic, so that one slip can't change both. Days are numbered from 1 January 1970, and
 // amounts are in paise.
 import time { Date }
