@@ -114,6 +114,28 @@ def outage(link, number):
             "failed_from": day(number), "found": day(number), "repaired": day(number + 1)}
 
 
+def staggered(count, due_dates):
+    """One district, with a link and a milestone for each village. A quarter of the links are rejected."""
+    def part(name, n):
+        return {"id": f"{name}{n}", "accepted": day(n % 900)}
+
+    villages = [part("V", n) for n in range(count)]
+    links = [{**part("L", n), "ends": ["X", f"V{n}"]} for n in range(count)]
+    milestones = [
+        {"id": f"M{n}", "district": "D", "target": {"villages": n + 1},
+         "due": day(7919 * n % due_dates), "amount": 50_000}
+        for n in range(count)
+    ]
+    paid = [{"id": f"P{n}", "milestone": f"M{n}", "paid_on": "2027-01-01", "amount": 50_000} for n in range(count)]
+    return {
+        "as_of": "2027-12-31",
+        "map": {"exchanges": ["X"], "districts": [{"name": "D", "villages": villages}], "links": links},
+        "terms": {"repair_days": 60, "milestones": milestones},
+        "payments": {"milestones": paid},
+        "findings": [{"id": f"F{n}", "rejects": f"L{n}", "found": "2027-12-01"} for n in range(0, count, 4)],
+    }
+
+
 def big_and_small(shape, count, rejected, building_days):
     """Big's villages are linked in that shape. Small has one village, on an exchange of its own."""
     rng = random.Random(1)

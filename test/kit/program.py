@@ -1,8 +1,10 @@
 """Runs and times the built program, $PROGRAM, and reads what it prints."""
 import json
 import os
+import re
 import resource
 import subprocess
+import tempfile
 
 
 def run(case, *options, timeout=300):
@@ -13,6 +15,26 @@ def run(case, *options, timeout=300):
         input=json.dumps(case), stdout=subprocess.PIPE, text=True, check=True, timeout=timeout,
     ).stdout
     return printed, resource.getrusage(resource.RUSAGE_CHILDREN).ru_utime - before
+
+
+def check_no_slower(case, *options):
+    """If $OLD_PROGRAM is another build, checks that this one prints the same, and isn't clearly slower."""
+    if "OLD_PROGRAM" not in os.environ:
+        return
+    with tempfile.NamedTemporaryFile("w", suffix=".json") as file:
+        json.dump(case, file)
+        file.flush()
+        printed = subprocess.run(
+            ["stet", "profile", os.environ["OLD_PROGRAM"], os.environ["PROGRAM"], "--", file.name, *options],
+            stdout=subprocess.PIPE, text=True, check=True,
+        ).stdout
+    assert "The outputs are the same" in printed, printed
+    verdict = re.search(r"CPU: +(.*)", printed)[1]
+    print(f"against the old program: {verdict}", flush=True)
+
+    # The range is for 95% confidence, so among many cases one can look slightly slower by chance.
+    slower = re.match(r"[\d.]+x slower \(between ([\d.]+)x", verdict)
+    assert not slower or float(slower[1]) < 1.02
 
 
 def run_for_json(case, *options):
