@@ -3,7 +3,7 @@
 import random
 
 from kit.cases import day, staggered, tree
-from kit.program import check_no_slower, rows_under, run_within, total
+from kit.program import rows_under, run_within, total
 
 
 def check_paying_per_village():
@@ -32,19 +32,23 @@ def check_many_milestones(size, due_dates):
 
 def check_due_dates(count, owed, without_findings, restored, alone, if_last):
     """The last two amounts are what repairing L0 restores."""
-    case = staggered(40_000, count)
-    summary = run_within(30, f"one district, with {count} due dates", case)
-    check_no_slower(case)
+    summary = run_within(30, f"one district, with {count} due dates", staggered(40_000, count))
     assert total("Owed", summary) == owed
     assert total("even without the findings", summary) == without_findings
     assert total("restored by", summary) == restored
     assert f"L0 F0 2028-01-30 {alone} {if_last}" in rows_under("Outstanding repairs", summary)
 
 
+def check_own_due_dates():
+    summary = run_within(10, "a due date for each milestone", staggered(4000, 4000))
+    assert len(rows_under("Outstanding repairs", summary)) == 1000
+
+
 check_due_dates(4000, "66,78,00,000.00", "22,37,00,000.00", "44,41,00,000.00", "1,00,000.00", "0.00")
 check_due_dates(1000, "1,17,12,00,000.00", "89,40,00,000.00", "27,72,00,000.00", "50,000.00", "50,000.00")
 check_due_dates(48, "1,95,96,50,000.00", "1,94,48,50,000.00", "1,48,00,000.00", "50,000.00", "1,00,000.00")
 check_due_dates(1, "2,00,00,00,000.00", "1,99,77,50,000.00", "22,50,000.00", "50,000.00", "50,000.00")
+check_own_due_dates()
 check_paying_per_village()
 for district_size in (4000, 40_000):
     for date_count in (1, 1000):

@@ -9,6 +9,8 @@ import tempfile
 
 def run(case, *options, timeout=300):
     """Returns what it printed, and the processor time that it took, which other load barely changes."""
+    if "OLD_PROGRAM" in os.environ:
+        check_no_slower(case, *options)
     before = resource.getrusage(resource.RUSAGE_CHILDREN).ru_utime
     printed = subprocess.run(
         [os.environ["PROGRAM"], *options],
@@ -18,9 +20,7 @@ def run(case, *options, timeout=300):
 
 
 def check_no_slower(case, *options):
-    """If $OLD_PROGRAM is another build, checks that this one prints the same, and isn't clearly slower."""
-    if "OLD_PROGRAM" not in os.environ:
-        return
+    """Runs it in turn with another build, $OLD_PROGRAM. It has to print the same, and not be clearly slower."""
     with tempfile.NamedTemporaryFile("w", suffix=".json") as file:
         json.dump(case, file)
         file.flush()
