@@ -60,13 +60,15 @@ pub fn Schedule.clawback_with(self, coverage: Coverage) -> Rupees {
 
   peaks = coverage.peaks()
   ever = peaks.ever()
+
+  // This is a pass of its own for speed. In the loop, each ladder would wait for its date's search.
+  by_due = @due_dates.map(due => peaks.through(due))
   var total = Rupees(0)
   for at, ladder in @ladders {
     invariant total.units == @ladders[..at].sum(done => owed_on(done.milestones, coverage))
 
-    by_due = peaks.through(@due_dates[at])
-    total += ladder.clawback(by_due, ever)
-    proof peaks_decide(ladder.milestones, coverage, @due_dates[at], by_due, ever)
+    total += ladder.clawback(by_due[at], ever)
+    proof peaks_decide(ladder.milestones, coverage, @due_dates[at], by_due[at], ever)
   }
 
   total
