@@ -74,8 +74,10 @@ pub fn Schedule.clawback_with(self, coverage: Coverage) -> Rupees {
   total
 }
 
-// Milestones from the lowest target up. `totals[n]` is for the first n of them.
-type Ladder { milestones: List<Milestone>, totals: List<Clawbacks> }
+// Milestones from the lowest target up. `totals[n]` is for the first n of them. It keeps just their
+// `targets`, since a search of whole milestones spends most of its time waiting for memory.
+type Ladder { milestones: ProofOnly<List<Milestone>>, targets: List<Int>, totals: List<Clawbacks> }
+  claim @targets == @milestones.map(each => Int(each.needed))
   claim every later in 0..@milestones.size {
     every earlier in 0..later { @milestones[earlier].needed <= @milestones[later].needed }
   }
@@ -100,7 +102,8 @@ fn Ladder.of(group: [Milestone]) -> Ladder {
     })
   }
 
-  Ladder { milestones, totals }
+  targets = milestones.map(each => Int(each.needed))
+  Ladder { milestones: proof_only(milestones), targets, totals }
 }
 
 // The counts are the most villages that were connected at once.
@@ -108,12 +111,12 @@ fn Ladder.clawback(self, by_due: Int, ever: Int) -> Rupees {
   proved require by_due <= ever
   claim result.units == @milestones.sum(each => owed_at(each, by_due, ever))
 
-  in_time = @milestones.partition_point(each => each.needed <= by_due)
-  reached = @milestones.partition_point(each => each.needed <= ever)
+  in_time = @targets.partition_point(needed => needed <= by_due)
+  reached = @targets.partition_point(needed => needed <= ever)
   proof three_outcomes(@milestones, in_time, reached, by_due, ever)
   @totals[in_time].on_time
     + (@totals[reached].late - @totals[in_time].late)
-    + (@totals[@milestones.size].not_reached - @totals[reached].not_reached)
+    + (@totals[@targets.size].not_reached - @totals[reached].not_reached)
 }
 
 // The rest is the proof.
