@@ -15,25 +15,22 @@ pub type Upstream { feeds: List<Feed?> }
 data Feed { feeder: Part, bypassed: Day? }
 
 // Whether a part is upstream of one of its neighbors on that day.
-pub fn Upstream.is_upstream(self, part: Part, of: Part, day: Day) -> Bool { day < @until(part, of) }
+pub fn Upstream.is_upstream(self, part: Part, of: Part, day: Day) -> Bool {
+  @until(part, of) is some(until) and day < until
+}
 
 // Those of the `days` on which it isn't.
 pub fn Upstream.days_not_upstream(self, part: Part, of: Part, days: Days) -> Days {
-  until = @until(part, of)
-  if days.first() is some(first) and first < until {
-    return days.intersection(Days.between(until, Int.max_value()))
-  }
-
-  days
+  until = @until(part, of) else return days
+  days.intersection(Days.between(until, Int.max_value()))
 }
 
-// A part is upstream of its neighbor before this day, and never from then on.
-fn Upstream.until(self, part: Part, of: Part) -> Day {
-  if @feeds[of] is some(feed) and feed.feeder == part {
-    feed.bypassed else Int.max_value()
-  } else {
-    Int.min_value()
-  }
+// A part is upstream of its neighbor before this day, and never from then on. Most never are, and
+// returning none for them saves a search from waiting for a day that it doesn't need.
+fn Upstream.until(self, part: Part, of: Part) -> Day? {
+  feed = try @feeds[of]
+  if feed.feeder != part { return none }
+  feed.bypassed else Int.max_value()
 }
 
 pub fn Upstream.of(network: Network) -> Upstream {
